@@ -1,0 +1,195 @@
+// Works out an experiment's layout from its run table.
+import csv
+import unicode
+
+// Within these limits, sums of squares can neither overflow nor vanish.
+const smallest_result = 1e-100
+const largest_result = 1e100
+
+const lost_marks: List<Text> = ["", "na", "n/a", "nan", ".", "*", "-"]
+const block_names: List<Text> = ["block", "blocks", "rep", "replicate"]
+
+// What the user said about the columns. The rest is worked out from the table.
+pub data Roles {
+  response: Text? = none,
+  factors: List<Text> = [],
+  blocks: List<Text> = [],
+  ignored: List<Text> = [],
+}
+
+// A block is a factor that takes part in no interaction, and whose levels aren't compared.
+pub data Factor { name: Text, levels: List<Text>, is_block: Bool }
+
+// `levels` has a position in `Factor.levels` for each of the experiment's factors.
+pub data Run { levels: List<Int>, response: F64 }
+
+pub table Unused | reason: Str {
+  ignored        | "as asked"
+  constant       | "it has one value"
+  label          | "no value repeats"
+}
+
+pub data Experiment {
+  response: Text,
+  factors: List<Factor>,  // Blocks come first.
+  runs: List<Run>,        // These are the runs that have a result.
+  lost_lines: List<Int>,
+  unused: List<(Text, Unused)>,
+}
+
+pub data BadTable { message: Text }
+
+data Row { line: Int, cells: List<Text> }
+data Sheet { names: List<Text>, rows: List<Row> }
+type Role = factor | block | unused(Unused)
+
+fn refuse(message: Str) -> BadTable { BadTable { message } }
+
+fn read_sheet(text: Str) -> Sheet {
+  var reader = csv.named_reader(text, csv.guess_separator(text))
+  reader.rename_columns(name => unicode.trim(name))
+  var rows = List<Row>()
+  while reader.next() {
+    cells: List<Text> = reader.row.map(cell => copy unicode.trim(cell))
+    if cells.any(cell => not cell.is_empty()) { rows.push(Row { line: reader.line, cells }) }
+  }
+
+  // Spreadsheets leave blank columns at the right, which mustn't be taken for the response.
+  var names = copy reader.names
+  while names.last() == "" and rows.all(row => row.cells[names.size - 1].is_empty()) {
+    _ = names.pop()
+  }
+
+  for column, edit name in names {
+    if name.is_empty() { name = "column {column + 1}" }
+  }
+
+  Sheet { names, rows }
+}
+
+fn Sheet.check_names(self, roles: Roles) {
+  var named = roles.factors + roles.blocks + roles.ignored
+  if roles.response is some(response) { named.push(response) }
+  for name in named {
+    if not @names.has(name) {
+      fail refuse("there's no column \"{name}\": the table has {@names.join(", ")}")
+    }
+
+    if named.count(other => other == name) > 1 { fail refuse("the options name {name} twice") }
+  }
+}
+
+fn Sheet.response_column(self, roles: Roles) -> Int {
+  if roles.response is some(name) { return @names.find(name) else panic("names were checked") }
+
+  others = roles.factors + roles.blocks + roles.ignored
+  @names.find_last_where(name => not others.has(name))
+    else fail refuse("no column is left to be the response")
+}
+
+// Returns none if the run was lost.
+fn read_result(row: Row, column: Int, name: Str) -> F64? {
+  cell = row.cells[column]
+  if lost_marks.has(cell.lower_ascii()) { return none }
+
+  value = cell.to_float()
+    else fail refuse("line {row.line}: the response, {name}, is \"{cell}\", which isn't a number")
+  if value != 0.0 and not (smallest_result <= value.abs() <= largest_result) {
+    fail refuse(
+      "line {row.line}: {cell} is out of range: a result is 0, or 1e-100 to 1e100 in size"
+    )
+  }
+
+  value
+}
+
+fn intended_role(name: Text, roles: Roles) -> Role {
+  if roles.ignored.has(name) { return :unused(:ignored) }
+  if roles.factors.has(name) { return :factor }
+  if roles.blocks.has(name) or block_names.has(name.lower_ascii()) { return :block }
+  if roles.factors.is_empty() { :factor } else { :unused(:ignored) }
+}
+
+// Levels are sorted, as numbers if they all are, so that the order of the rows doesn't show.
+fn levels_in(rows: [Row], column: Int) -> List<Text> {
+  levels = Set.of(rows.map(row => row.cells[column])).keys().sorted()
+  if levels.any(level => level.to_float() is none) { return levels }
+  levels.sorted_by(level => level.to_float() else panic("every level is a number"))
+}
+
+// Sorts the columns other than the response into factors, by column, and unused ones.
+fn Sheet.find_factors(
+  self,
+  roles: Roles,
+  response: Int,
+  completed: [Row],
+) -> (List<(Int, Factor)>, List<(Text, Unused)>) {
+  var factors = List<(Int, Factor)>(), unused = List<(Text, Unused)>()
+  for column, name in @names {
+    if column == response { continue }
+    role = intended_role(name, roles)
+    if role is :unused(why) {
+      unused.push((name, why))
+      continue
+    }
+
+    // Nothing needs to be known about a block that was lost whole, but a lost level must be named.
+    is_block = role is :block
+    rows: [Row] = if is_block { completed } else { @rows }
+    levels = levels_in(rows, column)
+    is_named = roles.factors.has(name) or roles.blocks.has(name)
+    if levels.size == 1 {
+      unused.push((name, :constant))
+    } else if levels.size == rows.size and not is_named {
+      unused.push((name, :label))
+    } else if rows.first_where(row => row.cells[column].is_empty()) is some(row) {
+      fail refuse("line {row.line}: {name} is blank. Fill it in, or use --ignore")
+    } else {
+      factors.push((column, Factor { name, levels, is_block }))
+    }
+  }
+
+  factors.sort_by(((_, factor)) => not factor.is_block)
+  (factors, unused)
+}
+
+pub fn read(input: [u8], roles: Roles = Roles {}) -> Experiment {
+  text = input.utf8() else fail refuse("the table isn't UTF-8 text")
+  sheet = read_sheet(text) catch e { fail refuse("line {e.line}: {e.kind.message()}") }
+  if sheet.rows.is_empty() {
+    fail refuse("the table needs a header, and then a row for each run")
+  }
+
+  sheet.check_names(roles)
+  response_column = sheet.response_column(roles)
+  response = sheet.names[response_column]
+
+  var completed = List<Row>(), runs = List<Run>(), lost_lines = List<Int>()
+  for row in sheet.rows {
+    if read_result(row, response_column, response) is some(value) {
+      completed.push(row)
+      runs.push(Run { levels: [], response: value })
+    } else {
+      lost_lines.push(row.line)
+    }
+  }
+
+  if runs.is_empty() {
+    fail refuse("no run has a result for the response, {response}")
+  }
+
+  (factors, unused) = sheet.find_factors(roles, response_column, completed)
+  if factors.all(((_, factor)) => factor.is_block) {
+    fail refuse("no column is a factor, which needs two or more levels that repeat")
+  }
+
+  for (column, factor) in factors {
+    var positions = Map<Text, Int>()
+    for position, level in factor.levels { positions[level] = position }
+    for index, row in completed {
+      runs[index].levels.push(positions.get(row.cells[column]) else panic("a level is listed"))
+    }
+  }
+
+  Experiment { response, factors: factors.map(pair => pair.1), runs, lost_lines, unused }
+}

@@ -1,0 +1,76 @@
+fn problem(text: Str, roles: Roles = Roles {}) -> Text {
+  _ = read(text, roles) catch e { return e.message }
+  "accepted"
+}
+
+fn factor_names(text: Str, roles: Roles = Roles {}) -> List<Text> {
+  read(text, roles).factors.map(factor => factor.name)
+}
+
+const trial = "id,dose,Block,site,y\n1,10,I,x,1.5\n2,5,I,x,NA\n3,10,II,x,3\n4,5,II,x,-4e1\n"
+
+test "the layout is worked out from the table" {
+  expect read(trial) == Experiment {
+    response: "y",
+    factors: [
+      Factor { name: "Block", levels: ["I", "II"], is_block: true },
+      Factor { name: "dose", levels: ["5", "10"], is_block: false },
+    ],
+    runs: [
+      Run { levels: [0, 1], response: 1.5 },
+      Run { levels: [1, 1], response: 3.0 },
+      Run { levels: [1, 0], response: -40.0 },
+    ],
+    lost_lines: [3],
+    unused: [("id", :label), ("site", :constant)],
+  }
+}
+
+test "options override what would be worked out" {
+  expect factor_names(trial, Roles { ignored: ["Block"] }) == ["dose"]
+  expect factor_names(trial, Roles { factors: ["id"] }) == ["Block", "id"]
+  expect factor_names(trial, Roles { factors: ["Block"], blocks: ["dose"] }) == ["dose", "Block"]
+  expect read(trial, Roles { response: "id", ignored: ["y"] }).response == "id"
+  expect read("y,a\n1,p\n2,p\n3,q\n", Roles { factors: ["a"] }).response == "y"
+}
+
+test "a spreadsheet's separators, spaces, blank rows and blank columns make no difference" {
+  plain = read("a,y\np,1\np,2\nq,3\n")
+  expect read("a\ty\r\np\t1\r\np\t2\r\nq\t3") == plain
+  expect read("\u{feff}a; y;\np ; 1;\n;;\np;2;\n\"q\";3;\n") == plain
+  expect read(",a,y\n1,p,1\n2,p,2\n3,q,3\n").unused == [("column 1", :label)]
+}
+
+test "each mark for a lost run is understood" {
+  mark = each("", "NA", "n/a", "NaN", ".", "*", "-")
+  expect read("a,y\np,1\np,{mark}\nq,3\n").lost_lines == [3]
+}
+
+test "a block that was lost whole is forgotten, but a level isn't" {
+  found = read("block,a,y\n1,p,1\n1,q,2\n1,r,\n2,p,\n2,q,\n2,r,\n3,p,4\n3,q,6\n3,r,\n")
+  expect found.factors[0].levels == ["1", "3"]
+  expect found.factors[1].levels == ["p", "q", "r"]
+}
+
+test "a bad table is refused" {
+  expect problem("") == "the table needs a header, and then a row for each run"
+  expect problem("a,y\n") == "the table needs a header, and then a row for each run"
+  expect problem("a,y\np,1\np,x\n") == "line 3: the response, y, is \"x\", which isn't a number"
+  expect problem("a,y\np,inf\n") == "line 2: the response, y, is \"inf\", which isn't a number"
+  expect problem("a,y\np,2e100\n").starts_with("line 2: 2e100 is out of range")
+  expect problem("a,y\np,-1e-101\n").starts_with("line 2: -1e-101 is out of range")
+  expect problem("a,y\np,1\n,2\np,3\n") == "line 3: a is blank. Fill it in, or use --ignore"
+  expect problem("a,y\np,\nq,\n") == "no run has a result for the response, y"
+  expect problem("a,y\np,1\nq,2\n").starts_with("no column is a factor")
+  expect problem("a,y\np,1\nq,2,3\n").starts_with("line 3: ")
+  expect problem("a, a,y\np,p,1\n").starts_with("line 1: ")
+  expect read([0xff]) fails BadTable { message: "the table isn't UTF-8 text" }
+}
+
+test "options that don't fit the table are refused" {
+  expect problem("a,y\np,1\n", Roles { blocks: ["b"] })
+    == "there's no column \"b\": the table has a, y"
+  expect problem(trial, Roles { response: "y", ignored: ["y"] }) == "the options name y twice"
+  expect problem("a,y\np,1\n", Roles { factors: ["a", "y"] })
+    == "no column is left to be the response"
+}

@@ -1,0 +1,54 @@
+// The command: reads the options and the run table, and prints the report.
+import cli
+import io
+import system
+import ./experiment
+import ./report
+
+// Prints the analysis of variance of a factorial experiment, and its adjusted treatment means with
+// Tukey letters. FILE is a CSV table with a header and a row for each run. With no FILE, it reads
+// standard input.
+data Options {
+  file: cli.FileOrDash?,
+  response: Text?,      // the column that was measured (default: the last)
+  factors: List<Text>,  // a column that's a factor (default: all the others)
+  blocks: List<Text>,   // a column of blocks, besides any called block, rep or replicate
+  ignored: List<Text>,  // a column to leave out
+}
+
+Options is cli.Cli {
+  file as "FILE",
+  response as "-r --response COLUMN",
+  factors as "-f --factor COLUMN",
+  blocks as "-b --block COLUMN",
+  ignored as "-i --ignore COLUMN"
+}
+
+fn analyze(input: [u8], options: Options) -> Text {
+  roles = experiment.Roles {
+    response: options.response,
+    factors: options.factors,
+    blocks: options.blocks,
+    ignored: options.ignored,
+  }
+
+  report.layout(experiment.read(input, roles))
+}
+
+fn report_error(exit_code: u8, message: Str) -> u8 {
+  io.report(exit_code, "anova: {system.unquoted_line(message)}")
+}
+
+fn main() -> u8 {
+  options = cli.read<Options>("anova") catch e { return cli.report(e) }
+  input = io.reader_or_stdin(options.file?.path()).read_all() catch e {
+    return report_error(2, "{e}")
+  }
+
+  output = analyze(input, options) catch e { return report_error(1, e.message) }
+  io.with_stdout(printer => printer(output)) catch e {
+    return report_error(3, "the output is incomplete: {e.text()}")
+  }
+
+  0
+}
