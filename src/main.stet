@@ -2,8 +2,11 @@
 import cli
 import io
 import system
-import ./experiment
+import ./experiment { BadTable }
+import ./model { Model }
 import ./report
+
+type Order = Int where it >= 1
 
 // Prints the analysis of variance of a factorial experiment, and its adjusted treatment means with
 // Tukey letters. FILE is a CSV table with a header and a row for each run. With no FILE, it reads
@@ -14,6 +17,8 @@ data Options {
   factors: List<Text>,  // a column that's a factor (default: all the others)
   blocks: List<Text>,   // a column of blocks, besides any called block, rep or replicate
   ignored: List<Text>,  // a column to leave out
+  order: Order?,        // pool interactions of more than N factors into the error
+  dropped: List<Text>,  // pool this interaction, and those that contain it, into the error
 }
 
 Options is cli.Cli {
@@ -22,6 +27,9 @@ Options is cli.Cli {
   factors as "-f --factor COLUMN",
   blocks as "-b --block COLUMN",
   ignored as "-i --ignore COLUMN"
+
+  order as "--order N"
+  dropped as "--drop A:B"
 }
 
 fn analyze(input: [u8], options: Options) -> Text {
@@ -32,7 +40,13 @@ fn analyze(input: [u8], options: Options) -> Text {
     ignored: options.ignored,
   }
 
-  report.layout(experiment.read(input, roles))
+  found = experiment.read(input, roles)
+  dropped = options.dropped.map(name => model.parse_interaction(found, name))
+  chosen = Model(found, model.Scope { highest_order: options.order, dropped }) catch refusal {
+    fail BadTable { message: refusal.explain(found) }
+  }
+
+  "{report.layout(found)}\n{report.variance(found, chosen)}"
 }
 
 fn report_error(exit_code: u8, message: Str) -> u8 {

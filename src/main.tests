@@ -29,6 +29,18 @@ test "the report begins with the layout" with scenarios {
   })
 }
 
+test "an interaction with an empty combination is refused, unless it's left out" with scenarios {
+  input = "a,b,y\np,u,1\np,u,2\np,v,4\nq,u,6\nq,v,NA\n"
+  with_tool(() => {
+    expect run_command("", input: input) == refusal(
+      "the interaction a:b has an empty combination: there's no result for a=q, b=v. "
+        + "To leave the interaction out, use --drop a:b"
+    )
+    expect run_command("--drop a:b", input: input).exit_code == 0
+    expect run_command("--order 1", input: input) == run_command("--drop b:a", input: input)
+  })
+}
+
 test "each kind of mistake has its exit code" with scenarios {
   with_tool(() => {
     expect run_command("small -r block")
@@ -44,7 +56,16 @@ test "a damaged table is analyzed or refused, with no panic or hang" (position: 
   var input = copy small.bytes
   index = Int(position) % input.size
   if byte is some(new_byte) { input[index] = new_byte } else { input.truncate(index) }
-  options = Options { file: none, response: none, factors: [], blocks: [], ignored: [] }
+  options = Options {
+    file: none,
+    response: none,
+    factors: [],
+    blocks: [],
+    ignored: [],
+    order: none,
+    dropped: [],
+  }
+
   _ = tasks.isolated(
     limits: tasks.Limits { cpu: :total(10s), memory: 1 << 28 },
     () => analyze(input, options).size catch _ { 0 },

@@ -1,6 +1,8 @@
 // Turns the results into text.
 import unicode
+import ./combinations
 import ./experiment { Experiment }
+import ./model { Model }
 
 const most_listed = 12
 
@@ -26,4 +28,15 @@ pub fn layout(experiment: Experiment) -> Text {
   }
 
   unicode.format_table(rows, [])
+}
+
+pub fn variance(experiment: Experiment, model: Model) -> Text {
+  var rows: List<List<Text>> = [["Source", "DF"]]
+  for term in model.terms {
+    rows.push([combinations.name(experiment, term.factors), "{term.df}"])
+  }
+
+  rows.push(["Error", "{model.error_df}"])
+  rows.push(["Total", "{experiment.runs.size - 1}"])
+  "Analysis of variance\n" + unicode.format_table(rows, [:left, :right])
 }

@@ -1,0 +1,76 @@
+import ./samples { Shape, Trial }
+
+// Two blocks of a 2 x 3 x 2 experiment, without the rows that end in `lost`.
+fn trial(lost: Str = "none") -> Experiment {
+  var text = "y,block,a,b,c\n"
+  for n in 0..24 {
+    row = "{n},{n / 12},a{n / 6 % 2},b{n / 2 % 3},c{n % 2}"
+    if not row.ends_with(lost) { text.add("{row}\n") }
+  }
+
+  experiment.read(text, experiment.Roles { response: "y" })
+}
+
+fn outline(found: Experiment, scope: Scope = Scope {}) -> Text {
+  model = Model(found, scope) catch refusal { return refusal.explain(found) }
+  terms = model.terms.map(term => "{combinations.name(found, term.factors)} {term.df}")
+  "{terms.join(", ")}, error {model.error_df}"
+}
+
+test "factors are crossed with each other, and not with blocks" {
+  expect outline(trial()) == "block 1, a 1, b 2, c 1, a:b 2, a:c 1, b:c 2, a:b:c 2, error 11"
+}
+
+test "the degrees of freedom of an interaction that's left out go to the error" {
+  expect outline(trial(), Scope { highest_order: 1 }) == "block 1, a 1, b 2, c 1, error 18"
+  expect outline(trial(), Scope { highest_order: 2 })
+    == "block 1, a 1, b 2, c 1, a:b 2, a:c 1, b:c 2, error 13"
+  expect outline(trial(), Scope { dropped: [parse_interaction(trial(), "c:a")] })
+    == "block 1, a 1, b 2, c 1, a:b 2, b:c 2, error 14"
+}
+
+test "the smallest interaction with an empty combination is refused" {
+  expect outline(trial(lost: "a1,b2,c0"))
+    == "the interaction a:b:c has an empty combination: there's no result for a=a1, b=b2, c=c0. "
+      + "To leave the interaction out, use --drop a:b:c"
+  expect outline(trial(lost: "b1,c1")).contains("b:c has an empty combination")
+  expect outline(trial(lost: "b1,c1")).contains("for b=b1, c=c1.")
+  expect outline(trial(lost: "b1,c1"), Scope { dropped: [[2, 3]] }).ends_with("error 11")
+}
+
+test "a level that was lost whole is refused" {
+  expect outline(experiment.read("a,y\np,1\np,2\nq,\nq,\n"))
+    .starts_with("every run at a=q was lost")
+}
+
+test "terms can't have more degrees of freedom than the runs" {
+  found = experiment.read("block,a,b,y\n1,0,0,1\n1,1,1,2\n2,0,1,3\n2,1,0,5\n")
+  expect outline(found)
+    .starts_with("the terms need 4 degrees of freedom, but the runs have only 3.")
+}
+
+test "names of interactions are checked" {
+  expect parse_interaction(trial(), "a:x") fails BadTable {
+    message: "\"x\" isn't one of the factors",
+  }
+
+  expect parse_interaction(trial(), "a:block") fails BadTable { .. }
+  expect parse_interaction(trial(), "a:a") fails BadTable { message: "a:a names a twice" }
+  expect parse_interaction(trial(), "a") fails BadTable { .. }
+  expect parse_factors(experiment.read("N:P,y\np,1\np,2\nq,3\n"), "N:P") == [0]
+}
+
+test "an empty combination is refused exactly when a treatment has no run" (
+  shape: Shape,
+  trials: List<Trial>,
+) {
+  found = samples.scattered(shape, trials)
+  first = if shape.blocks is none { 0 } else { 1 }
+  treatments = Set.of(found.runs.map(run => copy run.levels[first..])).size
+  has_every_block =
+    shape.blocks is none or Set.of(found.runs.map(run => run.levels[0])).size == shape.blocks
+  is_full = has_every_block and treatments == shape.a * shape.b * (shape.c else 1)
+  var is_refused = false
+  _ = Model(found) catch refusal { is_refused = refusal is :empty_combination(_, _) }
+  expect is_refused == not is_full
+}
