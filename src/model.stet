@@ -13,6 +13,7 @@ pub data Scope { highest_order: Int? = none, dropped: List<List<Int>> = [] }
 pub type Refusal =
   | empty_combination(factors: List<Int>, levels: List<Int>)
   | too_few_runs(needed_df: Int)
+  | confounded(factors: List<Int>)
 
 fn Scope.allows(self, factors: [Int]) -> Bool {
   if @highest_order is some(order) and factors.size > order { return false }
@@ -110,6 +111,12 @@ pub fn Refusal.explain(self, experiment: Experiment) -> Text {
     :too_few_runs(needed_df) => {
       "the terms need {needed_df} degrees of freedom, but the runs have only "
         + "{experiment.runs.size - 1}. Leave some out with --order, --drop or --ignore"
+    }
+    :confounded(factors) => {
+      name = combinations.name(experiment, factors)
+      option = if factors.size == 1 { "--ignore" } else { "--drop" }
+      "{name} is confounded: these runs can't tell its effect from those of the blocks and other "
+        + "terms. To leave it out, use {option} {name}"
     }
   }
 }

@@ -1,4 +1,5 @@
 // Experiments that several modules' tests use.
+import random
 import ./experiment { Experiment, Factor, Run }
 
 pub type Count = Int where 2 <= it <= 3
@@ -25,4 +26,49 @@ pub fn scattered(shape: Shape, trials: [Trial]) -> Experiment {
   })
 
   Experiment { response: "y", factors, runs, lost_lines: [], unused: [] }
+}
+
+// Has each treatment once, in blocks that vary, and then these runs too.
+pub fn covered(shape: Shape, trials: [Trial], seed: u8) -> Experiment {
+  var rng = random.new(u64(seed)), all = copy trials.first_items(30)
+  for n in 0..shape.a * shape.b * (shape.c else 1) {
+    all.push(Trial {
+      block: u8(if n < 3 { n } else { rng.below(6) }),
+      a: u8(n % shape.a),
+      b: u8(n / shape.a % shape.b),
+      c: u8(n / shape.a / shape.b),
+      response: u8(rng.below(256)),
+    })
+  }
+
+  scattered(shape, all)
+}
+
+// Battery life in hours, from Montgomery's Design and Analysis of Experiments.
+pub fn batteries() -> Text {
+  lives = [
+    130, 155, 74, 180, 34, 40, 80, 75, 20, 70, 82, 58,
+    150, 188, 159, 126, 136, 122, 106, 115, 25, 70, 58, 45,
+    138, 110, 168, 160, 174, 120, 150, 139, 96, 104, 82, 60,
+  ]
+  var text = "material,temperature,life\n"
+  for n, life in lives { text.add("{n / 12 + 1},{15 + n / 4 % 3 * 55},{life}\n") }
+  text
+}
+
+// Yates's peas, which R calls npk. N:P:K is confounded with the blocks.
+pub fn peas() -> Text {
+  plots = """
+    011 49.5 110 62.8 000 46.8 101 57.0 100 59.8 111 58.5 001 55.5 010 56.0
+    010 62.8 111 55.8 100 69.5 001 55.0 100 62.0 111 48.8 001 45.5 010 44.2
+    110 52.0 000 51.5 101 49.8 011 48.8 101 57.2 110 59.0 011 53.2 000 56.0
+    """.words()
+    .list()
+  var text = "block,N,P,K,yield\n"
+  for n in 0..24 {
+    doses = plots[2 * n]
+    text.add("{n / 4 + 1},{doses[..1]},{doses[1..2]},{doses[2..]},{plots[2 * n + 1]}\n")
+  }
+
+  text
 }

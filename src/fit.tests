@@ -1,0 +1,73 @@
+import ./experiment { Run }
+import ./model { Scope }
+import ./plain
+import ./samples { Count, Shape, Trial }
+
+fn fitted(text: Str, scope: Scope = Scope {}) -> Fit {
+  found = experiment.read(text)
+  Fit(found, Model(found, scope))
+}
+
+fn printed(fit: Fit) -> Text {
+  squares = fit.term_squares.map(term => term.sequential) + [fit.error_squares, fit.total_squares]
+  squares.map(value => value.to_fixed(3)).join(" ")
+}
+
+test "gives the published sums of squares" {
+  expect printed(fitted(samples.batteries())) == "10683.722 39118.722 9613.778 18230.750 77646.972"
+  expect printed(fitted(samples.peas(), Scope { highest_order: 2 }))
+    == "343.295 189.282 8.402 95.202 21.282 33.135 0.482 185.287 876.365"
+}
+
+test "a term that's confounded with blocks is refused" {
+  expect fitted(samples.peas()) fails Refusal.confounded([1, 2, 3])
+}
+
+test "a large offset costs no digits" {
+  fit = fitted("a,y\np,1000000000001\np,1000000000003\nq,1000000000005\nq,1000000000007\n")
+  expect fit.term_squares[0].adjusted.is_near(16.0, 1e-12)
+  expect fit.error_squares.is_near(4.0, 1e-12)
+}
+
+test "rounding isn't mistaken for chance, nor a little chance for rounding" {
+  additive = Scope { highest_order: 1 }
+  expect fitted("a,y\np,0.1\np,0.1\np,0.1\nq,0.1\n").error_variance is none
+  expect fitted("a,b,y\np,u,0.1\np,v,0.3\nq,u,0.7\nq,v,0.9\n", additive).error_variance is none
+  expect fitted(
+    "a,b,y\np,u,1e9\np,v,1000000000.3\nq,u,1000000000.6\nq,v,1000000000.9\n",
+    additive,
+  ).error_variance is none
+  expect fitted("a,b,y\np,u,0.1\np,v,0.3\nq,u,0.7\nq,v,0.9000000001\n", additive).error_variance
+    is not none
+}
+
+test "agrees with plain projections" (shape: Shape, trials: List<Trial>, seed: u8, order: Count) {
+  found = samples.covered(shape, trials, seed)
+  chosen = Model(found, Scope { highest_order: order - Int(seed % 2) }) catch refusal {
+    expect refusal is :too_few_runs(_)
+    return
+  }
+
+  terms = chosen.terms.map(term => term.factors)
+  rank = plain.basis_of(plain.design(found, terms, found.runs)).size
+  fit = Fit(found, chosen) catch _ {
+    expect found.runs.size - rank > chosen.error_df
+    return
+  }
+
+  expect found.runs.size - rank == chosen.error_df
+  error = plain.unexplained(found, plain.design(found, terms, found.runs))
+  expect fit.error_squares.is_near(error, 1e-6)
+  var left = plain.unexplained(found, plain.design(found, [], found.runs))
+  expect fit.total_squares.is_near(left, 1e-6)
+  for index, squares in fit.term_squares {
+    after = plain.unexplained(found, plain.design(found, terms[..index + 1], found.runs))
+    expect squares.sequential.is_near(left - after, 1e-6)
+    left = after
+    others = plain.design(found, terms[..index] + terms[index + 1..], found.runs)
+    expect squares.adjusted.is_near(plain.unexplained(found, others) - error, 1e-6)
+  }
+
+  explained = math.sum_of(fit.term_squares, squares => squares.sequential)
+  expect (explained + fit.error_squares).is_near(fit.total_squares, 1e-6)
+}

@@ -1,0 +1,64 @@
+// A slow and obvious least squares, to compare the real one with. It projects whole columns by
+// Gram-Schmidt, and shares neither code nor its coding of the levels with the real one.
+import ./experiment { Experiment, Run }
+
+pub type Column = List<F64>
+
+pub fn dot(a: [F64], b: [F64]) -> F64 {
+  var total = 0.0
+  for i, x in a { total += x * b[i] }
+  total
+}
+
+// What's left of a column once its parts along these orthonormal ones are taken out.
+pub fn remainder(basis: [Column], column: [F64]) -> Column {
+  var left = copy column
+  for direction in basis {
+    along = dot(left, direction)
+    for i, x in direction { left[i] -= along * x }
+  }
+
+  left
+}
+
+pub fn basis_of(columns: [Column]) -> List<Column> {
+  var basis = List<Column>()
+  for column in columns {
+    left = remainder(basis, column)
+    length = dot(left, left).sqrt()
+    if length > 1e-7 { basis.push(left.map(x => x / length)) }
+  }
+
+  basis
+}
+
+pub fn unexplained(found: Experiment, columns: [Column]) -> F64 {
+  left = remainder(basis_of(columns), found.runs.map(run => run.response))
+  dot(left, left)
+}
+
+// A term's columns, with more of them than it needs: one for each combination of levels, which is
+// the product over the factors of "is at that level" less the average of that over the levels.
+pub fn columns_of(found: Experiment, factors: [Int], runs: [Run]) -> List<Column> {
+  var columns: List<Column> = [runs.map(_ => 1.0)]
+  for factor in factors {
+    count = found.factors[factor].levels.size
+    columns = columns.flat_map(
+      column => List.filled_by(
+        count,
+        level => List.filled_by(
+          runs.size,
+          i => column[i]
+            * ((if runs[i].levels[factor] == level { 1.0 } else { 0.0 }) - 1.0 / F64(count)),
+        ),
+      )
+    )
+  }
+
+  columns
+}
+
+// The columns of the mean and of these terms.
+pub fn design(found: Experiment, terms: [List<Int>], runs: [Run]) -> List<Column> {
+  columns_of(found, [], runs) + terms.flat_map(factors => columns_of(found, factors, runs))
+}
