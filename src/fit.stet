@@ -186,3 +186,6 @@ pub fn Fit.new(experiment: Experiment, model: Model) -> Fit {
     error_variance: if is_exact { none } else { error_squares / F64(model.error_df) },
   }
 }
+
+// A size for the variation, by which to choose how many digits to show.
+pub fn Fit.typical_variance(self) -> F64 { @error_variance else @total_squares / 100.0 }

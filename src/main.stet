@@ -2,7 +2,8 @@
 import cli
 import io
 import system
-import ./experiment { BadTable }
+import ./experiment { BadTable, Experiment }
+import ./fit { Fit }
 import ./model { Model }
 import ./report
 
@@ -32,6 +33,12 @@ Options is cli.Cli {
   dropped as "--drop A:B"
 }
 
+fn full_report(found: Experiment, scope: model.Scope) -> Text {
+  chosen = Model(found, scope)
+  fit = Fit(found, chosen)
+  [report.layout(found), report.variance(found, chosen, fit)].join("\n")
+}
+
 fn analyze(input: [u8], options: Options) -> Text {
   roles = experiment.Roles {
     response: options.response,
@@ -42,11 +49,8 @@ fn analyze(input: [u8], options: Options) -> Text {
 
   found = experiment.read(input, roles)
   dropped = options.dropped.map(name => model.parse_interaction(found, name))
-  chosen = Model(found, model.Scope { highest_order: options.order, dropped }) catch refusal {
-    fail BadTable { message: refusal.explain(found) }
-  }
-
-  "{report.layout(found)}\n{report.variance(found, chosen)}"
+  scope = model.Scope { highest_order: options.order, dropped }
+  full_report(found, scope) catch refusal { fail BadTable { message: refusal.explain(found) } }
 }
 
 fn report_error(exit_code: u8, message: Str) -> u8 {

@@ -1,6 +1,7 @@
 // These tests run the real main on a simulated machine.
 import tasks
 import server/scenarios { CommandResult, run_command, start_command }
+import ./samples
 
 const small =
   "plot,block,dose,yield\n1,I,5,4\n2,I,10,7\n3,II,5,5\n4,II,10,9\n5,III,5,7\n6,III,10,\n"
@@ -26,6 +27,41 @@ test "the report begins with the layout" with scenarios {
     expect run_command("small").stdout.starts_with(layout)
     expect run_command("", input: small) == run_command("small")
     expect run_command("-", input: small) == run_command("small")
+  })
+}
+
+test "prints the textbook's analysis of battery life" with scenarios {
+  expected = """
+    Analysis of variance
+    Source                DF   Seq SS   Share   Adj SS   Adj MS      F        p
+    material               2  10683.7   13.8%  10683.7   5341.9   7.91   0.0020
+    temperature            2  39118.7   50.4%  39118.7  19559.4  28.97  <0.0001
+    material:temperature   4   9613.8   12.4%   9613.8   2403.4   3.56   0.0186
+    Error                 27  18230.8   23.5%  18230.8    675.2
+    Total                 35  77647.0  100.0%
+    """
+  with_tool(() => {
+    expect run_command("", input: samples.batteries()).stdout.contains(expected)
+  })
+}
+
+test "with nothing left to chance, the variation is split but not tested" with scenarios {
+  expected = "Source DF Seq SS Share Adj SS Adj MS a 1 16.0000 61.5% 16.0000 16.0000 b"
+  with_tool(() => {
+    unreplicated = run_command("", input: "a,b,y\np,u,1\np,v,3\nq,u,4\nq,v,8\n").stdout
+    expect unreplicated.words().list().join(" ").contains(expected)
+    expect unreplicated.contains("no degrees of freedom are left")
+    expect run_command("", input: "a,y\np,2\np,2\nq,2\n").stdout.contains("fits every run exactly")
+  })
+}
+
+test "a confounded interaction is named" with scenarios {
+  with_tool(() => {
+    expect run_command("", input: samples.peas()) == refusal(
+      "N:P:K is confounded: these runs can't tell its effect from those of the blocks and other "
+        + "terms. To leave it out, use --drop N:P:K"
+    )
+    expect run_command("--drop N:P:K", input: samples.peas()).exit_code == 0
   })
 }
 

@@ -2,7 +2,10 @@
 import unicode
 import ./combinations
 import ./experiment { Experiment }
+import ./f_distribution
+import ./fit { Fit }
 import ./model { Model }
+import ./numbers { rounded }
 
 const most_listed = 12
 
@@ -10,6 +13,15 @@ const most_listed = 12
 fn listed(items: [Text]) -> Text {
   if items.size <= most_listed { return items.join(", ") }
   "{items[..3].join(", ")}, ..., {items[items.size - 3..].join(", ")}"
+}
+
+// Lines up a table whose first columns hold labels, and whose others hold numbers.
+fn aligned(rows: [List<Text>], label_count: Int) -> Text {
+  alignments = List.filled_by(rows[0].size, column => {
+    if column < label_count { unicode.Align.left } else { unicode.Align.right }
+  })
+
+  unicode.format_table(rows, alignments)
 }
 
 pub fn layout(experiment: Experiment) -> Text {
@@ -30,13 +42,59 @@ pub fn layout(experiment: Experiment) -> Text {
   unicode.format_table(rows, [])
 }
 
-pub fn variance(experiment: Experiment, model: Model) -> Text {
-  var rows: List<List<Text>> = [["Source", "DF"]]
-  for term in model.terms {
-    rows.push([combinations.name(experiment, term.factors), "{term.df}"])
+fn share_of_total(squares: F64, fit: Fit) -> Text {
+  if fit.total_squares == 0.0 { "" } else { "{rounded(100.0 * squares / fit.total_squares, 1)}%" }
+}
+
+fn why_untested(model: Model) -> Text {
+  if model.error_df == 0 {
+    "Nothing is tested, since no degrees of freedom are left to measure chance.\n"
+      + "To free some, pool the highest interactions into the error with --order or --drop.\n"
+  } else {
+    "Nothing is tested, since the model fits every run exactly, and leaves nothing to chance.\n"
+  }
+}
+
+pub fn variance(experiment: Experiment, model: Model, fit: Fit) -> Text {
+  places = numbers.places_for(fit.typical_variance(), 4)
+  var rows: List<List<Text>> = [["Source", "DF", "Seq SS", "Share", "Adj SS", "Adj MS"]]
+  if fit.error_variance is not none { rows[0].append(["F", "p"]) }
+  for index, term in model.terms {
+    squares = fit.term_squares[index]
+    mean_square = squares.adjusted / F64(term.df)
+    var row: List<Text> = [
+      combinations.name(experiment, term.factors),
+      "{term.df}",
+      rounded(squares.sequential, places),
+      share_of_total(squares.sequential, fit),
+      rounded(squares.adjusted, places),
+      rounded(mean_square, places),
+    ]
+    if fit.error_variance is some(error_variance) {
+      ratio = mean_square / error_variance
+      row.push(rounded(ratio, 2))
+      row.push(numbers.probability(f_distribution.tail(ratio, term.df, model.error_df)))
+    }
+
+    rows.push(row)
   }
 
-  rows.push(["Error", "{model.error_df}"])
-  rows.push(["Total", "{experiment.runs.size - 1}"])
-  "Analysis of variance\n" + unicode.format_table(rows, [:left, :right])
+  error = rounded(fit.error_squares, places)
+  rows.push([
+    "Error",
+    "{model.error_df}",
+    error,
+    share_of_total(fit.error_squares, fit),
+    error,
+    fit.error_variance.map(value => rounded(value, places)) else "",
+  ])
+  rows.push([
+    "Total",
+    "{experiment.runs.size - 1}",
+    rounded(fit.total_squares, places),
+    share_of_total(fit.total_squares, fit),
+  ])
+  var text = "Analysis of variance\n" + aligned(rows, label_count: 1)
+  if fit.error_variance is none { text.add("\n{why_untested(model)}") }
+  text
 }
