@@ -87,6 +87,10 @@ pub fn name(experiment: Experiment, factors: [Int]) -> Text {
   factors.map(factor => experiment.factors[factor].name).join(":")
 }
 
+pub fn level_names(experiment: Experiment, factors: [Int], levels: [Int]) -> List<Text> {
+  List.filled_by(factors.size, k => experiment.factors[factors[k]].levels[levels[k]])
+}
+
 // Such as "dose=5, variety=B".
 pub fn describe(experiment: Experiment, factors: [Int], levels: [Int]) -> Text {
   var parts = List<Text>()

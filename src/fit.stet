@@ -33,13 +33,22 @@ pub type Fit {
 
   // This is none if there's no chance variation to measure, since the model fits every run.
   pub readonly error_variance: F64?,
+
+  origin: F64,  // The coefficients measure the results from here.
+  coefficients: List<F64>,
+  design: Cholesky,
 }
 
-// Returns the term's part of a row, with columns that count from the term's first.
-fn term_entries(experiment: Experiment, term: Term, levels: [Int]) -> List<Entry> {
+// An adjusted mean. Its covariance with another is the error variance times the dot product of
+// their loadings.
+pub type Estimate { origin: F64, pub readonly above_origin: F64, loadings: List<F64> }
+
+// Returns the term's part of a row, with columns that count from the term's first. Averaged over
+// any one of its factors, that part is all zeros.
+fn term_entries(experiment: Experiment, term: Term, levels: [Int?]) -> List<Entry> {
   var entries: List<Entry> = [Entry { column: 0, value: 1.0 }]
   for factor in term.factors {
-    level = levels[factor]
+    level = levels[factor] else return []
     last = experiment.factors[factor].levels.size - 1
     var crossed = List<Entry>()
     for entry in entries {
@@ -58,8 +67,8 @@ fn term_entries(experiment: Experiment, term: Term, levels: [Int]) -> List<Entry
   entries
 }
 
-// The entries come in the order of their columns.
-fn design_row(experiment: Experiment, model: Model, levels: [Int]) -> List<Entry> {
+// The row is averaged over each factor whose level is none. Its entries are in order of column.
+fn design_row(experiment: Experiment, model: Model, levels: [Int?]) -> List<Entry> {
   var row: List<Entry> = [Entry { column: 0, value: 1.0 }], first_column = 1
   for term in model.terms {
     for entry in term_entries(experiment, term, levels) {
@@ -91,7 +100,7 @@ fn cells_of(experiment: Experiment, model: Model, origin: F64) -> List<Cell> {
   }
 
   results.entry_list().sorted_by(cell => cell.key).map(cell => Cell {
-    row: design_row(experiment, model, cell.key),
+    row: design_row(experiment, model, cell.key.map(level => some(level))),
     count: F64(cell.value.size),
     mean: mean_of(cell.value),
     squares_within: squares_about_mean(cell.value),
@@ -184,8 +193,43 @@ pub fn Fit.new(experiment: Experiment, model: Model) -> Fit {
     error_squares: if is_exact { 0.0 } else { error_squares },
     total_squares: squares_about_mean(results.map(value => value - lowest)),
     error_variance: if is_exact { none } else { error_squares / F64(model.error_df) },
+    origin: lowest,
+    coefficients,
+    design,
   }
 }
 
 // A size for the variation, by which to choose how many digits to show.
 pub fn Fit.typical_variance(self) -> F64 { @error_variance else @total_squares / 100.0 }
+
+// The fitted value at these levels, averaged over the blocks and over every other factor's levels.
+pub fn Fit.estimate(
+  self,
+  experiment: Experiment,
+  model: Model,
+  factors: [Int],
+  levels: [Int],
+) -> Estimate {
+  point =
+    List.filled_by(experiment.factors.size, factor => factors.find(factor).map(k => levels[k]))
+  row = design_row(experiment, model, point)
+  var dense = List.filled(@coefficients.size, 0.0)
+  for entry in row { dense[entry.column] = entry.value }
+  Estimate {
+    origin: @origin,
+    above_origin: apply(row, @coefficients),
+    loadings: @design.whiten(dense),
+  }
+}
+
+pub fn Estimate.value(self) -> F64 { @origin + @above_origin }
+
+pub fn Estimate.standard_error(self, error_variance: F64) -> F64 {
+  (error_variance * math.dot(@loadings, @loadings)).sqrt()
+}
+
+pub fn Estimate.error_of_difference(self, other: Estimate, error_variance: F64) -> F64 {
+  (
+    error_variance * math.sum_of_pairs(@loadings, other.loadings, (a, b) => (a - b) * (a - b))
+  ).sqrt()
+}

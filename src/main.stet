@@ -4,6 +4,7 @@ import io
 import system
 import ./experiment { BadTable, Experiment }
 import ./fit { Fit }
+import ./means { Means }
 import ./model { Model }
 import ./report
 
@@ -20,6 +21,7 @@ data Options {
   ignored: List<Text>,  // a column to leave out
   order: Order?,        // pool interactions of more than N factors into the error
   dropped: List<Text>,  // pool this interaction, and those that contain it, into the error
+  tables: List<Text>,   // print the means of just this factor or combination of factors
 }
 
 Options is cli.Cli {
@@ -31,12 +33,19 @@ Options is cli.Cli {
 
   order as "--order N"
   dropped as "--drop A:B"
+  tables as "-m --means A:B"
 }
 
-fn full_report(found: Experiment, scope: model.Scope) -> Text {
+fn full_report(found: Experiment, scope: model.Scope, asked: [List<Int>]) -> Text {
   chosen = Model(found, scope)
   fit = Fit(found, chosen)
-  [report.layout(found), report.variance(found, chosen, fit)].join("\n")
+  var sections: List<Text> = [report.layout(found), report.variance(found, chosen, fit)]
+  tables = if asked.is_empty() { means.usual_tables(found, chosen) } else { copy asked }
+  for factors in tables {
+    sections.push(report.adjusted_means(found, fit, Means(found, chosen, fit, factors)))
+  }
+
+  sections.join("\n")
 }
 
 fn analyze(input: [u8], options: Options) -> Text {
@@ -50,7 +59,10 @@ fn analyze(input: [u8], options: Options) -> Text {
   found = experiment.read(input, roles)
   dropped = options.dropped.map(name => model.parse_interaction(found, name))
   scope = model.Scope { highest_order: options.order, dropped }
-  full_report(found, scope) catch refusal { fail BadTable { message: refusal.explain(found) } }
+  asked = options.tables.map(name => model.parse_factors(found, name))
+  full_report(found, scope, asked) catch refusal {
+    fail BadTable { message: refusal.explain(found) }
+  }
 }
 
 fn report_error(exit_code: u8, message: Str) -> u8 {

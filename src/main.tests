@@ -45,6 +45,22 @@ test "prints the textbook's analysis of battery life" with scenarios {
   })
 }
 
+test "prints the means that are asked for, or else the usual ones" with scenarios {
+  expected = """
+    Adjusted means for material
+    material  Runs    Mean    SE
+    3           12  125.08  7.50
+    2           12  108.33  7.50
+    1           12   83.17  7.50
+    """
+  with_tool(() => {
+    usual = run_command("", input: samples.batteries()).stdout
+    expect usual.contains(expected) and usual.count("Adjusted means") == 3
+    asked = run_command("--means material", input: samples.batteries()).stdout
+    expect asked.contains(expected) and asked.count("Adjusted means") == 1
+  })
+}
+
 test "with nothing left to chance, the variation is split but not tested" with scenarios {
   expected = "Source DF Seq SS Share Adj SS Adj MS a 1 16.0000 61.5% 16.0000 16.0000 b"
   with_tool(() => {
@@ -100,6 +116,7 @@ test "a damaged table is analyzed or refused, with no panic or hang" (position: 
     ignored: [],
     order: none,
     dropped: [],
+    tables: [],
   }
 
   _ = tasks.isolated(

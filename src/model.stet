@@ -14,6 +14,7 @@ pub type Refusal =
   | empty_combination(factors: List<Int>, levels: List<Int>)
   | too_few_runs(needed_df: Int)
   | confounded(factors: List<Int>)
+  | untried_treatment(factors: List<Int>, levels: List<Int>)
 
 fn Scope.allows(self, factors: [Int]) -> Bool {
   if @highest_order is some(order) and factors.size > order { return false }
@@ -117,6 +118,10 @@ pub fn Refusal.explain(self, experiment: Experiment) -> Text {
       option = if factors.size == 1 { "--ignore" } else { "--drop" }
       "{name} is confounded: these runs can't tell its effect from those of the blocks and other "
         + "terms. To leave it out, use {option} {name}"
+    }
+    :untried_treatment(factors, levels) => {
+      "the means of {combinations.name(experiment, factors)} have an empty combination: there's no "
+        + "result for {combinations.describe(experiment, factors, levels)}"
     }
   }
 }

@@ -62,3 +62,40 @@ pub fn columns_of(found: Experiment, factors: [Int], runs: [Run]) -> List<Column
 pub fn design(found: Experiment, terms: [List<Int>], runs: [Run]) -> List<Column> {
   columns_of(found, [], runs) + terms.flat_map(factors => columns_of(found, factors, runs))
 }
+
+// An adjusted mean is a weighted sum of the results. This finds each run's weight, by asking what
+// the model predicts, on average over every possible run at these levels, if that run's result is
+// 1 and the others' are 0.
+pub fn weights_of_mean(
+  found: Experiment,
+  terms: [List<Int>],
+  factors: [Int],
+  levels: [Int],
+) -> Column {
+  var grid: List<List<Int>> = [[]]
+  for position, factor in found.factors {
+    grid = grid.flat_map(start => List.filled_by(factor.levels.size, level => start + [level]))
+    if factors.find(position) is some(k) { grid.retain(point => point[position] == levels[k]) }
+  }
+
+  // Each column carries its average over the grid as one more entry, which Gram-Schmidt changes
+  // along with the rest, but doesn't measure.
+  averages = design(found, terms, grid.map(point => Run { levels: point, response: 0.0 }))
+    .map(column => column.sum() / F64(grid.size))
+  count = found.runs.size
+  var basis = List<Column>(), weights = List.filled(count, 0.0)
+  for index, column in design(found, terms, found.runs) {
+    var left = column + [averages[index]]
+    for direction in basis {
+      along = dot(left[..count], direction)
+      for i, x in direction { left[i] -= along * x }
+    }
+
+    length = dot(left[..count], left).sqrt()
+    if length < 1e-7 { continue }
+    basis.push(left.map(x => x / length))
+    for i in 0..count { weights[i] += left[i] * left[count] / (length * length) }
+  }
+
+  weights
+}

@@ -1,9 +1,11 @@
 // Turns the results into text.
+import printf
 import unicode
 import ./combinations
 import ./experiment { Experiment }
 import ./f_distribution
 import ./fit { Fit }
+import ./means { Means }
 import ./model { Model }
 import ./numbers { rounded }
 
@@ -97,4 +99,31 @@ pub fn variance(experiment: Experiment, model: Model, fit: Fit) -> Text {
   var text = "Analysis of variance\n" + aligned(rows, label_count: 1)
   if fit.error_variance is none { text.add("\n{why_untested(model)}") }
   text
+}
+
+// Shows three digits of the smallest standard error, as more would be noise.
+fn places_of_means(means: Means, fit: Fit) -> Int {
+  error_variance =
+    fit.error_variance else return numbers.places_for(fit.typical_variance().sqrt(), 3)
+  errors = means.treatments.map(treatment => treatment.estimate.standard_error(error_variance))
+  numbers.places_for(errors.min() else panic("a factor has levels"), 3)
+}
+
+pub fn adjusted_means(experiment: Experiment, fit: Fit, means: Means) -> Text {
+  places = places_of_means(means, fit)
+  var header = means.factors.map(factor => experiment.factors[factor].name) + ["Runs", "Mean"]
+  if fit.error_variance is not none { header.push("SE") }
+  var rows: List<List<Text>> = [header]
+  for treatment in means.treatments {
+    var row = combinations.level_names(experiment, means.factors, treatment.levels)
+    row.append(["{treatment.run_count}", rounded(treatment.estimate.value(), places)])
+    if fit.error_variance is some(error_variance) {
+      row.push(rounded(treatment.estimate.standard_error(error_variance), places))
+    }
+
+    rows.push(row)
+  }
+
+  name = printf.replace_control_chars(combinations.name(experiment, means.factors))
+  "Adjusted means for {name}\n" + aligned(rows, label_count: means.factors.size)
 }

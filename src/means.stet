@@ -1,0 +1,55 @@
+// Adjusted (least squares) means, for each combination of the levels of some factors.
+import ./combinations
+import ./experiment { Experiment }
+import ./fit { Estimate, Fit }
+import ./model { Model, Refusal }
+
+// Means that agree to this fraction of the results' spread are tied, whatever their rounding.
+const tie_precision = 1e-10
+
+pub data Treatment { levels: List<Int>, run_count: Int, estimate: Estimate }
+
+// The treatments are in order from the highest mean to the lowest, and tied ones by their levels.
+pub data Means { factors: List<Int>, treatments: List<Treatment> }
+
+// The tables to print if the user names none: each factor, and then all of them together. If that
+// has an empty combination, the model's highest interactions stand in for it.
+pub fn usual_tables(experiment: Experiment, model: Model) -> List<List<Int>> {
+  terms = model.terms
+    .map(term => term.factors)
+    .filter(factors => not experiment.factors[factors[0]].is_block)
+  singles = terms.filter(factors => factors.size == 1)
+  if singles.size == 1 { return singles }
+
+  together = singles.flat_map(factors => factors)
+  if combinations.find_empty(experiment, together) is none { return singles + [together] }
+  singles + terms.filter(factors => factors.size > 1 and not is_inside_another(factors, terms))
+}
+
+fn is_inside_another(factors: [Int], terms: [List<Int>]) -> Bool {
+  terms.any(other => other.size > factors.size and factors.all(factor => other.has(factor)))
+}
+
+pub fn Means.new(experiment: Experiment, model: Model, fit: Fit, factors: [Int]) -> Means {
+  claim if succeeds { combinations.is_complete(experiment, factors) }
+  claim if fails :untried_treatment(named, levels) {
+    combinations.is_empty_combination(experiment, named, levels)
+  }
+
+  if combinations.find_empty(experiment, factors) is some(levels) {
+    fail Refusal.untried_treatment(factors, levels)
+  }
+
+  var run_counts = Map<List<Int>, Int>()
+  for run in experiment.runs { run_counts.increment(combinations.of_run(run, factors)) }
+  var treatments = List<Treatment>()
+  for levels, run_count in run_counts {
+    estimate = fit.estimate(experiment, model, factors, levels)
+    treatments.push(Treatment { levels, run_count, estimate })
+  }
+
+  grain = if fit.total_squares == 0.0 { 1.0 } else { tie_precision * fit.total_squares.sqrt() }
+  treatments.sort_by(treatment => treatment.levels)
+  treatments.sort_by(treatment => 0.0 - (treatment.estimate.above_origin / grain).round())
+  Means { factors, treatments }
+}
