@@ -1,0 +1,230 @@
+// Condenses comparisons between pairs into letters. Each letter stands for a group of treatments
+// that are all alike, and every pair that's alike is in some group.
+
+const alphabet = "abcdefghijklmnopqrstuvwxyzABCDEFGHIJKLMNOPQRSTUVWXYZ"
+
+// Says of each treatment whether it's a member.
+type Group = List<Bool>
+
+spec fn is_square<T: Exact>(rows: [List<T>], size: Int) -> Bool {
+  rows.size == size and every row in rows { row.size == size }
+}
+
+pub spec fn is_likeness(alike: [List<Bool>]) -> Bool {
+  is_square(alike, alike.size) and every a in 0..alike.size {
+    alike[a][a] and every b in 0..alike.size { alike[a][b] == alike[b][a] }
+  }
+}
+
+pub spec fn share_a_letter(first: [Int], second: [Int]) -> Bool {
+  any letter in first { second.has(letter) }
+}
+
+spec fn holds_both(group: [Bool], a: Int, b: Int) -> Bool {
+  0 <= a < group.size and 0 <= b < group.size and group[a] and group[b]
+}
+
+spec fn is_all_alike(alike: [List<Bool>], group: [Bool]) -> Bool {
+  group.size == alike.size and every a in 0..alike.size {
+    every b in 0..alike.size {
+      if group[a] and group[b] { alike[a][b] }
+    }
+  }
+}
+
+// `shared[a][b]` is how many of the groups hold both a and b.
+spec fn is_tally(shared: [List<Int>], groups: [Group], size: Int) -> Bool {
+  is_square(shared, size) and every a in 0..size {
+    every b in 0..size {
+      shared[a][b] == groups.count(group => holds_both(group, a, b))
+    }
+  }
+}
+
+spec fn covers(alike: [List<Bool>], shared: [List<Int>]) -> Bool {
+  every a in 0..alike.size {
+    every b in 0..alike.size {
+      if alike[a][b] { shared[a][b] > 0 }
+    }
+  }
+}
+
+// Starts from all that are like both of the pair, and lets each member in turn put out the later
+// ones that differ from it.
+fn group_around(alike: [List<Bool>], first: Int, second: Int) -> Group {
+  proved require is_likeness(alike), 0 <= first < alike.size, 0 <= second < alike.size
+  proved require alike[first][second]
+  claim is_all_alike(alike, result) and result[first] and result[second]
+
+  var group = List.filled_by(alike.size, other => alike[first][other] and alike[second][other])
+  for member in 0..alike.size {
+    invariant group.size == alike.size and group[first] and group[second]
+    invariant every a in 0..alike.size {
+      if group[a] { alike[first][a] and alike[second][a] }
+    }
+
+    invariant every a in 0..member {
+      every b in 0..alike.size {
+        if group[a] and group[b] { alike[a][b] }
+      }
+    }
+
+    if group[member] {
+      row = alike[member]
+      group = List.filled_by(alike.size, other => group[other] & row[other])
+    }
+  }
+
+  group
+}
+
+fn tally(edit shared: List<List<Int>>, group: [Bool], change: Int) {
+  proved require is_square(shared, group.size)
+  claim is_square(shared, group.size)
+  claim every a in 0..group.size {
+    every b in 0..group.size {
+      shared[a][b] == (old shared)[a][b] + if holds_both(group, a, b) { change } else { 0 }
+    }
+  }
+
+  for member in 0..group.size {
+    invariant is_square(shared, group.size)
+    invariant every a in 0..group.size {
+      every b in 0..group.size {
+        shared[a][b]
+          == (old shared)[a][b] + if a < member and holds_both(group, a, b) { change } else { 0 }
+      }
+    }
+
+    if group[member] {
+      row = shared[member]
+      shared[member] = List.filled_by(group.size, b => row[b] + if group[b] { change } else { 0 })
+    }
+  }
+}
+
+// Adds a group for each pair that's alike and has none yet. The furthest pairs go first, as their
+// groups take in most of the nearer ones.
+fn covering_groups(alike: [List<Bool>]) -> (List<Group>, List<List<Int>>) {
+  proved require is_likeness(alike)
+  claim every group in result.0 { is_all_alike(alike, group) }
+  claim is_tally(result.1, result.0, alike.size) and covers(alike, result.1)
+
+  size = alike.size
+  var groups = List<Group>(), shared = List.filled(size, List.filled(size, 0))
+  for first in 0..size {
+    invariant every group in groups { is_all_alike(alike, group) }
+    invariant is_tally(shared, groups, size)
+    invariant every a in 0..first {
+      every b in 0..size {
+        if alike[a][b] { shared[a][b] > 0 }
+      }
+    }
+
+    for second in reverse 0..size {
+      invariant every group in groups { is_all_alike(alike, group) }
+      invariant is_tally(shared, groups, size)
+      invariant every a in 0..first {
+        every b in 0..size {
+          if alike[a][b] { shared[a][b] > 0 }
+        }
+      }
+
+      invariant every b in second..size {
+        if alike[first][b] { shared[first][b] > 0 }
+      }
+
+      if alike[first][second] and shared[first][second] == 0 {
+        group = group_around(alike, first, second)
+        tally(edit shared, group, 1)
+        groups.push(group)
+      }
+    }
+  }
+
+  (groups, shared)
+}
+
+// Whether each of the group's pairs is in another group too.
+fn is_spare(group: [Bool], shared: [List<Int>]) -> Bool {
+  proved require is_square(shared, group.size)
+  claim if result {
+    every a in 0..group.size {
+      every b in 0..group.size {
+        if holds_both(group, a, b) { shared[a][b] > 1 }
+      }
+    }
+  }
+
+  for a in 0..group.size {
+    if not group[a] { continue }
+    for b in 0..group.size {
+      if group[b] and shared[a][b] <= 1 { return false }
+    }
+  }
+
+  true
+}
+
+fn needed_groups(alike: [List<Bool>]) -> List<Group> {
+  proved require is_likeness(alike)
+  claim every group in result { is_all_alike(alike, group) }
+  claim every a in 0..alike.size {
+    every b in 0..alike.size {
+      if alike[a][b] {
+        any group in result { holds_both(group, a, b) }
+      }
+    }
+  }
+
+  var (groups, shared) = covering_groups(alike)
+  for index in reverse 0..groups.size {
+    invariant index <= groups.size
+    invariant every group in groups { is_all_alike(alike, group) }
+    invariant is_tally(shared, groups, alike.size) and covers(alike, shared)
+
+    if is_spare(groups[index], shared) { tally(edit shared, groups.remove(index), -1) }
+  }
+
+  groups
+}
+
+// Returns each treatment's letters, as numbers from 0. The first letters go to the first
+// treatments.
+pub fn assign(alike: [List<Bool>]) -> List<List<Int>> {
+  proved require is_likeness(alike)
+  claim result.size == alike.size
+  claim every a in 0..alike.size {
+    every b in 0..alike.size { share_a_letter(result[a], result[b]) == alike[a][b] }
+  }
+
+  var groups = needed_groups(alike)
+  groups.sort_with((left, right) => left > right)
+  List.filled_by(alike.size, treatment => letters_of(groups, treatment))
+}
+
+fn letters_of(groups: [Group], treatment: Int) -> List<Int> {
+  claim every letter in result { 0 <= letter < groups.size and groups[letter][treatment] }
+  claim every letter in 0..groups.size {
+    if groups[letter][treatment] { result.has(letter) }
+  }
+
+  var letters = List<Int>()
+  for letter, group in groups {
+    if group[treatment] { letters.push(letter) }
+  }
+
+  letters
+}
+
+// After a to z and A to Z come a1, b1 and so on.
+fn symbol(letter: Int) -> Text {
+  (round, position) = (letter / alphabet.size, letter % alphabet.size)
+  "{alphabet[position..position + 1]}{if round == 0 { "" } else { "{round}" }}"
+}
+
+// Writes each treatment's code. If any letter needs a number, spaces keep the letters apart.
+pub fn codes(letters: [List<Int>]) -> List<Text> {
+  is_short = letters.all(own => own.all(letter => letter < alphabet.size))
+  letters.map(own => own.map(letter => symbol(letter)).join(if is_short { "" } else { " " }))
+}
