@@ -7,6 +7,7 @@ import ./fit { Fit }
 import ./means { Means }
 import ./model { Model }
 import ./report
+import ./tukey { Alpha, Tukey }
 
 type Order = Int where it >= 1
 
@@ -22,6 +23,8 @@ data Options {
   order: Order?,        // pool interactions of more than N factors into the error
   dropped: List<Text>,  // pool this interaction, and those that contain it, into the error
   tables: List<Text>,   // print the means of just this factor or combination of factors
+  alpha: Alpha = 0.05,  // the significance level for each table of means
+  pairs: Bool,          // also print each comparison
 }
 
 Options is cli.Cli {
@@ -34,17 +37,31 @@ Options is cli.Cli {
   order as "--order N"
   dropped as "--drop A:B"
   tables as "-m --means A:B"
+  alpha as "-a --alpha P"
+  pairs as "-p --pairs"
 }
 
-fn full_report(found: Experiment, scope: model.Scope, asked: [List<Int>]) -> Text {
-  chosen = Model(found, scope)
+fn full_report(found: Experiment, options: Options) -> Text {
+  dropped = options.dropped.map(name => model.parse_interaction(found, name))
+  asked = options.tables.map(name => model.parse_factors(found, name))
+  chosen = Model(found, model.Scope { highest_order: options.order, dropped })
   fit = Fit(found, chosen)
+
   var sections: List<Text> = [report.layout(found), report.variance(found, chosen, fit)]
-  tables = if asked.is_empty() { means.usual_tables(found, chosen) } else { copy asked }
+  tables = if asked.is_empty() { means.usual_tables(found, chosen) } else { asked }
   for factors in tables {
-    sections.push(report.adjusted_means(found, fit, Means(found, chosen, fit, factors)))
+    adjusted = Means(found, chosen, fit, factors)
+    tested = fit.error_variance.map(error_variance => {
+      Tukey(adjusted.treatments, error_variance, chosen.error_df, options.alpha)
+    })
+
+    sections.push(report.adjusted_means(found, fit, adjusted, tested))
+    if options.pairs and tested is some(comparisons) {
+      sections.push(report.pairs(found, fit, adjusted, comparisons))
+    }
   }
 
+  if fit.error_variance is not none { sections.push(report.legend(options.alpha)) }
   sections.join("\n")
 }
 
@@ -57,10 +74,7 @@ fn analyze(input: [u8], options: Options) -> Text {
   }
 
   found = experiment.read(input, roles)
-  dropped = options.dropped.map(name => model.parse_interaction(found, name))
-  scope = model.Scope { highest_order: options.order, dropped }
-  asked = options.tables.map(name => model.parse_factors(found, name))
-  full_report(found, scope, asked) catch refusal {
+  full_report(found, options) catch model.Refusal(refusal) {
     fail BadTable { message: refusal.explain(found) }
   }
 }

@@ -48,16 +48,31 @@ test "prints the textbook's analysis of battery life" with scenarios {
 test "prints the means that are asked for, or else the usual ones" with scenarios {
   expected = """
     Adjusted means for material
-    material  Runs    Mean    SE
-    3           12  125.08  7.50
-    2           12  108.33  7.50
-    1           12   83.17  7.50
+    material  Runs    Mean    SE  Letters
+    3           12  125.08  7.50  a
+    2           12  108.33  7.50  ab
+    1           12   83.17  7.50  b
     """
   with_tool(() => {
     usual = run_command("", input: samples.batteries()).stdout
     expect usual.contains(expected) and usual.count("Adjusted means") == 3
     asked = run_command("--means material", input: samples.batteries()).stdout
     expect asked.contains(expected) and asked.count("Adjusted means") == 1
+  })
+}
+
+test "prints each comparison on request" with scenarios {
+  expected = """
+    Tukey comparisons for material
+    Higher  Lower  Difference     SE  Margin       p  Differ
+    3       2           16.75  10.61   26.30  0.2718  no
+    3       1           41.92  10.61   26.30  0.0014  yes
+    2       1           25.17  10.61   26.30  0.0628  no
+    """
+  with_tool(() => {
+    expect run_command("--pairs", input: samples.batteries()).stdout.contains(expected)
+    lenient = run_command("--alpha 0.1 --means material", input: samples.batteries()).stdout
+    expect lenient.contains("108.33  7.50  a\n") and lenient.ends_with("(Tukey, alpha 0.1).\n")
   })
 }
 
@@ -100,6 +115,7 @@ test "each kind of mistake has its exit code" with scenarios {
     expect run_command("x")
       == CommandResult { exit_code: 2, stderr: "anova: \"x\": no such file or folder\n" }
     expect run_command("--wrong").exit_code == 2
+    expect run_command("small --alpha {each("0", "1", "-0.05", "nan")}").exit_code == 2
     expect run_command("--help").stdout.contains("usage")
   })
 }
@@ -117,6 +133,7 @@ test "a damaged table is analyzed or refused, with no panic or hang" (position: 
     order: none,
     dropped: [],
     tables: [],
+    pairs: true,
   }
 
   _ = tasks.isolated(

@@ -5,9 +5,11 @@ import ./combinations
 import ./experiment { Experiment }
 import ./f_distribution
 import ./fit { Fit }
+import ./letters
 import ./means { Means }
 import ./model { Model }
 import ./numbers { rounded }
+import ./tukey { Tukey }
 
 const most_listed = 12
 
@@ -17,9 +19,10 @@ fn listed(items: [Text]) -> Text {
   "{items[..3].join(", ")}, ..., {items[items.size - 3..].join(", ")}"
 }
 
-// Lines up a table whose first columns hold labels, and whose others hold numbers.
-fn aligned(rows: [List<Text>], label_count: Int) -> Text {
-  alignments = List.filled_by(rows[0].size, column => {
+// Lines up a table whose first columns hold labels, and whose others hold numbers. A cell past
+// `number_count` of those is a label again.
+fn aligned(rows: [List<Text>], label_count: Int, number_count: Int) -> Text {
+  alignments = List.filled_by(label_count + number_count, column => {
     if column < label_count { unicode.Align.left } else { unicode.Align.right }
   })
 
@@ -96,7 +99,7 @@ pub fn variance(experiment: Experiment, model: Model, fit: Fit) -> Text {
     rounded(fit.total_squares, places),
     share_of_total(fit.total_squares, fit),
   ])
-  var text = "Analysis of variance\n" + aligned(rows, label_count: 1)
+  var text = "Analysis of variance\n" + aligned(rows, label_count: 1, number_count: 7)
   if fit.error_variance is none { text.add("\n{why_untested(model)}") }
   text
 }
@@ -109,21 +112,59 @@ fn places_of_means(means: Means, fit: Fit) -> Int {
   numbers.places_for(errors.min() else panic("a factor has levels"), 3)
 }
 
-pub fn adjusted_means(experiment: Experiment, fit: Fit, means: Means) -> Text {
+fn title(experiment: Experiment, means: Means) -> Text {
+  printf.replace_control_chars(combinations.name(experiment, means.factors))
+}
+
+pub fn adjusted_means(experiment: Experiment, fit: Fit, means: Means, tukey: Tukey?) -> Text {
   places = places_of_means(means, fit)
   var header = means.factors.map(factor => experiment.factors[factor].name) + ["Runs", "Mean"]
   if fit.error_variance is not none { header.push("SE") }
+  if tukey is not none { header.push("Letters") }
+  codes = tukey.map(tested => letters.codes(tested.letters))
   var rows: List<List<Text>> = [header]
-  for treatment in means.treatments {
+  for index, treatment in means.treatments {
     var row = combinations.level_names(experiment, means.factors, treatment.levels)
     row.append(["{treatment.run_count}", rounded(treatment.estimate.value(), places)])
     if fit.error_variance is some(error_variance) {
       row.push(rounded(treatment.estimate.standard_error(error_variance), places))
     }
 
+    if codes is some(written) { row.push(written[index]) }
     rows.push(row)
   }
 
-  name = printf.replace_control_chars(combinations.name(experiment, means.factors))
-  "Adjusted means for {name}\n" + aligned(rows, label_count: means.factors.size)
+  "Adjusted means for {title(experiment, means)}\n"
+    + aligned(rows, label_count: means.factors.size, number_count: 3)
+}
+
+pub fn pairs(experiment: Experiment, fit: Fit, means: Means, tukey: Tukey) -> Text {
+  places = places_of_means(means, fit)
+  names = means.treatments.map(treatment => {
+    combinations.level_names(experiment, means.factors, treatment.levels).join(":")
+  })
+
+  var range = copy tukey.range
+  var rows: List<List<Text>> = [["Higher", "Lower", "Difference", "SE", "Margin", "p", "Differ"]]
+  for earlier in 0..names.size {
+    for later in earlier + 1..names.size {
+      comparison = tukey.comparisons[later][earlier]
+      rows.push([
+        names[earlier],
+        names[later],
+        rounded(comparison.difference, places),
+        rounded(comparison.standard_error, places),
+        rounded(comparison.margin, places),
+        numbers.probability(comparison.p_value(edit range)),
+        if comparison.is_significant() { "yes" } else { "no" },
+      ])
+    }
+  }
+
+  "Tukey comparisons for {title(experiment, means)}\n"
+    + aligned(rows, label_count: 2, number_count: 4)
+}
+
+pub fn legend(alpha: F64) -> Text {
+  "Means in a table that share a letter don't differ significantly (Tukey, alpha {alpha}).\n"
 }

@@ -1,0 +1,71 @@
+// Tukey-Kramer comparisons of every pair in one table of means.
+import ./letters { share_a_letter }
+import ./means { Treatment }
+import ./studentized_range { StudentizedRange }
+
+// Below this, the tail of the studentized range hasn't been checked.
+pub type Alpha = F64 where 1e-9 <= it < 1.0, "has to be at least 1e-9, and less than 1"
+
+// `margin` is half the width of the difference's simultaneous confidence interval.
+pub data Comparison { difference: F64, standard_error: F64, margin: F64 }
+
+pub fn Comparison.is_significant(self) -> Bool { @difference.abs() > @margin }
+
+pub fn Comparison.p_value(self, edit range: StudentizedRange) -> F64 {
+  range.tail(F64(2).sqrt() * @difference.abs() / @standard_error)
+}
+
+pub type Tukey {
+  pub readonly range: StudentizedRange,
+
+  // `comparisons[later][earlier]` is the earlier treatment's mean less the later one's.
+  pub readonly comparisons: List<List<Comparison>>,
+  pub readonly letters: List<List<Int>>,
+}
+  claim @letters.size == @comparisons.size
+  claim every later, row in @comparisons { row.size == later }
+
+  // Two treatments share a letter exactly when their comparison finds no significant difference.
+  claim every later in 0..@letters.size {
+    every earlier in 0..later {
+      share_a_letter(@letters[earlier], @letters[later])
+        == not @comparisons[later][earlier].is_significant()
+    }
+  }
+
+  // No treatment is left without a letter, even if it differs from all the others.
+  claim every own in @letters { own.size > 0 }
+
+fn compare(first: Treatment, second: Treatment, error_variance: F64, critical: F64) -> Comparison {
+  standard_error = first.estimate.error_of_difference(second.estimate, error_variance)
+  Comparison {
+    difference: first.estimate.above_origin - second.estimate.above_origin,
+    standard_error,
+    margin: critical * standard_error / F64(2).sqrt(),
+  }
+}
+
+fn are_alike(comparisons: [List<Comparison>], a: Int, b: Int) -> Bool {
+  a == b or not comparisons[max(a, b)][min(a, b)].is_significant()
+}
+
+pub fn Tukey.new(
+  treatments: [Treatment],
+  error_variance: F64,
+  error_df: Int,
+  alpha: Alpha,
+) -> Tukey {
+  claim result.letters.size == treatments.size
+
+  count = treatments.size
+  var range = StudentizedRange(count, error_df)
+  critical = range.critical_value(alpha)
+  comparisons = List.filled_by(count, later => {
+    treatments[..later].map(
+      earlier => compare(earlier, treatments[later], error_variance, critical)
+    )
+  })
+
+  alike = List.filled_by(count, a => List.filled_by(count, b => are_alike(comparisons, a, b)))
+  Tukey { range, comparisons, letters: letters.assign(alike) }
+}

@@ -1,0 +1,45 @@
+import ./experiment
+import ./fit { Fit }
+import ./model { Model }
+
+// Compares the levels of a table's only factor.
+fn compared(groups: [List<F64>], alpha: Alpha = 0.05) -> Tukey {
+  var text = "group,y\n"
+  for group, results in groups {
+    for value in results { text.add("{group},{value}\n") }
+  }
+
+  found = experiment.read(text)
+  chosen = Model(found)
+  fit = Fit(found, chosen)
+  error_variance = fit.error_variance else panic("the results vary")
+  Tukey(means.Means(found, chosen, fit, [0]).treatments, error_variance, chosen.error_df, alpha)
+}
+
+const plant_growth: List<List<F64>> = [
+  [4.17, 5.58, 5.18, 6.11, 4.50, 4.61, 5.17, 4.53, 5.33, 5.14],
+  [4.81, 4.17, 4.41, 3.59, 5.87, 3.83, 6.03, 4.89, 4.32, 4.69],
+  [6.31, 5.12, 5.54, 5.50, 5.37, 5.29, 4.92, 6.15, 5.80, 5.26],
+]
+
+test "agrees with R's TukeyHSD on its PlantGrowth data" {
+  tukey = compared(plant_growth)
+  var range = copy tukey.range
+  (later, earlier, difference, p) =
+    each((1, 0, 0.494, 0.1979960), (2, 0, 0.865, 0.0120064), (2, 1, 0.371, 0.3908711))
+  comparison = tukey.comparisons[later][earlier]
+  expect comparison.difference.is_near(difference, 1e-12)
+  expect comparison.margin.is_near(0.6912161, 1e-7)
+  expect comparison.p_value(edit range).is_near(p, 1e-7)
+}
+
+test "a difference is significant once alpha passes its p-value" {
+  expect letters.codes(compared(plant_growth, 0.0120).letters) == ["a", "a", "a"]
+  expect letters.codes(compared(plant_growth, 0.0121).letters) == ["a", "ab", "b"]
+  expect letters.codes(compared(plant_growth, 0.198).letters) == ["a", "b", "b"]
+}
+
+test "a treatment with one run left can be like two that differ" {
+  tukey = compared([[11.0], [9.0, 11.0, 9.0, 11.0, 9.0, 11.0], [7.0, 9.0, 7.0, 9.0, 7.0, 9.0]])
+  expect letters.codes(tukey.letters) == ["ab", "a", "b"]
+}
