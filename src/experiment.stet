@@ -27,6 +27,7 @@ pub table Unused | reason: Str {
   ignored        | "as asked"
   constant       | "it has one value"
   label          | "no value repeats"
+  outer_block    | "it only groups other blocks"
 }
 
 pub data Experiment {
@@ -117,6 +118,12 @@ fn levels_in(rows: [Row], column: Int) -> List<Text> {
   levels.sorted_by(level => level.to_float() else panic("every level is a number"))
 }
 
+// Whether each level of the inner column occurs with just one level of the outer one.
+fn is_nested(rows: [Row], inner: Int, outer: Int) -> Bool {
+  var outer_of = Map<Text, Text>()
+  rows.all(row => outer_of.get_or_insert(row.cells[inner], row.cells[outer]) == row.cells[outer])
+}
+
 // Sorts the columns other than the response into factors, by column, and unused ones.
 fn Sheet.find_factors(
   self,
@@ -147,6 +154,16 @@ fn Sheet.find_factors(
     } else {
       factors.push((column, Factor { name, levels, is_block }))
     }
+  }
+
+  // Replicates that are made of whole blocks explain nothing that those blocks don't.
+  for index in reverse 0..factors.size {
+    (outer, candidate) = factors[index]
+    is_outer = candidate.is_block and factors.any(((inner, other)) => {
+      other.is_block and inner != outer and is_nested(completed, inner, outer)
+    })
+
+    if is_outer { unused.push((factors.remove(index).1.name, :outer_block)) }
   }
 
   factors.sort_by(((_, factor)) => not factor.is_block)

@@ -52,6 +52,14 @@ test "a block that was lost whole is forgotten, but a level isn't" {
   expect found.factors[1].levels == ["p", "q", "r"]
 }
 
+test "of nested blocks only the inner ones are kept, and of crossed blocks both" {
+  nested = "rep,block,a,y\n1,1,p,1\n1,1,q,2\n1,2,p,4\n1,2,q,3\n2,3,p,5\n2,3,q,9\n"
+  expect factor_names(nested) == ["block", "a"]
+  expect read(nested).unused == [("rep", :outer_block)]
+  expect factor_names(nested.replace("2,3,", "2,1,")) == ["rep", "block", "a"]
+  expect factor_names(nested.replace("1,2,", "1,1,")) == ["rep", "a"]
+}
+
 test "a bad table is refused" {
   expect problem("") == "the table needs a header, and then a row for each run"
   expect problem("a,y\n") == "the table needs a header, and then a row for each run"
