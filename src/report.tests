@@ -1,0 +1,105 @@
+// These tests read the printed report, as a user would, and check the rules in NOTES.md on it.
+import random
+import server/scenarios { run_command }
+import ./main
+import ./samples { Shape, Trial }
+
+type Words = List<Text>
+
+fn rows_of(found: Experiment, result: fn(Int, F64) -> Text) -> List<Text> {
+  List.filled_by(found.runs.size, index => {
+    run = found.runs[index]
+    (run.levels.map(level => "{level}") + [result(index, run.response)]).join(",")
+  })
+}
+
+fn table_of(found: Experiment, rows: [Text]) -> Text {
+  header = (found.factors.map(factor => factor.name) + ["y"]).join(",")
+  "{header}\n{rows.join("\n")}\n"
+}
+
+// The rows of the last table whose title starts this way, without its header.
+fn section(output: Str, title: Str) -> List<Words> {
+  text = output.split_text("\n\n").list().last_where(part => part.starts_with(title)) else return []
+  text.lines()[2..].map(line => line.words().map(word => copy word))
+}
+
+fn number(word: Str) -> F64 { word.trim_suffix("%").to_float() else panic("not a number") }
+
+fn with_tool(scene: fn()) { scenarios.run(main.main, autostart: false, scene) }
+
+test "the printed letters and degrees of freedom follow the rules" (
+  shape: Shape,
+  trials: List<Trial>,
+  seed: u8,
+) with scenarios {
+  found = samples.covered(shape, trials, seed)
+  rows = rows_of(found, (index, value) => {
+    if index < trials.size and index % 7 == 3 and index < 30 { "NA" } else { "{value}" }
+  })
+
+  completed = rows.count(row => not row.ends_with("NA"))
+  with_tool(() => {
+    options = "--pairs --alpha 0.6 --order {1 + seed % 3}"
+    ran = run_command(options, input: table_of(found, rows))
+    if ran.exit_code == 1 {
+      expect ran.stderr.contains("is confounded") or ran.stderr.contains("the runs have only")
+      return
+    }
+
+    expect ran.exit_code == 0
+    sources = section(ran.stdout, "Analysis of variance")
+    expect sources[..sources.size - 1].sum(row => row[1].to_int() else panic("df")) == completed - 1
+    expect sources[sources.size - 1][..2] == ["Total", "{completed - 1}"]
+    if ran.stdout.contains("Nothing is tested") { return }
+
+    var codes = Map<Text, Text>()
+    for row in section(ran.stdout, "Adjusted means") {
+      codes[row[..row.size - 4].join(":")] = row[row.size - 1]
+    }
+
+    comparisons = section(ran.stdout, "Tukey comparisons")
+    expect codes.size == shape.a * shape.b * (shape.c else 1)
+    expect comparisons.size == codes.size * (codes.size - 1) / 2
+    for row in comparisons {
+      (some(first), some(second)) =
+        (codes.get(row[0]), codes.get(row[1])) else panic("no such mean")
+      is_shared = first.bytes.any(letter => second.has(letter))
+      expect is_shared == (row[6] == "no")
+      if row[5] != "0.6000" {
+        expect is_shared == (row[5] != "<0.0001" and number(row[5]) > 0.6)
+      }
+    }
+  })
+}
+
+test "the order of the rows changes nothing" (shape: Shape, trials: List<Trial>, seed: u8)
+    with scenarios {
+  found = samples.covered(shape, trials, seed)
+  rows = rows_of(found, (_, value) => "{value}e-1")
+  var shuffled = copy rows, rng = random.new(u64(seed))
+  rng.shuffle(edit shuffled)
+  with_tool(() => {
+    expect run_command("--order 2", input: table_of(found, rows))
+      == run_command("--order 2", input: table_of(found, shuffled))
+  })
+}
+
+test "the units of the response change no test and no letter" with scenarios {
+  found = experiment.read(samples.batteries())
+  exponent = each(-100, -9, 12, 97)
+  with_tool(() => {
+    usual = run_command("", input: table_of(found, rows_of(found, (_, y) => "{y}"))).stdout
+    scaled =
+      run_command("", input: table_of(found, rows_of(found, (_, y) => "{y}e{exponent}"))).stdout
+    expect section(scaled, "Analysis")[..3].map(row => copy row[6..])
+      == section(usual, "Analysis")[..3].map(row => copy row[6..])
+
+    expected = section(usual, "Adjusted means")
+    expect section(scaled, "Adjusted means").size == 9
+    for index, row in section(scaled, "Adjusted means") {
+      expect row[..3] == expected[index][..3] and row[5] == expected[index][5]
+      expect (number(row[3]) / F64(10).powi(exponent)).is_near(number(expected[index][3]), 0.051)
+    }
+  })
+}

@@ -1,0 +1,73 @@
+#!/bin/sh
+# Runs large experiments through the built program, $PROGRAM.
+set -eu
+
+expect_line() {
+  grep -qE -- "$2" "$1" || { echo "expected /$2/ in $1, but got: $(head -20 "$1")"; exit 1; }
+}
+
+expect_refusal() {
+  code=0
+  "$PROGRAM" "$1" > out 2> err || code=$?
+  [ "$code" = 1 ] || { echo "$1: expected exit code 1, but got $code: $(cat err)"; exit 1; }
+  expect_line err "$2"
+}
+
+# A thousand treatments in three blocks, with a run lost from every tenth.
+treatments() {
+  awk -v noise="$1" 'BEGIN {
+    srand(1); print "block,a,b,c,y"
+    for (t = 0; t < 1000; t++) {
+      mean = int(2000 * rand()) / 100
+      for (block = 0; block < 3; block++) {
+        y = (block == t % 3 && t % 10 == 7) ? "NA" : mean + block / 10 + noise * rand()
+        print block "," int(t / 100) "," int(t / 10) % 10 "," t % 10 "," y
+      }
+    }
+  }'
+}
+
+treatments 3 | "$PROGRAM" > out
+expect_line out '^a:b:c +729 '
+expect_line out '^Error +1898 '
+expect_line out '^Total +2899 '
+
+# The rounding errors of a fit that size aren't taken for chance.
+treatments 0 | "$PROGRAM" > out
+expect_line out 'fits every run exactly'
+
+# Many runs of a few treatments.
+awk 'BEGIN {
+  srand(2); print "a,b,y"
+  for (n = 0; n < 300000; n++) print n % 3 "," n % 4 "," n % 3 + rand()
+}' | "$PROGRAM" --means a > out
+expect_line out '^Error +299988 '
+expect_line out '^0 +100000 +0\.(49|50)[0-9]+ +0\.0009[0-9]+ +c$'
+
+# Blocks of two link 500 varieties in a chain. It can be analyzed until one link is missing.
+chain() {
+  awk -v missing="$1" 'BEGIN {
+    srand(3); print "block,variety,y"
+    for (n = 0; n < 998; n++) {
+      link = int(n / 2)
+      if (link != missing) print n "," link "," rand() "\n" n "," link + 1 "," rand()
+    }
+  }'
+}
+
+chain -1 | "$PROGRAM" > out
+expect_line out '^variety +499 '
+chain 250 > broken
+expect_refusal broken 'variety is confounded'
+
+# Sixty factors have too many interactions to list, but an empty combination is soon found.
+awk 'BEGIN {
+  srand(4)
+  for (f = 0; f < 60; f++) printf "f%d,", f
+  print "y"
+  for (n = 0; n < 2000; n++) {
+    for (f = 0; f < 60; f++) printf "%d,", rand() < 0.5
+    print rand()
+  }
+}' > wide
+expect_refusal wide 'has an empty combination'
