@@ -18,3 +18,28 @@
 5. No variation is lost or counted twice: the sequential sums of squares add up to the total.
 6. The order of the rows doesn't change the answer.
 7. I'm never shown a number that my runs can't support, and no run is dropped without my being told.
+
+## Other rules
+- A result of `N/A`, `NaN`, `.`, `*` or `-`, in either case, marks a lost run too. Anything else has
+  to be a number with no decimal comma, and be 0 or from 1e-100 to 1e100 in size.
+- If options give the last column another role, the response is the last one that has none.
+- Cells are trimmed, and then levels are compared exactly, so `1` and `1.0` are two levels. A number
+  is only a name: no trend is fitted. A blank level is refused.
+- A column that's named by `--factor` or `--block` is used even if no value repeats. One called
+  `blocks` is a block too, and case doesn't matter in those names.
+- Blocks have fixed effects, and are in no interaction. Columns of blocks are crossed with each
+  other, so blocks within replicates each need a label of their own. A column that only groups
+  another's blocks is then left out.
+- A block whose runs were all lost is left out. A factor's level whose runs were all lost is refused.
+- Blocks come first in the analysis, then factors in the order of their columns, then interactions.
+- A term that's confounded, even in some of its degrees of freedom, is refused and named. So are
+  terms that together need more degrees of freedom than the runs have.
+- If no degrees of freedom are left for the error, or the model fits every run exactly, the sums of
+  squares and the means are printed with a note, and with no tests or letters. The exit code is 0.
+- `--means` refuses factors that have an empty combination, even if their interaction was dropped.
+  If all the factors together have one, the default tables end with the model's highest
+  interactions instead.
+- Means go from highest to lowest, and tied ones in the order of their levels. The highest has `a`.
+- After `z` come `A` to `Z`, and then `a1`, `b1` and so on, with spaces between the letters. No
+  letter could be left out, but there may be a way to use fewer.
+- `--alpha` is at least 1e-9, and less than 1.
