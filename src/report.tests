@@ -28,48 +28,66 @@ fn number(word: Str) -> F64 { word.trim_suffix("%").to_float() else panic("not a
 
 fn with_tool(scene: fn()) { scenarios.run(main.main, autostart: false, scene) }
 
+// Loses some of the extra runs, and checks the report. Returns the verdicts that it has on pairs of
+// treatments, which are none if the model is refused or nothing can be tested.
+fn check_report(shape: Shape, trials: [Trial], seed: u8) -> Set<Text> {
+  found = samples.covered(shape, trials, seed)
+  rows = rows_of(found, (index, value) => {
+    if index < min(trials.size, 30) and index % 7 == 3 { "NA" } else { "{value}" }
+  })
+
+  completed = rows.count(row => not row.ends_with("NA"))
+  ran = run_command("--pairs --alpha 0.6 --order {1 + seed % 3}", input: table_of(found, rows))
+  if ran.exit_code == 1 {
+    expect ran.stderr.contains("is confounded") or ran.stderr.contains("the runs have only")
+    return Set()
+  }
+
+  expect ran.exit_code == 0
+  sources = section(ran.stdout, "Analysis of variance")
+  expect sources[..sources.size - 1].sum(row => row[1].to_int() else panic("df")) == completed - 1
+  expect sources[sources.size - 1][..2] == ["Total", "{completed - 1}"]
+  if ran.stdout.contains("Nothing is tested") { return Set() }
+
+  var codes = Map<Text, Text>()
+  for row in section(ran.stdout, "Adjusted means") {
+    codes[row[..row.size - 4].join(":")] = row[row.size - 1]
+  }
+
+  comparisons = section(ran.stdout, "Tukey comparisons")
+  expect codes.size == shape.a * shape.b * (shape.c else 1)
+  expect comparisons.size == codes.size * (codes.size - 1) / 2
+  for row in comparisons {
+    (some(first), some(second)) = (codes.get(row[0]), codes.get(row[1])) else panic("no such mean")
+    is_shared = first.bytes.any(letter => second.has(letter))
+    expect is_shared == (row[6] == "no")
+    if row[5] != "0.6000" {
+      expect is_shared == (row[5] != "<0.0001" and number(row[5]) > 0.6)
+    }
+  }
+
+  Set.of(comparisons.map(row => row[6]))
+}
+
 test "the printed letters and degrees of freedom follow the rules" (
   shape: Shape,
   trials: List<Trial>,
   seed: u8,
 ) with scenarios {
-  found = samples.covered(shape, trials, seed)
-  rows = rows_of(found, (index, value) => {
-    if index < trials.size and index % 7 == 3 and index < 30 { "NA" } else { "{value}" }
-  })
+  with_tool(() => { _ = check_report(shape, trials, seed) })
+}
 
-  completed = rows.count(row => not row.ends_with("NA"))
+// Generated experiments are often too small for any pair to differ.
+test "they follow the rules where some pairs differ and some don't" with scenarios {
+  seed = u8(each(0..3))
+  var rng = random.new(u64(seed)), trials = List<Trial>()
+  for _ in 0..30 {
+    (block, a, b) = (u8(rng.below(3)), u8(rng.below(3)), u8(rng.below(3)))
+    trials.push(Trial { block, a, b, c: 0, response: 50 * a + 40 * b + u8(rng.below(30)) })
+  }
+
   with_tool(() => {
-    options = "--pairs --alpha 0.6 --order {1 + seed % 3}"
-    ran = run_command(options, input: table_of(found, rows))
-    if ran.exit_code == 1 {
-      expect ran.stderr.contains("is confounded") or ran.stderr.contains("the runs have only")
-      return
-    }
-
-    expect ran.exit_code == 0
-    sources = section(ran.stdout, "Analysis of variance")
-    expect sources[..sources.size - 1].sum(row => row[1].to_int() else panic("df")) == completed - 1
-    expect sources[sources.size - 1][..2] == ["Total", "{completed - 1}"]
-    if ran.stdout.contains("Nothing is tested") { return }
-
-    var codes = Map<Text, Text>()
-    for row in section(ran.stdout, "Adjusted means") {
-      codes[row[..row.size - 4].join(":")] = row[row.size - 1]
-    }
-
-    comparisons = section(ran.stdout, "Tukey comparisons")
-    expect codes.size == shape.a * shape.b * (shape.c else 1)
-    expect comparisons.size == codes.size * (codes.size - 1) / 2
-    for row in comparisons {
-      (some(first), some(second)) =
-        (codes.get(row[0]), codes.get(row[1])) else panic("no such mean")
-      is_shared = first.bytes.any(letter => second.has(letter))
-      expect is_shared == (row[6] == "no")
-      if row[5] != "0.6000" {
-        expect is_shared == (row[5] != "<0.0001" and number(row[5]) > 0.6)
-      }
-    }
+    expect check_report(Shape { blocks: 3, a: 3, b: 3, c: none }, trials, seed).size == 2
   })
 }
 
