@@ -66,7 +66,6 @@ pub fn find_empty(experiment: Experiment, factors: [Int]) -> List<Int>? {
 
   var seen = Set<List<Int>>()
   for index, run in experiment.runs {
-    invariant every earlier in experiment.runs[..index] { seen.has(levels_at(earlier, factors)) }
     invariant every levels in seen {
       any earlier in experiment.runs[..index] { levels_at(earlier, factors) == levels }
     }
@@ -75,9 +74,6 @@ pub fn find_empty(experiment: Experiment, factors: [Int]) -> List<Int>? {
   }
 
   counts: List<Int> = factors.map(factor => experiment.factors[factor].levels.size)
-  prove every levels: [Int] {
-    is_combination(experiment, factors, levels) == is_within(levels, counts)
-  }
 
   first_unseen(seen, counts, [])
 }

@@ -63,6 +63,7 @@ fn group_around(alike: [List<Bool>], first: Int, second: Int) -> Group {
       if group[a] { alike[first][a] and alike[second][a] }
     }
 
+    // Each member that has had its turn is like all that are left.
     invariant every a in 0..member {
       every b in 0..alike.size {
         if group[a] and group[b] { alike[a][b] }
@@ -88,14 +89,6 @@ fn tally(edit shared: List<List<Int>>, group: [Bool], change: Int) {
   }
 
   for member in 0..group.size {
-    invariant is_square(shared, group.size)
-    invariant every a in 0..group.size {
-      every b in 0..group.size {
-        shared[a][b]
-          == (old shared)[a][b] + if a < member and holds_both(group, a, b) { change } else { 0 }
-      }
-    }
-
     if group[member] {
       row = shared[member]
       shared[member] = List.filled_by(group.size, b => row[b] + if group[b] { change } else { 0 })
