@@ -63,6 +63,16 @@ pub fn design(found: Experiment, terms: [List<Int>], runs: [Run]) -> List<Column
   columns_of(found, [], runs) + terms.flat_map(factors => columns_of(found, factors, runs))
 }
 
+// A run for each combination of the levels of all the blocks and factors.
+pub fn every_run(found: Experiment) -> List<Run> {
+  var grid: List<List<Int>> = [[]]
+  for factor in found.factors {
+    grid = grid.flat_map(start => List.filled_by(factor.levels.size, level => start + [level]))
+  }
+
+  grid.map(levels => Run { levels, response: 0.0 })
+}
+
 // An adjusted mean is a weighted sum of the results. This finds each run's weight, by asking what
 // the model predicts, on average over every possible run at these levels, if that run's result is
 // 1 and the others' are 0.
@@ -72,16 +82,11 @@ pub fn weights_of_mean(
   factors: [Int],
   levels: [Int],
 ) -> Column {
-  var grid: List<List<Int>> = [[]]
-  for position, factor in found.factors {
-    grid = grid.flat_map(start => List.filled_by(factor.levels.size, level => start + [level]))
-    if factors.find(position) is some(k) { grid.retain(point => point[position] == levels[k]) }
-  }
+  grid = every_run(found).filter(run => factors.map(factor => run.levels[factor]) == levels)
 
   // Each column carries its average over the grid as one more entry, which Gram-Schmidt changes
   // along with the rest, but doesn't measure.
-  averages = design(found, terms, grid.map(point => Run { levels: point, response: 0.0 }))
-    .map(column => column.sum() / F64(grid.size))
+  averages = design(found, terms, grid).map(column => column.sum() / F64(grid.size))
   count = found.runs.size
   var basis = List<Column>(), weights = List.filled(count, 0.0)
   for index, column in design(found, terms, found.runs) {

@@ -1,8 +1,11 @@
 // These tests read the printed report, as a user would, and check the rules in NOTES.md on it.
 import random
 import server/scenarios { run_command }
+import ./experiment { Run }
 import ./main
+import ./plain
 import ./samples { Shape, Trial }
+import ./studentized_range { StudentizedRange }
 
 type Words = List<Text>
 
@@ -119,5 +122,198 @@ test "the units of the response change no test and no letter" with scenarios {
       expect row[..3] == expected[index][..3] and row[5] == expected[index][5]
       expect (number(row[3]) / F64(10).powi(exponent)).is_near(number(expected[index][3]), 0.051)
     }
+  })
+}
+
+// The tests below work out every printed number again, by the plain least squares. They share only
+// the two distributions with the real code, and those have references of their own.
+
+const alpha = 0.3
+
+// What the plain least squares makes of the runs that have a result.
+data Reference { found: Experiment, terms: List<List<Int>>, error_df: Int, error_variance: F64 }
+
+// A row of a table of means. The mean is the sum of the results, each times its weight.
+data PlainMean { name: Text, code: Text, weights: List<F64>, value: F64 }
+
+// Whether this is the value, rounded to as many places as are shown.
+fn shows(word: Str, value: F64) -> Bool {
+  if word == "<0.0001" { return value < 0.0001 }
+  places = word.trim_suffix("%").cut('.').1?.size else 0
+  number(word).is_near(value, 0.5001 * F64(10).powi(-places))
+}
+
+// Every block, every factor and every interaction up to this order, in the order of the report.
+fn terms_up_to(found: Experiment, order: Int) -> List<List<Int>> {
+  var sets: List<List<Int>> = [[]]
+  for position in 0..found.factors.size { sets += sets.map(set => set + [position]) }
+  sets
+    .filter(set => {
+      set.size == 1 or 2 <= set.size <= order and not set.any(each => found.factors[each].is_block)
+    })
+    .sorted_by(set => set.size)
+}
+
+fn name_of(found: Experiment, factors: [Int]) -> Text {
+  factors.map(factor => found.factors[factor].name).join(":")
+}
+
+fn rank_of(found: Experiment, terms: [List<Int>]) -> Int {
+  plain.basis_of(plain.design(found, terms, found.runs)).size
+}
+
+fn left_by(found: Experiment, terms: [List<Int>]) -> F64 {
+  plain.unexplained(found, plain.design(found, terms, found.runs))
+}
+
+fn Reference.check_variance(self, rows: [Words]) {
+  expect rows.size == @terms.size + 2
+  (total, error) = (left_by(@found, []), left_by(@found, @terms))
+  for index, factors in @terms {
+    (above, through) = (@terms[..index], @terms[..index + 1])
+    df = rank_of(@found, through) - rank_of(@found, above)
+    sequential = left_by(@found, above) - left_by(@found, through)
+    adjusted = max(left_by(@found, above + @terms[index + 1..]) - error, 0.0)
+    ratio = adjusted / F64(df) / @error_variance
+    row = rows[index]
+    expect row.size == 8 and row[..2] == [name_of(@found, factors), "{df}"]
+    expect shows(row[2], sequential) and shows(row[3], 100.0 * sequential / total)
+    expect shows(row[4], adjusted) and shows(row[5], adjusted / F64(df))
+    expect shows(row[6], ratio) and shows(row[7], f_distribution.tail(ratio, df, @error_df))
+  }
+
+  (error_row, total_row) = (rows[@terms.size], rows[@terms.size + 1])
+  expect error_row.size == 6 and error_row[..2] == ["Error", "{@error_df}"]
+  expect shows(error_row[2], error) and shows(error_row[3], 100.0 * error / total)
+  expect shows(error_row[4], error) and shows(error_row[5], @error_variance)
+  expect total_row.size == 4 and total_row[..2] == ["Total", "{@found.runs.size - 1}"]
+  expect shows(total_row[2], total) and total_row[3] == "100.0%"
+
+  // The printed column adds up, to within its own rounding.
+  unit = F64(10).powi(-(total_row[2].cut('.').1?.size else 0))
+  column = rows[..rows.size - 1].map(row => number(row[2]))
+  expect column.sum().is_near(number(total_row[2]), 0.5001 * unit * F64(rows.size))
+}
+
+fn Reference.standard_error(self, weights: [F64]) -> F64 {
+  (@error_variance * plain.dot(weights, weights)).sqrt()
+}
+
+fn Reference.check_means(self, factors: [Int], rows: [Words]) -> List<PlainMean> {
+  var count = 1
+  for factor in factors { count *= @found.factors[factor].levels.size }
+  var means = List<PlainMean>()
+  for row in rows {
+    levels = row[..factors.size].map(word => word.to_int() else panic("levels are numbered"))
+    weights = plain.weights_of_mean(@found, @terms, factors, levels)
+    value = plain.dot(weights, @found.runs.map(run => run.response))
+    run_count = @found.runs.count(run => factors.map(factor => run.levels[factor]) == levels)
+    [runs, mean, error, code] = row[factors.size..] else panic("a row has four more cells")
+    expect runs == "{run_count}" and shows(mean, value) and shows(error, @standard_error(weights))
+    expect means.all(higher => higher.value > value - 1e-6)
+    means.push(PlainMean { name: row[..factors.size].join(":"), code, weights, value })
+  }
+
+  expect means.size == count and Set.of(means.map(mean => mean.name)).size == count
+  expect means[0].code.starts_with("a")
+  means
+}
+
+// Returns how many of the pairs differ.
+fn Reference.check_pairs(self, means: [PlainMean], rows: [Words]) -> Int {
+  expect rows.size == means.size * (means.size - 1) / 2
+  var range = StudentizedRange(means.size, @error_df), next = 0
+  critical = range.critical_value(alpha)
+  for index, higher in means {
+    for lower in means[index + 1..] {
+      difference = higher.value - lower.value
+      error = @standard_error(
+        List.filled_by(higher.weights.size, run => higher.weights[run] - lower.weights[run])
+      )
+      p = range.tail(F64(2).sqrt() * difference.abs() / error)
+      row = rows[next]
+      next += 1
+      expect row.size == 7 and row[..2] == [higher.name, lower.name]
+      expect shows(row[2], difference) and shows(row[3], error)
+      expect shows(row[4], critical * error / F64(2).sqrt()) and shows(row[5], p)
+      expect row[6] == if p < alpha { "yes" } else { "no" }
+      expect higher.code.bytes.any(letter => lower.code.has(letter)) == (p >= alpha)
+    }
+  }
+
+  rows.count(row => row[6] == "yes")
+}
+
+// Marks these runs as lost, and checks the whole report. Returns how many pairs differ in it.
+fn check_numbers(planned: Experiment, lost: [Int], order: Int) -> Int {
+  rows = rows_of(planned, (index, value) => if lost.has(index) { "NA" } else { "{value}" })
+  ran = run_command("--pairs --alpha {alpha} --order {order}", input: table_of(planned, rows))
+  var found = Experiment { ..planned, runs: [] }
+  for index, run in planned.runs {
+    if not lost.has(index) { found.runs.push(run) }
+  }
+
+  // A term's degrees of freedom are what it would have if every combination were run.
+  terms = terms_up_to(found, order)
+  grid = Experiment { ..found, runs: plain.every_run(found) }
+  if rank_of(grid, terms) > found.runs.size {
+    expect ran.exit_code == 1 and ran.stdout == ""
+    expect ran.stderr.contains("the terms need {rank_of(grid, terms) - 1} degrees of freedom")
+    return 0
+  }
+
+  for index, factors in terms {
+    if rank_of(found, terms[..index + 1]) < rank_of(grid, terms[..index + 1]) {
+      expect ran.exit_code == 1 and ran.stdout == ""
+      expect ran.stderr.starts_with("anova: {name_of(found, factors)} is confounded")
+      return 0
+    }
+  }
+
+  expect ran.exit_code == 0
+  error = left_by(found, terms)
+  expect ran.stdout.contains("Nothing is tested") == (error < 1e-12)
+  if error < 1e-12 { return 0 }
+
+  error_df = found.runs.size - rank_of(found, terms)
+  reference = Reference { found, terms, error_df, error_variance: error / F64(error_df) }
+  reference.check_variance(section(ran.stdout, "Analysis of variance"))
+
+  singles = terms.filter(factors => factors.size == 1 and not found.factors[factors[0]].is_block)
+  expect ran.stdout.count("Adjusted means") == singles.size + 1
+  var differing = 0
+  for factors in singles + [singles.flat_map(each => each)] {
+    name = name_of(found, factors)
+    means = reference.check_means(factors, section(ran.stdout, "Adjusted means for {name}\n"))
+    differing += reference.check_pairs(means, section(ran.stdout, "Tukey comparisons for {name}\n"))
+  }
+
+  differing
+}
+
+// It's in blocks, with runs lost, that the two sums of squares part ways, that the means get
+// unequal errors, and that they're correlated.
+test "every number is right when runs are lost from full blocks" with scenarios {
+  shape = each(Shape { blocks: 3, a: 2, b: 3, c: none }, Shape { blocks: 2, a: 3, b: 2, c: 2 })
+  var planned = samples.scattered(shape, []), rng = random.new(1)
+  planned.runs = plain.every_run(planned).map(run => {
+    Run { ..run, response: F64(9 * run.levels.sum() + rng.below(30)) }
+  })
+
+  order = each(1, 3)
+  with_tool(() => {
+    expect check_numbers(planned, lost: [0, 2, 7, 9, 17], order: order) > 0
+  })
+}
+
+test "every number is right, or the model is rightly refused" (
+  shape: Shape,
+  trials: List<Trial>,
+  seed: u8,
+) with scenarios {
+  // Only extra runs are lost, so that no combination is empty.
+  lost = List.filled_by(min(trials.size, 30) / 4, n => 4 * n)
+  with_tool(() => {
+    _ = check_numbers(samples.covered(shape, trials, seed), lost, order: 1 + Int(seed % 3))
   })
 }
