@@ -16,35 +16,168 @@ pub type Refusal =
   | confounded(factors: List<Int>)
   | untried_treatment(factors: List<Int>, levels: List<Int>)
 
+// Whether the analysis has to have this term. It has each block and each factor, and each
+// interaction of factors that the user didn't leave out.
+pub spec fn is_wanted(experiment: Experiment, scope: Scope, factors: [Int]) -> Bool {
+  is_rising_below(factors, experiment.factors.size)
+    and (factors.size == 1
+      or factors.size > 1 and is_wanted_interaction(experiment, scope, factors))
+}
+
+spec fn is_rising_below(factors: [Int], end: Int) -> Bool {
+  (every factor in factors { 0 <= factor < end })
+    and every k in 1..factors.size { factors[k - 1] < factors[k] }
+}
+
+spec fn is_wanted_interaction(experiment: Experiment, scope: Scope, factors: [Int]) -> Bool {
+  (every position in factors {
+    experiment.factors.get(position) is some(factor) and not factor.is_block
+  })
+    and factors.size <= (scope.highest_order else factors.size)
+    and every dropped in scope.dropped {
+      any factor in dropped { not factors.has(factor) }
+    }
+}
+
+// The product, over the factors, of one less than the number of levels.
+spec fn df_of(experiment: Experiment, factors: [Int]) -> Int {
+  last = factors.last() else return 1
+  factor = experiment.factors.get(last) else return 0
+  df_of(experiment, factors[..factors.size - 1]) * (factor.levels.size - 1)
+}
+
+spec fn is_sound(experiment: Experiment, scope: Scope, term: Term) -> Bool {
+  is_wanted(experiment, scope, term.factors)
+    and is_complete(experiment, term.factors)
+    and term.df == df_of(experiment, term.factors)
+}
+
+spec fn has_term(terms: [Term], factors: [Int]) -> Bool {
+  any term in terms { term.factors == factors }
+}
+
+spec fn has_no_repeat(terms: [Term]) -> Bool {
+  every later in 0..terms.size {
+    every earlier in 0..later { terms[earlier].factors != terms[later].factors }
+  }
+}
+
+// Every wanted term is here once, with its own degrees of freedom and no empty combination, and no
+// other term is.
+pub spec fn are_the_terms(experiment: Experiment, scope: Scope, terms: [Term]) -> Bool {
+  (every term in terms { is_sound(experiment, scope, term) })
+    and has_no_repeat(terms)
+    and every factors: [Int] {
+      if is_wanted(experiment, scope, factors) { has_term(terms, factors) }
+    }
+}
+
 fn Scope.allows(self, factors: [Int]) -> Bool {
   if @highest_order is some(order) and factors.size > order { return false }
   not @dropped.any(dropped => dropped.all(factor => factors.has(factor)))
 }
 
 fn checked_term(experiment: Experiment, factors: [Int]) -> Term {
+  claim if succeeds {
+    result.factors == factors
+      and result.df == df_of(experiment, factors)
+      and is_complete(experiment, factors)
+  } else {
+    fails :empty_combination(named, levels)
+      and named == factors
+      and is_empty_combination(experiment, factors, levels)
+  }
+
   if combinations.find_empty(experiment, factors) is some(levels) {
     fail Refusal.empty_combination(factors, levels)
   }
 
   var df = 1
-  for factor in factors { df *= experiment.factors[factor].levels.size - 1 }
+  for index, factor in factors {
+    invariant df == df_of(experiment, factors[..index])
+
+    df *= experiment.factors[factor].levels.size - 1
+  }
+
   Term { factors, df }
 }
+
+// A wanted interaction is a smaller wanted term, crossed with its last factor.
+proof fn is_built_from_its_start(experiment: Experiment, scope: Scope, factors: [Int]) {
+  require is_wanted(experiment, scope, factors), factors.size > 1
+  claim is_wanted(experiment, scope, factors[..factors.size - 1])
+  claim factors == factors[..factors.size - 1] + [factors[factors.size - 1]]
+}
+
+spec fn last_of(factors: [Int]) -> Int { factors.last() else -1 }
 
 // Goes in Yates's order: A, B, AB, C, AC, BC, ABC. A term comes after all of its parts, so the one
 // that's refused has no smaller one inside it that would be. And with many factors, the refusal
 // comes long before the terms get too many to list.
 fn crossed_terms(experiment: Experiment, scope: Scope) -> List<Term> {
+  claim if succeeds {
+    are_the_terms(experiment, scope, result)
+  } else {
+    fails :empty_combination(factors, levels)
+      and is_wanted(experiment, scope, factors)
+      and is_empty_combination(experiment, factors, levels)
+  }
+
   var terms = List<Term>()
   for position, factor in experiment.factors {
+    invariant every term in terms {
+      is_sound(experiment, scope, term) and last_of(term.factors) < position
+    }
+
+    invariant has_no_repeat(terms)
+    invariant every factors: [Int] {
+      if is_wanted(experiment, scope, factors) and last_of(factors) < position {
+        has_term(terms, factors)
+      }
+    }
+
+    spec before = terms
     earlier_count = terms.size
     terms.push(checked_term(experiment, [position]))
     if factor.is_block { continue }
     for earlier in 0..earlier_count {
+      invariant terms.size > earlier_count
+        and terms[..earlier_count] == before
+        and terms[earlier_count].factors == [position]
+      invariant every term in terms {
+        is_sound(experiment, scope, term) and last_of(term.factors) <= position
+      }
+
+      invariant has_no_repeat(terms)
+      invariant every k in earlier_count + 1..terms.size {
+        any j in 0..earlier { terms[k].factors == before[j].factors + [position] }
+      }
+
+      invariant every j in 0..earlier {
+        if is_wanted(experiment, scope, before[j].factors + [position]) {
+          has_term(terms, before[j].factors + [position])
+        }
+      }
+
       factors = terms[earlier].factors + [position]
       if factors.all(each => not experiment.factors[each].is_block) and scope.allows(factors) {
+        prove is_wanted(experiment, scope, factors)
+        prove not has_term(terms, factors)
         terms.push(checked_term(experiment, factors))
+      } else {
+        prove not is_wanted(experiment, scope, factors)
       }
+    }
+
+    prove every factors: [Int] {
+      if is_wanted(experiment, scope, factors)
+          and last_of(factors) == position
+          and factors.size > 1 {
+        has_term(terms, factors)
+      }
+    } by {
+      is_built_from_its_start(experiment, scope, factors)
+      prove has_term(before, factors[..factors.size - 1])
     }
   }
 
@@ -52,6 +185,7 @@ fn crossed_terms(experiment: Experiment, scope: Scope) -> List<Term> {
 }
 
 pub fn Model.new(experiment: Experiment, scope: Scope = Scope {}) -> Model {
+  claim if succeeds { are_the_terms(experiment, scope, result.terms) }
   claim if succeeds {
     result.terms.sum(term => term.df) + result.error_df == experiment.runs.size - 1
   }
@@ -61,12 +195,28 @@ pub fn Model.new(experiment: Experiment, scope: Scope = Scope {}) -> Model {
     every term in result.terms { is_complete(experiment, term.factors) }
   }
 
+  // A wanted term with an empty combination is refused as that, and is never quietly left out.
+  claim every factors: [Int] {
+    if is_wanted(experiment, scope, factors) and not is_complete(experiment, factors) {
+      fails :empty_combination(_, _)
+    }
+  }
+
+  // It refuses for just these two reasons, and only when they're true.
+  claim succeeds or fails :empty_combination(_, _) or fails :too_few_runs(_)
   claim if fails :empty_combination(factors, levels) {
-    is_empty_combination(experiment, factors, levels)
+    is_wanted(experiment, scope, factors) and is_empty_combination(experiment, factors, levels)
+  }
+
+  claim if fails :too_few_runs(needed_df) {
+    needed_df > experiment.runs.size - 1 and any terms: [Term] {
+      are_the_terms(experiment, scope, terms) and terms.sum(term => term.df) == needed_df
+    }
   }
 
   var terms = crossed_terms(experiment, scope)
   terms.sort_by(term => term.factors.size)
+  prove are_the_terms(experiment, scope, terms)
   needed_df = terms.sum(term => term.df)
   error_df = experiment.runs.size - 1 - needed_df
   if error_df < 0 { fail Refusal.too_few_runs(needed_df) }
