@@ -1,5 +1,6 @@
 // Condenses comparisons between pairs into letters. Each letter stands for a group of treatments
 // that are all alike, and every pair that's alike is in some group.
+part proofs/letters
 
 const alphabet = "abcdefghijklmnopqrstuvwxyzABCDEFGHIJKLMNOPQRSTUVWXYZ"
 
@@ -187,6 +188,10 @@ fn needed_groups(alike: [List<Bool>]) -> List<Group> {
 pub fn assign(alike: [List<Bool>]) -> List<List<Int>> {
   proved require is_likeness(alike)
   claim result.size == alike.size
+  claim every own in result {
+    own.size > 0 and every letter in own { letter >= 0 }
+  }
+
   claim every a in 0..alike.size {
     every b in 0..alike.size { share_a_letter(result[a], result[b]) == alike[a][b] }
   }
@@ -210,14 +215,60 @@ fn letters_of(groups: [Group], treatment: Int) -> List<Int> {
   letters
 }
 
+// How a user reads a code. If it has a space or a digit, its letters are its words, and otherwise
+// each character is one.
+pub spec fn symbols_in(code: [u8]) -> [[u8]] {
+  if any c in code { c == ' ' or '0' <= c <= '9' } { code.parts(' ') } else { code.map(c => [c]) }
+}
+
+pub spec fn codes_share_a_letter(first: [u8], second: [u8]) -> Bool {
+  any letter in symbols_in(first) { symbols_in(second).has(letter) }
+}
+
+// The bytes that stand for a letter's number.
+spec fn spelled(letter: Int) -> [u8] {
+  [alphabet.bytes[letter.floor_mod(52)]]
+    + if letter < 52 { [] } else { signed_decimal(letter / 52) }
+}
+
 // After a to z and A to Z come a1, b1 and so on.
 fn symbol(letter: Int) -> Text {
+  claim if letter >= 0 { result.bytes == spelled(letter) }
+
   (round, position) = (letter / alphabet.size, letter % alphabet.size)
   "{alphabet[position..position + 1]}{if round == 0 { "" } else { "{round}" }}"
 }
 
+fn code_of(own: [Int], is_short: Bool) -> Text {
+  proved require own.size > 0, every letter in own { letter >= 0 and (letter < 52 or not is_short) }
+  claim symbols_in(result) == own.map(letter => spelled(letter))
+
+  proof code_reads_back(own, is_short)
+  own.map(letter => symbol(letter)).join(if is_short { "" } else { " " })
+}
+
 // Writes each treatment's code. If any letter needs a number, spaces keep the letters apart.
 pub fn codes(letters: [List<Int>]) -> List<Text> {
+  proved require every own in letters {
+    own.size > 0 and every letter in own { letter >= 0 }
+  }
+
+  claim result.size == letters.size
+  claim every a in 0..letters.size {
+    every b in 0..letters.size {
+      codes_share_a_letter(result[a], result[b]) == share_a_letter(letters[a], letters[b])
+    }
+  }
+
   is_short = letters.all(own => own.all(letter => letter < alphabet.size))
-  letters.map(own => own.map(letter => symbol(letter)).join(if is_short { "" } else { " " }))
+  written = letters.map(own => code_of(own, is_short))
+  prove every a in 0..letters.size {
+    every b in 0..letters.size {
+      codes_share_a_letter(written[a], written[b]) == share_a_letter(letters[a], letters[b])
+    }
+  } by {
+    sharing_survives_spelling(letters[a], letters[b], written[a], written[b])
+  }
+
+  written
 }

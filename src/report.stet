@@ -5,7 +5,6 @@ import ./combinations
 import ./experiment { Experiment }
 import ./f_distribution
 import ./fit { Fit }
-import ./letters
 import ./means { Means }
 import ./model { Model }
 import ./numbers { rounded }
@@ -121,7 +120,6 @@ pub fn adjusted_means(experiment: Experiment, fit: Fit, means: Means, tukey: Tuk
   var header = means.factors.map(factor => experiment.factors[factor].name) + ["Runs", "Mean"]
   if fit.error_variance is not none { header.push("SE") }
   if tukey is not none { header.push("Letters") }
-  codes = tukey.map(tested => letters.codes(tested.letters))
   var rows: List<List<Text>> = [header]
   for index, treatment in means.treatments {
     var row = combinations.level_names(experiment, means.factors, treatment.levels)
@@ -130,7 +128,7 @@ pub fn adjusted_means(experiment: Experiment, fit: Fit, means: Means, tukey: Tuk
       row.push(rounded(treatment.estimate.standard_error(error_variance), places))
     }
 
-    if codes is some(written) { row.push(written[index]) }
+    if tukey is some(tested) { row.push(tested.codes[index]) }
     rows.push(row)
   }
 

@@ -1,5 +1,5 @@
 // Tukey-Kramer comparisons of every pair in one table of means.
-import ./letters { share_a_letter }
+import ./letters { codes_share_a_letter, symbols_in }
 import ./means { Treatment }
 import ./studentized_range { StudentizedRange }
 
@@ -20,21 +20,21 @@ pub type Tukey {
 
   // `comparisons[later][earlier]` is the earlier treatment's mean less the later one's.
   pub readonly comparisons: List<List<Comparison>>,
-  pub readonly letters: List<List<Int>>,
+  pub readonly codes: List<Text>,  // Each treatment's letters, as they're printed.
 }
-  claim @letters.size == @comparisons.size
+  claim @codes.size == @comparisons.size
   claim every later, row in @comparisons { row.size == later }
 
   // Two treatments share a letter exactly when their comparison finds no significant difference.
-  claim every later in 0..@letters.size {
+  claim every later in 0..@codes.size {
     every earlier in 0..later {
-      share_a_letter(@letters[earlier], @letters[later])
+      codes_share_a_letter(@codes[earlier], @codes[later])
         == not @comparisons[later][earlier].is_significant()
     }
   }
 
   // No treatment is left without a letter, even if it differs from all the others.
-  claim every own in @letters { own.size > 0 }
+  claim every code in @codes { symbols_in(code).size > 0 }
 
 fn compare(first: Treatment, second: Treatment, error_variance: F64, critical: F64) -> Comparison {
   standard_error = first.estimate.error_of_difference(second.estimate, error_variance)
@@ -55,7 +55,7 @@ pub fn Tukey.new(
   error_df: Int,
   alpha: Alpha,
 ) -> Tukey {
-  claim result.letters.size == treatments.size
+  claim result.codes.size == treatments.size
 
   count = treatments.size
   var range = StudentizedRange(count, error_df)
@@ -67,5 +67,5 @@ pub fn Tukey.new(
   })
 
   alike = List.filled_by(count, a => List.filled_by(count, b => are_alike(comparisons, a, b)))
-  Tukey { range, comparisons, letters: letters.assign(alike) }
+  Tukey { range, comparisons, codes: letters.codes(letters.assign(alike)) }
 }

@@ -34,12 +34,12 @@ test "agrees with R's TukeyHSD on its PlantGrowth data" {
 }
 
 test "a difference is significant once alpha passes its p-value" {
-  expect letters.codes(compared(plant_growth, 0.0120).letters) == ["a", "a", "a"]
-  expect letters.codes(compared(plant_growth, 0.0121).letters) == ["a", "ab", "b"]
-  expect letters.codes(compared(plant_growth, 0.198).letters) == ["a", "b", "b"]
+  expect compared(plant_growth, 0.0120).codes == ["a", "a", "a"]
+  expect compared(plant_growth, 0.0121).codes == ["a", "ab", "b"]
+  expect compared(plant_growth, 0.198).codes == ["a", "b", "b"]
 }
 
 test "a treatment with one run left can be like two that differ" {
   tukey = compared([[11.0], [9.0, 11.0, 9.0, 11.0, 9.0, 11.0], [7.0, 9.0, 7.0, 9.0, 7.0, 9.0]])
-  expect letters.codes(tukey.letters) == ["ab", "a", "b"]
+  expect tukey.codes == ["ab", "a", "b"]
 }
