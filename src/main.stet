@@ -42,6 +42,13 @@ Options is cli.Cli {
 }
 
 fn full_report(found: Experiment, options: Options) -> Text {
+  // Tukey's test gets the degrees of freedom that the terms leave of the runs that have a result.
+  claim before Tukey.new(_, _, error_df, alpha) {
+    identical(alpha, options.alpha)
+      and last Model.new returned chosen
+      and chosen.terms.sum(term => term.df) + error_df == found.runs.size - 1
+  }
+
   dropped = options.dropped.map(name => model.parse_interaction(found, name))
   asked = options.tables.map(name => model.parse_factors(found, name))
   chosen = Model(found, model.Scope { highest_order: options.order, dropped })

@@ -9,7 +9,12 @@ import math { tau }
 const negligible_weight = 1e-20
 const steps_per_unit = 16
 
-pub type StudentizedRange { groups: Int, df: Int, step: F64, range_tails: Map<Int, F64> }
+pub type StudentizedRange {
+  pub readonly groups: Int,
+  pub readonly df: Int,
+  step: F64,
+  range_tails: Map<Int, F64>,
+}
 
 pub fn StudentizedRange.new(groups: Int, df: Int) -> StudentizedRange {
   require groups >= 2, df >= 1

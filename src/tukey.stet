@@ -17,6 +17,7 @@ pub fn Comparison.p_value(self, edit range: StudentizedRange) -> F64 {
 
 pub type Tukey {
   pub readonly range: StudentizedRange,
+  pub readonly critical: F64,  // The studentized range that's just significant.
 
   // `comparisons[later][earlier]` is the earlier treatment's mean less the later one's.
   pub readonly comparisons: List<List<Comparison>>,
@@ -35,6 +36,39 @@ pub type Tukey {
 
   // No treatment is left without a letter, even if it differs from all the others.
   claim every code in @codes { symbols_in(code).size > 0 }
+
+// The standard error has to be that of the difference, since adjusted means are correlated.
+spec fn is_comparison_of(
+  comparison: Comparison,
+  first: Treatment,
+  second: Treatment,
+  error_variance: F64,
+  critical: F64,
+) -> Bool {
+  identical(comparison.difference, first.estimate.above_origin - second.estimate.above_origin)
+    and identical(
+      comparison.standard_error,
+      first.estimate.error_of_difference(second.estimate, error_variance),
+    )
+    and identical(comparison.margin, critical * comparison.standard_error / F64(2).sqrt())
+}
+
+// These treatments are the family, and each comparison is of the two at its positions.
+pub spec fn compares(tukey: Tukey, treatments: [Treatment], error_variance: F64) -> Bool {
+  tukey.range.groups == treatments.size
+    and tukey.comparisons.size == treatments.size
+    and every later, row in tukey.comparisons {
+      row.size == later and every earlier in 0..later {
+        is_comparison_of(
+          row[earlier],
+          treatments[earlier],
+          treatments[later],
+          error_variance,
+          tukey.critical,
+        )
+      }
+    }
+}
 
 fn compare(first: Treatment, second: Treatment, error_variance: F64, critical: F64) -> Comparison {
   standard_error = first.estimate.error_of_difference(second.estimate, error_variance)
@@ -56,6 +90,10 @@ pub fn Tukey.new(
   alpha: Alpha,
 ) -> Tukey {
   claim result.codes.size == treatments.size
+  claim compares(result, treatments, error_variance) and result.range.df == error_df
+  claim last StudentizedRange.critical_value(_, level) returned q
+    and identical(level, alpha)
+    and identical(q, result.critical)
 
   count = treatments.size
   var range = StudentizedRange(count, error_df)
@@ -67,5 +105,5 @@ pub fn Tukey.new(
   })
 
   alike = List.filled_by(count, a => List.filled_by(count, b => are_alike(comparisons, a, b)))
-  Tukey { range, comparisons, codes: letters.codes(letters.assign(alike)) }
+  Tukey { range, critical, comparisons, codes: letters.codes(letters.assign(alike)) }
 }
