@@ -5,10 +5,11 @@ import ./combinations
 import ./experiment { Experiment }
 import ./f_distribution
 import ./fit { Fit }
-import ./means { Means }
+import ./letters { codes_share_a_letter }
+import ./means { Means, Treatment }
 import ./model { Model }
 import ./numbers { rounded }
-import ./tukey { Tukey }
+import ./tukey { Tukey, compares }
 
 const most_listed = 12
 
@@ -59,11 +60,35 @@ fn why_untested(model: Model) -> Text {
   }
 }
 
-pub fn variance(experiment: Experiment, model: Model, fit: Fit) -> Text {
+// The number in a row's DF column.
+spec fn printed_df(row: [Text]) -> Int? { parsed_int(try row.get(1)) }
+
+// The header, a row for each term, and then the error's and the total's.
+fn variance_rows(experiment: Experiment, model: Model, fit: Fit) -> List<List<Text>> {
+  proved require model.terms.sum(term => term.df) + model.error_df == experiment.runs.size - 1
+  claim result.size == model.terms.size + 3
+  claim every index, term in model.terms {
+    result[index + 1].first() == combinations.name(experiment, term.factors)
+      and printed_df(result[index + 1]) == term.df
+  }
+
+  // The printed degrees of freedom add up to the printed total, which is one less than the runs.
+  claim result[1..result.size - 1].sum(row => printed_df(row) else 0) == experiment.runs.size - 1
+  claim printed_df(result[result.size - 1]) == experiment.runs.size - 1
+
   places = numbers.places_for(fit.typical_variance(), 4)
   var rows: List<List<Text>> = [["Source", "DF", "Seq SS", "Share", "Adj SS", "Adj MS"]]
   if fit.error_variance is not none { rows[0].append(["F", "p"]) }
   for index, term in model.terms {
+    invariant rows.size == index + 1
+    invariant every done in 0..index {
+      rows[done + 1].first() == combinations.name(experiment, model.terms[done].factors)
+        and printed_df(rows[done + 1]) == model.terms[done].df
+    }
+
+    invariant rows[1..].sum(row => printed_df(row) else 0)
+      == model.terms[..index].sum(each => each.df)
+
     squares = fit.term_squares[index]
     mean_square = squares.adjusted / F64(term.df)
     var row: List<Text> = [
@@ -98,6 +123,13 @@ pub fn variance(experiment: Experiment, model: Model, fit: Fit) -> Text {
     rounded(fit.total_squares, places),
     share_of_total(fit.total_squares, fit),
   ])
+  rows
+}
+
+pub fn variance(experiment: Experiment, model: Model, fit: Fit) -> Text {
+  proved require model.terms.sum(term => term.df) + model.error_df == experiment.runs.size - 1
+
+  rows = variance_rows(experiment, model, fit)
   var text = "Analysis of variance\n" + aligned(rows, label_count: 1, number_count: 7)
   if fit.error_variance is none { text.add("\n{why_untested(model)}") }
   text
@@ -115,28 +147,76 @@ fn title(experiment: Experiment, means: Means) -> Text {
   printf.replace_control_chars(combinations.name(experiment, means.factors))
 }
 
-pub fn adjusted_means(experiment: Experiment, fit: Fit, means: Means, tukey: Tukey?) -> Text {
+// Whether this is the test of just these means, in this order.
+spec fn is_test_of(tukey: Tukey, means: Means, fit: Fit) -> Bool {
+  fit.error_variance is some(error_variance) and compares(tukey, means.treatments, error_variance)
+}
+
+fn treatment_cells(
+  experiment: Experiment,
+  fit: Fit,
+  factors: [Int],
+  treatment: Treatment,
+  places: Int,
+) -> List<Text> {
+  var cells = combinations.level_names(experiment, factors, treatment.levels)
+  cells.append(["{treatment.run_count}", rounded(treatment.estimate.value(), places)])
+  if fit.error_variance is some(error_variance) {
+    cells.push(rounded(treatment.estimate.standard_error(error_variance), places))
+  }
+
+  cells
+}
+
+// The header, and a row for each treatment.
+fn mean_rows(experiment: Experiment, fit: Fit, means: Means, tukey: Tukey?) -> List<List<Text>> {
+  proved require if tukey is some(tested) { is_test_of(tested, means, fit) }
+  claim result.size == means.treatments.size + 1
+
+  // Each row has one treatment's levels and numbers, and then that treatment's code.
+  claim every index, treatment in means.treatments {
+    result[index + 1]
+      == treatment_cells(experiment, fit, means.factors, treatment, places_of_means(means, fit))
+        + if tukey is some(tested) { [tested.codes[index]] } else { [] }
+  }
+
+  // Two rows share a letter exactly when the comparison of their treatments finds no difference.
+  claim if tukey is some(tested) {
+    every later in 0..means.treatments.size {
+      every earlier in 0..later {
+        result[earlier + 1].last() is some(first)
+          and result[later + 1].last() is some(second)
+          and codes_share_a_letter(first, second)
+            == not tested.comparisons[later][earlier].is_significant()
+      }
+    }
+  }
+
   places = places_of_means(means, fit)
   var header = means.factors.map(factor => experiment.factors[factor].name) + ["Runs", "Mean"]
   if fit.error_variance is not none { header.push("SE") }
   if tukey is not none { header.push("Letters") }
   var rows: List<List<Text>> = [header]
   for index, treatment in means.treatments {
-    var row = combinations.level_names(experiment, means.factors, treatment.levels)
-    row.append(["{treatment.run_count}", rounded(treatment.estimate.value(), places)])
-    if fit.error_variance is some(error_variance) {
-      row.push(rounded(treatment.estimate.standard_error(error_variance), places))
-    }
-
+    var row = treatment_cells(experiment, fit, means.factors, treatment, places)
     if tukey is some(tested) { row.push(tested.codes[index]) }
     rows.push(row)
   }
 
+  rows
+}
+
+pub fn adjusted_means(experiment: Experiment, fit: Fit, means: Means, tukey: Tukey?) -> Text {
+  proved require if tukey is some(tested) { is_test_of(tested, means, fit) }
+
+  rows = mean_rows(experiment, fit, means, tukey)
   "Adjusted means for {title(experiment, means)}\n"
     + aligned(rows, label_count: means.factors.size, number_count: 3)
 }
 
 pub fn pairs(experiment: Experiment, fit: Fit, means: Means, tukey: Tukey) -> Text {
+  proved require is_test_of(tukey, means, fit)
+
   places = places_of_means(means, fit)
   names = means.treatments.map(treatment => {
     combinations.level_names(experiment, means.factors, treatment.levels).join(":")
