@@ -9,7 +9,7 @@ pub spec fn is_combination(experiment: Experiment, factors: [Int], levels: [Int]
 }
 
 // A factor that the run lacks counts as a level that's in no combination.
-spec fn levels_at(run: Run, factors: [Int]) -> [Int] {
+pub spec fn levels_at(run: Run, factors: [Int]) -> [Int] {
   factors.map(factor => run.levels.get(factor) else -1)
 }
 

@@ -171,6 +171,11 @@ fn Sheet.find_factors(
 }
 
 pub fn read(input: [u8], roles: Roles = Roles {}) -> Experiment {
+  // Every row is either analyzed or listed as lost.
+  claim if succeeds {
+    last read_sheet returned sheet and result.runs.size + result.lost_lines.size == sheet.rows.size
+  }
+
   text = input.utf8() else fail refuse("the table isn't UTF-8 text")
   sheet = read_sheet(text) catch e { fail refuse("line {e.line}: {e.kind.message()}") }
   if sheet.rows.is_empty() {

@@ -1,6 +1,6 @@
 // Adjusted (least squares) means, for each combination of the levels of some factors.
-import ./combinations
-import ./experiment { Experiment }
+import ./combinations { levels_at }
+import ./experiment { Experiment, Run }
 import ./fit { Estimate, Fit }
 import ./model { Model, Refusal }
 
@@ -30,10 +30,34 @@ fn is_inside_another(factors: [Int], terms: [List<Int>]) -> Bool {
   terms.any(other => other.size > factors.size and factors.all(factor => other.has(factor)))
 }
 
+spec fn runs_at(runs: [Run], factors: [Int], levels: [Int]) -> Int {
+  runs.count(run => levels_at(run, factors) == levels)
+}
+
 pub fn Means.new(experiment: Experiment, model: Model, fit: Fit, factors: [Int]) -> Means {
   claim if succeeds { combinations.is_complete(experiment, factors) }
   claim if fails :untried_treatment(named, levels) {
     combinations.is_empty_combination(experiment, named, levels)
+  }
+
+  claim succeeds or fails :untried_treatment(_, _)
+
+  // Each run's treatment is in the table once, with its own count of runs and its own mean.
+  claim if succeeds {
+    result.factors == factors and every run in experiment.runs {
+      result.treatments.count(treatment => treatment.levels == levels_at(run, factors)) == 1
+    }
+  }
+
+  claim if succeeds {
+    every treatment in result.treatments {
+      treatment.run_count == runs_at(experiment.runs, factors, treatment.levels)
+        and treatment.run_count > 0
+        and identical(
+          treatment.estimate,
+          fit.estimate(experiment, model, factors, treatment.levels),
+        )
+    }
   }
 
   if combinations.find_empty(experiment, factors) is some(levels) {
@@ -41,9 +65,23 @@ pub fn Means.new(experiment: Experiment, model: Model, fit: Fit, factors: [Int])
   }
 
   var run_counts = Map<List<Int>, Int>()
-  for run in experiment.runs { run_counts.increment(combinations.of_run(run, factors)) }
+  for index, run in experiment.runs {
+    invariant every levels: [Int] {
+      (run_counts.get(levels) else 0) == runs_at(experiment.runs[..index], factors, levels)
+    }
+
+    invariant every _, count in run_counts { count > 0 }
+
+    run_counts.increment(combinations.of_run(run, factors))
+  }
+
   var treatments = List<Treatment>()
   for levels, run_count in run_counts {
+    invariant every other: [Int] {
+      treatments.count(treatment => treatment.levels == other)
+        == if run_counts.has(other) and not _rest.has(other) { 1 } else { 0 }
+    }
+
     estimate = fit.estimate(experiment, model, factors, levels)
     treatments.push(Treatment { levels, run_count, estimate })
   }
