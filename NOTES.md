@@ -31,6 +31,8 @@
   other, so blocks within replicates each need a label of their own. A column that only groups
   another's blocks is then left out.
 - A block whose runs were all lost is left out. A factor's level whose runs were all lost is refused.
+- A block's label repeats even if its other runs were lost, so blocks that are each down to one run
+  are refused. If those rows were left out, the column can't be told from a label, and isn't used.
 - Blocks come first in the analysis, then factors in the order of their columns, then interactions.
 - A term that's confounded, even in some of its degrees of freedom, is refused and named. So are
   terms that together need more degrees of freedom than the runs have.

@@ -124,6 +124,12 @@ fn is_nested(rows: [Row], inner: Int, outer: Int) -> Bool {
   rows.all(row => outer_of.get_or_insert(row.cells[inner], row.cells[outer]) == row.cells[outer])
 }
 
+// Lost runs count here, or blocks that are each down to one run would pass for labels.
+fn Sheet.repeats_any(self, column: Int, levels: [Text]) -> Bool {
+  known = Set.of(levels)
+  @rows.count(row => known.has(row.cells[column])) > levels.size
+}
+
 // Sorts the columns other than the response into factors, by column, and unused ones.
 fn Sheet.find_factors(
   self,
@@ -147,7 +153,7 @@ fn Sheet.find_factors(
     is_named = roles.factors.has(name) or roles.blocks.has(name)
     if levels.size == 1 {
       unused.push((name, :constant))
-    } else if levels.size == rows.size and not is_named {
+    } else if not is_named and levels.size == rows.size and not @repeats_any(column, levels) {
       unused.push((name, :label))
     } else if rows.first_where(row => row.cells[column].is_empty()) is some(row) {
       fail refuse("line {row.line}: {name} is blank. Fill it in, or use --ignore")

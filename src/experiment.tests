@@ -52,6 +52,11 @@ test "a block that was lost whole is forgotten, but a level isn't" {
   expect found.factors[1].levels == ["p", "q", "r"]
 }
 
+test "a column of blocks is a label only if lost runs don't repeat its values either" {
+  expect read("block,a,y\n1,p,1\n2,p,2\n3,q,3\n,q,\n,q,\n").unused == [("block", :label)]
+  expect factor_names("block,a,y\n1,p,1\n2,p,2\n3,q,3\n2,q,\n") == ["block", "a"]
+}
+
 test "of nested blocks only the inner ones are kept, and of crossed blocks both" {
   nested = "rep,block,a,y\n1,1,p,1\n1,1,q,2\n1,2,p,4\n1,2,q,3\n2,3,p,5\n2,3,q,9\n"
   expect factor_names(nested) == ["block", "a"]

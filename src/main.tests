@@ -108,6 +108,17 @@ test "an interaction with an empty combination is refused, unless it's left out"
   })
 }
 
+test "blocks that are each down to one run are refused, and not taken for labels" with scenarios {
+  // To compare p with q here would be to compare blocks 1 and 3 with block 2.
+  input = "block,a,y\n1,p,1\n1,q,\n2,p,\n2,q,90\n3,p,2\n3,q,\n"
+  with_tool(() => {
+    expect run_command("", input: input) == refusal(
+      "the terms need 3 degrees of freedom, but the runs have only 2. "
+        + "Leave some out with --order, --drop or --ignore"
+    )
+  })
+}
+
 test "each kind of mistake has its exit code" with scenarios {
   with_tool(() => {
     expect run_command("small -r block")
