@@ -7,6 +7,10 @@ import ./model { Model, Refusal }
 // Means that agree to this fraction of the results' spread are tied, whatever their rounding.
 const tie_precision = 1e-10
 
+// But they also have to agree to this fraction of the least standard error that a mean could have,
+// which is finer than the last digit that's printed.
+const unprinted_fraction = 1e-4
+
 pub data Treatment { levels: List<Int>, run_count: Int, estimate: Estimate }
 
 // The treatments are in order from the highest mean to the lowest, and tied ones by their levels.
@@ -28,6 +32,14 @@ pub fn usual_tables(experiment: Experiment, model: Model) -> List<List<Int>> {
 
 fn is_inside_another(factors: [Int], terms: [List<Int>]) -> Bool {
   terms.any(other => other.size > factors.size and factors.all(factor => other.has(factor)))
+}
+
+// The step to which means are rounded before they're put in order.
+fn tie_grain(fit: Fit, run_count: Int) -> F64 {
+  if fit.total_squares == 0.0 { return 1.0 }
+  grain = tie_precision * fit.total_squares.sqrt()
+  error_variance = fit.error_variance else return grain
+  min(grain, unprinted_fraction * (error_variance / F64(run_count)).sqrt())
 }
 
 spec fn runs_at(runs: [Run], factors: [Int], levels: [Int]) -> Int {
@@ -86,7 +98,7 @@ pub fn Means.new(experiment: Experiment, model: Model, fit: Fit, factors: [Int])
     treatments.push(Treatment { levels, run_count, estimate })
   }
 
-  grain = if fit.total_squares == 0.0 { 1.0 } else { tie_precision * fit.total_squares.sqrt() }
+  grain = tie_grain(fit, experiment.runs.size)
   treatments.sort_by(treatment => treatment.levels)
   treatments.sort_by(treatment => 0.0 - (treatment.estimate.above_origin / grain).round())
   Means { factors, treatments }

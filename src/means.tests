@@ -28,6 +28,11 @@ test "tied means are in the order of their levels" {
     == "a=p 0.300 (1); a=q 0.300 (2); a=r 0.300 (2); a=s 0.300 (2)"
 }
 
+test "one huge mean doesn't make ties of small ones that differ" {
+  expect summary("a,y\np,1\np,1.01\nq,1e9\nq,1e9\nr,1.03\nr,1.04\n", [0])
+    == "a=q 1000000000.000 (2); a=r 1.035 (2); a=p 1.005 (2)"
+}
+
 test "the usual tables leave out one with an empty combination" {
   peas = experiment.read(samples.peas())
   expect usual_tables(peas, Model(peas, Scope { highest_order: 1 })) == [[1], [2], [3], [1, 2, 3]]
