@@ -88,6 +88,12 @@ fn Sheet.response_column(self, roles: Roles) -> Int {
     else fail refuse("no column is left to be the response")
 }
 
+// This goes by the digits, since a number as small as 1e-400 is read as 0 too.
+fn is_written_as_zero(number: Str) -> Bool {
+  digits = number.cut('e').0.cut('E').0
+  not digits.bytes.any(digit => digit is '1'..='9')
+}
+
 // Returns none if the run was lost.
 fn read_result(row: Row, column: Int, name: Str) -> F64? {
   cell = row.cells[column]
@@ -95,7 +101,7 @@ fn read_result(row: Row, column: Int, name: Str) -> F64? {
 
   value = cell.to_float()
     else fail refuse("line {row.line}: the response, {name}, is \"{cell}\", which isn't a number")
-  if value != 0.0 and not (smallest_result <= value.abs() <= largest_result) {
+  if not is_written_as_zero(cell) and not (smallest_result <= value.abs() <= largest_result) {
     fail refuse(
       "line {row.line}: {cell} is out of range: a result is 0, or 1e-100 to 1e100 in size"
     )

@@ -80,6 +80,12 @@ test "a bad table is refused" {
   expect read([0xff]) fails BadTable { message: "the table isn't UTF-8 text" }
 }
 
+test "a result that's too small for a float isn't taken for 0" {
+  expect problem("a,y\np,1e-400\n").starts_with("line 2: 1e-400 is out of range")
+  zero = each("0", "-0.00", "0e-400", "0E5")
+  expect read("a,y\np,{zero}\np,1\nq,2\n").runs[0].response == 0.0
+}
+
 test "options that don't fit the table are refused" {
   expect problem("a,y\np,1\n", Roles { blocks: ["b"] })
     == "there's no column \"b\": the table has a, y"
