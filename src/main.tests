@@ -6,6 +6,8 @@ import ./samples
 const small =
   "plot,block,dose,yield\n1,I,5,4\n2,I,10,7\n3,II,5,5\n4,II,10,9\n5,III,5,7\n6,III,10,\n"
 
+const example: Str = embed "../example.csv"
+
 fn with_tool(scene: fn()) {
   scenarios.run(main, autostart: false, files: [("small", small)], scene)
 }
@@ -30,6 +32,13 @@ test "the report begins with the layout" with scenarios {
   })
 }
 
+test "a long list of lost runs is shortened, but they're all counted" with scenarios {
+  with_tool(() => {
+    expect run_command("", input: "a,y\np,1\np,2\nq,4\n" + "q,NA\n".repeat(13)).stdout
+      .contains("Lost      13 (lines 5, 6, 7, ..., 15, 16, 17)\n")
+  })
+}
+
 test "prints the textbook's analysis of battery life" with scenarios {
   expected = """
     Analysis of variance
@@ -42,6 +51,43 @@ test "prints the textbook's analysis of battery life" with scenarios {
     """
   with_tool(() => {
     expect run_command("", input: samples.batteries()).stdout.contains(expected)
+  })
+}
+
+// The numbers were checked against the normal equations, solved by mpmath to 30 digits.
+test "prints the README's example, in which two runs were lost" with scenarios {
+  expected = """
+    Response  yield
+    Block     block (3 levels: I, II, III)
+    Factor    variety (2 levels: Alba, Bravo)
+    Factor    nitrogen (3 levels: 0, 60, 120)
+    Not used  plot (no value repeats)
+    Runs      16 with a result
+    Lost      2 (lines 9, 15)
+
+    Analysis of variance
+    Source            DF   Seq SS   Share   Adj SS   Adj MS       F        p
+    block              2   23.607    3.6%   47.327   23.664   15.28   0.0019
+    variety            1  149.792   22.7%   59.456   59.456   38.39   0.0003
+    nitrogen           2  452.964   68.7%  450.449  225.224  145.43  <0.0001
+    variety:nitrogen   2   21.046    3.2%   21.046   10.523    6.79   0.0189
+    Error              8   12.389    1.9%   12.389    1.549
+    Total             15  659.798  100.0%
+
+    Adjusted means for variety:nitrogen
+    variety  nitrogen  Runs    Mean     SE  Letters
+    Bravo    120          3  59.867  0.718  a
+    Bravo    60           3  53.767  0.718  b
+    Alba     120          2  53.134  0.911  bc
+    Alba     60           3  49.267  0.718  c
+    Bravo    0            2  42.990  0.911  d
+    Alba     0            3  42.167  0.718  d
+
+    Means in a table that share a letter don't differ significantly (Tukey, alpha 0.05).
+    """
+  with_tool(() => {
+    expect run_command("--means variety:nitrogen", input: example)
+      == CommandResult { stdout: "{expected}\n" }
   })
 }
 
@@ -86,6 +132,42 @@ test "with nothing left to chance, the variation is split but not tested" with s
   })
 }
 
+test "with nothing left to chance, means have no errors, letters or comparisons" with scenarios {
+  expected = """
+    Analysis of variance
+    Source  DF   Seq SS   Share   Adj SS   Adj MS
+    a        1  16.0000   61.5%  16.0000  16.0000
+    b        1   9.0000   34.6%   9.0000   9.0000
+    a:b      1   1.0000    3.8%   1.0000   1.0000
+    Error    0   0.0000    0.0%   0.0000
+    Total    3  26.0000  100.0%
+
+    Nothing is tested, since no degrees of freedom are left to measure chance.
+    To free some, pool the highest interactions into the error with --order or --drop.
+
+    Adjusted means for a
+    a  Runs   Mean
+    q     2  6.000
+    p     2  2.000
+
+    Adjusted means for b
+    b  Runs   Mean
+    v     2  5.500
+    u     2  2.500
+
+    Adjusted means for a:b
+    a  b  Runs   Mean
+    q  v     1  8.000
+    q  u     1  4.000
+    p  v     1  3.000
+    p  u     1  1.000
+    """
+  with_tool(() => {
+    ran = run_command("--pairs", input: "a,b,y\np,u,1\np,v,3\nq,u,4\nq,v,8\nq,v,NA\n")
+    expect ran.exit_code == 0 and ran.stdout.ends_with("\n\n{expected}\n")
+  })
+}
+
 test "a confounded interaction is named" with scenarios {
   with_tool(() => {
     expect run_command("", input: samples.peas()) == refusal(
@@ -105,6 +187,8 @@ test "an interaction with an empty combination is refused, unless it's left out"
     )
     expect run_command("--drop a:b", input: input).exit_code == 0
     expect run_command("--order 1", input: input) == run_command("--drop b:a", input: input)
+    expect run_command("--drop a:b --means a:b", input: input)
+      == refusal("the means of a:b have an empty combination: there's no result for a=q, b=v")
   })
 }
 

@@ -42,10 +42,20 @@ test "the usual tables leave out one with an empty combination" {
   )
   chosen = Model(gap, Scope { dropped: [[1, 2], [1, 3]] })
   expect usual_tables(gap, chosen) == [[1], [2], [3], [2, 3]]
+  expect usual_tables(gap, Model(gap, Scope { highest_order: 2 }))
+    == [[1], [2], [3], [1, 2], [1, 3], [2, 3]]
   expect Means(gap, chosen, Fit(gap, chosen), [1, 2, 3]) fails Refusal.untried_treatment(
     [1, 2, 3],
     [1, 1, 1],
   )
+}
+
+test "of the interactions that stand in for it, only the highest get tables" {
+  var text = "a,b,c,d,y\n"
+  for n in 0..15 { text.add("{n / 8},{n / 4 % 2},{n / 2 % 2},{n % 2},{n}\n") }
+  found = experiment.read(text)
+  chosen = Model(found, Scope { dropped: [[1, 3], [2, 3]] })
+  expect usual_tables(found, chosen) == [[0], [1], [2], [3], [0, 3], [0, 1, 2]]
 }
 
 test "means and their errors agree with plain projections" (

@@ -1,7 +1,7 @@
 // These tests read the printed report, as a user would, and check the rules in NOTES.md on it.
 import random
 import server/scenarios { run_command }
-import ./experiment { Run }
+import ./experiment { Factor, Run }
 import ./main
 import ./plain
 import ./samples { Shape, Trial }
@@ -280,9 +280,10 @@ fn check_numbers(planned: Experiment, lost: [Int], order: Int) -> Int {
   reference.check_variance(section(ran.stdout, "Analysis of variance"))
 
   singles = terms.filter(factors => factors.size == 1 and not found.factors[factors[0]].is_block)
-  expect ran.stdout.count("Adjusted means") == singles.size + 1
+  tables = if singles.size == 1 { singles } else { singles + [singles.flat_map(each => each)] }
+  expect ran.stdout.count("Adjusted means") == tables.size
   var differing = 0
-  for factors in singles + [singles.flat_map(each => each)] {
+  for factors in tables {
     name = name_of(found, factors)
     means = reference.check_means(factors, section(ran.stdout, "Adjusted means for {name}\n"))
     differing += reference.check_pairs(means, section(ran.stdout, "Tukey comparisons for {name}\n"))
@@ -316,4 +317,93 @@ test "every number is right, or the model is rightly refused" (
   with_tool(() => {
     _ = check_numbers(samples.covered(shape, trials, seed), lost, order: 1 + Int(seed % 3))
   })
+}
+
+test "every number is right for a Latin square with runs lost" with scenarios {
+  levels: List<Text> = ["0", "1", "2", "3", "4"]
+  var planned = Experiment { response: "y", factors: [], runs: [], lost_lines: [], unused: [] }
+  for name in ["block", "rep", "a"] {
+    planned.factors.push(Factor { name, levels, is_block: name != "a" })
+  }
+
+  var rng = random.new(2)
+  for n in 0..25 {
+    (row, column, a) = (n / 5, n % 5, (n / 5 + 2 * n) % 5)
+    planned.runs.push(Run {
+      levels: [row, column, a],
+      response: F64(20 * row - 7 * column + 6 * a + rng.below(15)),
+    })
+  }
+
+  with_tool(() => {
+    expect 0 < check_numbers(planned, lost: [1, 8, 9, 22], order: 1) < 10
+  })
+}
+
+// Each treatment has two rows, and each bit of `kept` says whether a row has a result.
+fn check_gaps(kept: u32, order: Int) {
+  names: List<Text> = ["a", "b", "c"]
+  var text = "a,b,c,y\n", treatments = List<Words>(), completed = List<Words>(), lost = List<Int>()
+  for n in 0..24 {
+    cells: Words = ["a=p{n % 2}", "b=q{n / 2 % 3}", "c=r{n / 6 % 2}"]
+    is_kept = n == 0 or (kept >> n) & 1 == 1
+    text.add(
+      "{cells.map(cell => copy cell[2..]).join(",")},{if is_kept { "{n * n % 17}" } else { "" }}\n"
+    )
+    treatments.push(cells)
+    if is_kept { completed.push(cells) } else { lost.push(n + 2) }
+  }
+
+  // The empty combinations of the terms that are asked for, as a refusal would name them.
+  var empty = Set<Text>()
+  for bits in 1..8 {
+    factors = List.filled_by(3, k => k).filter(k => (bits >> k) & 1 == 1)
+    if factors.size > order { continue }
+    for cells in treatments {
+      if completed.any(run => factors.all(k => run[k] == cells[k])) { continue }
+      levels = factors.map(k => cells[k]).join(", ")
+      empty.add(
+        if factors.size == 1 {
+          "anova: every run at {levels} was lost"
+        } else {
+          "anova: the interaction {factors.map(k => names[k]).join(":")} has an empty combination: there's no result for {levels}"
+        }
+      )
+    }
+  }
+
+  ran = run_command("--order {order}", input: text)
+  if not empty.is_empty() {
+    expect ran.exit_code == 1 and ran.stdout == "" and empty.has(ran.stderr.cut('.').0)
+  } else if ran.exit_code != 0 {
+    expect order < 3 and (ran.stderr.contains("is confounded") or ran.stderr.contains("have only"))
+  } else {
+    expect ran.stdout.contains("\nRuns      {completed.size} with a result\n")
+    expect ran.stdout.contains("\nLost ") == not lost.is_empty()
+    if 2 <= lost.size <= 12 {
+      expect ran.stdout.contains(
+        "\nLost      {lost.size} (lines {lost.map(line => "{line}").join(", ")})\n"
+      )
+    }
+  }
+}
+
+test "a refusal names a combination that's empty in the table, and lost runs are listed"
+    with scenarios {
+  kept = each(
+    u32(0xff_ffff),
+    0xff_f000,
+    0xf7_fbdf,
+    0x7f_f7ff,
+    0x3f_f3ff,
+    0x55_5555,
+    0x3c_f3cf,
+    0x0f_0f0f,
+  )
+  order = each(1..=3)
+  with_tool(() => check_gaps(kept, order))
+}
+
+test "that holds whichever runs are lost" (kept: u32, order: u8) with scenarios {
+  with_tool(() => check_gaps(kept *% 0x9e37_79b9, 1 + Int(order % 3)))
 }
