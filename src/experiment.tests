@@ -46,6 +46,21 @@ test "each mark for a lost run is understood" {
   expect read("a,y\np,1\np,{mark}\nq,3\n").lost_lines == [3]
 }
 
+test "a lost run's line counts blank lines, and those inside quotes" {
+  expect read("a,y\n\n\"p\nq\",1\n,\nr,2\nr,NA\n").lost_lines == [7]
+}
+
+test "each name for a block is understood" {
+  name = each("block", "BLOCKS", "Rep", "replicate")
+  expect read("a,{name},y\np,1,1\nq,1,2\np,2,4\nq,2,3\n").factors[0]
+    == Factor { name, levels: ["1", "2"], is_block: true }
+}
+
+test "results at the ends of the range are accepted" {
+  expect read("a,y\np,1e100\np,-1e-100\nq,-1e100\n").runs.map(run => run.response)
+    == [1e100, -1e-100, -1e100]
+}
+
 test "a block that was lost whole is forgotten, but a level isn't" {
   found = read("block,a,y\n1,p,1\n1,q,2\n1,r,\n2,p,\n2,q,\n2,r,\n3,p,4\n3,q,6\n3,r,\n")
   expect found.factors[0].levels == ["1", "3"]

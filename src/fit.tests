@@ -1,3 +1,4 @@
+import random
 import ./experiment { Run }
 import ./model { Scope }
 import ./plain
@@ -39,6 +40,22 @@ test "rounding isn't mistaken for chance, nor a little chance for rounding" {
   ).error_variance is none
   expect fitted("a,b,y\np,u,0.1\np,v,0.3\nq,u,0.7\nq,v,0.9000000001\n", additive).error_variance
     is not none
+}
+
+test "one shared block is enough to tell a factor from the blocks, among many runs" {
+  text = "block,a,y\n1,q,3\n" + "1,p,1\n2,q,7\n".repeat(2000)
+  expect fitted(text).term_squares[1].adjusted.is_near(4.0 * 2000.0 / 2001.0, 1e-6)
+}
+
+// Rounding for the report would hide a difference in all but a few experiments.
+test "the order of the runs doesn't change one bit of the fit" (seed: u8) {
+  var found = experiment.read(samples.peas()), rng = random.new(u64(seed))
+  found.runs += found.runs.map(run => Run { ..run, response: 100.0 * rng.float() })
+  found.runs += found.runs[..30].map(run => Run { ..run, response: rng.float() })
+  chosen = Model(found, Scope { highest_order: 2 })
+  in_order = Fit(found, chosen)
+  rng.shuffle(edit found.runs)
+  expect Fit(found, chosen) == in_order
 }
 
 test "agrees with plain projections" (shape: Shape, trials: List<Trial>, seed: u8, order: Count) {

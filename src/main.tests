@@ -39,6 +39,41 @@ test "a long list of lost runs is shortened, but they're all counted" with scena
   })
 }
 
+test "the options give each column its role" with scenarios {
+  layout = """
+    Response  yield
+    Block     K (2 levels: 0, 1)
+    Factor    N (2 levels: 0, 1)
+    Not used  block (as asked)
+    Not used  P (as asked)
+    Runs      24 with a result
+    """
+  options = each("-b K -i block -i P", "-b K -i block -f N")
+  with_tool(() => {
+    expect run_command(options, input: samples.peas()).stdout.starts_with(layout)
+  })
+}
+
+test "each --drop and each --means is heeded" with scenarios {
+  with_tool(() => {
+    lines = run_command("--drop N:P --drop K:P -m K:N -m P", input: samples.peas()).stdout
+      .lines()
+      .map(line => copy line)
+    start = lines.find("Analysis of variance") else panic("there's no analysis")
+    expect lines[start + 2..start + 9].map(line => line.words().list()[..2].join(" "))
+      == ["block 5", "N 1", "P 1", "K 1", "N:K 1", "Error 14", "Total 23"]
+    expect lines.filter(line => line.starts_with("Adjusted"))
+      == ["Adjusted means for N:K", "Adjusted means for P"]
+  })
+}
+
+test "a column's name can't send control codes to the terminal" with scenarios {
+  with_tool(() => {
+    ran = run_command("--pairs", input: "a\u{1b}[2J,y\np,1\np,2\nq\u{1b}[H,4\n")
+    expect ran.exit_code == 0 and not ran.stdout.contains("\u{1b}")
+  })
+}
+
 test "prints the textbook's analysis of battery life" with scenarios {
   expected = """
     Analysis of variance
@@ -178,6 +213,15 @@ test "a confounded interaction is named" with scenarios {
   })
 }
 
+test "a factor that only changes between blocks is refused" with scenarios {
+  with_tool(() => {
+    expect run_command("", input: "block,a,y\n1,p,1\n1,p,2\n2,q,4\n2,q,7\n") == refusal(
+      "a is confounded: these runs can't tell its effect from those of the blocks and other "
+        + "terms. To leave it out, use --ignore a"
+    )
+  })
+}
+
 test "an interaction with an empty combination is refused, unless it's left out" with scenarios {
   input = "a,b,y\np,u,1\np,u,2\np,v,4\nq,u,6\nq,v,NA\n"
   with_tool(() => {
@@ -210,7 +254,7 @@ test "each kind of mistake has its exit code" with scenarios {
     expect run_command("x")
       == CommandResult { exit_code: 2, stderr: "anova: \"x\": no such file or folder\n" }
     expect run_command("--wrong").exit_code == 2
-    expect run_command("small --alpha {each("0", "1", "-0.05", "nan")}").exit_code == 2
+    expect run_command("small --alpha {each("0", "9e-10", "1", "-0.05", "nan")}").exit_code == 2
     expect run_command("--help").stdout.contains("usage")
   })
 }
