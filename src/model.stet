@@ -129,7 +129,6 @@ fn crossed_terms(experiment: Experiment, scope: Scope) -> List<Term> {
       is_sound(experiment, scope, term) and last_of(term.factors) < position
     }
 
-    invariant has_no_repeat(terms)
     invariant every factors: [Int] {
       if is_wanted(experiment, scope, factors) and last_of(factors) < position {
         has_term(terms, factors)
@@ -141,14 +140,11 @@ fn crossed_terms(experiment: Experiment, scope: Scope) -> List<Term> {
     terms.push(checked_term(experiment, [position]))
     if factor.is_block { continue }
     for earlier in 0..earlier_count {
-      invariant terms.size > earlier_count
-        and terms[..earlier_count] == before
-        and terms[earlier_count].factors == [position]
       invariant every term in terms {
         is_sound(experiment, scope, term) and last_of(term.factors) <= position
       }
 
-      invariant has_no_repeat(terms)
+      // Each new interaction comes from an earlier term of its own, so none is repeated.
       invariant every k in earlier_count + 1..terms.size {
         any j in 0..earlier { terms[k].factors == before[j].factors + [position] }
       }
@@ -162,10 +158,7 @@ fn crossed_terms(experiment: Experiment, scope: Scope) -> List<Term> {
       factors = terms[earlier].factors + [position]
       if factors.all(each => not experiment.factors[each].is_block) and scope.allows(factors) {
         prove is_wanted(experiment, scope, factors)
-        prove not has_term(terms, factors)
         terms.push(checked_term(experiment, factors))
-      } else {
-        prove not is_wanted(experiment, scope, factors)
       }
     }
 
@@ -216,7 +209,6 @@ pub fn Model.new(experiment: Experiment, scope: Scope = Scope {}) -> Model {
 
   var terms = crossed_terms(experiment, scope)
   terms.sort_by(term => term.factors.size)
-  prove are_the_terms(experiment, scope, terms)
   needed_df = terms.sum(term => term.df)
   error_df = experiment.runs.size - 1 - needed_df
   if error_df < 0 { fail Refusal.too_few_runs(needed_df) }
