@@ -69,16 +69,39 @@ a wrong option or a file that can't be read, and with 3 if output was lost.
 A thousand treatments take a second or two, and four thousand take nearly a minute.
 
 ## What's proved, and what's tested
-Proved, for every run that gives an answer:
-- Two treatments share a letter exactly when their comparison finds no significant difference, and
-  every treatment has a letter. Working out the comparisons is only tested, and so is printing the
-  letters beside the right means.
-- The terms' and the error's degrees of freedom add up to one less than the number of runs, and the
-  error's are never negative. That each term gets the right number is only tested.
-- No fitted term and no table of means has an empty combination, and a combination that's refused
-  as empty really has no run with a result. Choosing the terms, and wording the refusal, are only
-  tested.
+The proofs begin with the runs that were read, and end with the cells of the report's tables. They
+cover each use of the command that gives an answer or a refusal. They don't rule out a crash:
+indexes and integer overflow are checked at run time.
 
-Reading the table and all of the floating-point arithmetic are only tested: against published
-analyses and tables, against a separate, plain least squares on generated experiments, and by
-reading the printed report back. Indexes and integer overflow are checked at run time.
+**Proved**
+- **Letters.** Two rows of a table of means share a letter exactly when their comparison finds no
+  significant difference, and every row has a letter. That's proved of the codes as they're written,
+  past `Z` too. A comparison is significant if its difference is more than its margin.
+- **Comparisons.** Each is of the two treatments in those rows. Its margin comes from the standard
+  error of their difference, and from the critical value for the chosen alpha, the number of means
+  in the table and the error's degrees of freedom. Working out that standard error and that critical
+  value is only tested.
+- **Terms.** The analysis has each block and factor, and each interaction of factors that `--order`
+  and `--drop` allow, once each, and no other term. Reading those options is only tested.
+- **Degrees of freedom.** A term has the product, over its factors, of one less than the number of
+  levels, and the error's are never negative. The DF column adds up to its total, which is one less
+  than the number of runs with a result. A refusal for too few runs is made only if the terms really
+  need more. Finding that a term is confounded is only tested.
+- **Empty combinations.** If one of those terms has an empty combination, the analysis is refused
+  for that reason, and so is a table of means that has one. The combination that's refused really
+  has no run with a result. Putting it into words is only tested.
+- **Nothing left out.** The runs with a result and the lost ones add up to the number of rows that
+  were read. A table of means has each treatment once, with its own count of runs. Writing a
+  treatment's levels and numbers into its row is only tested.
+
+**Only tested**
+- All of the floating-point arithmetic: sums of squares, F, p, means and standard errors. Tests work
+  out each printed number again by a separate, plain least squares, for fixed and generated
+  experiments with lost runs. That also checks that lost runs don't tilt a mean, that the sequential
+  sums of squares add up, and that a term is refused as confounded exactly when it is. The F and
+  studentized range distributions, which both versions use, are checked against published tables and
+  other integrations.
+- That the order of the rows changes nothing, that means go from highest to lowest, and that no
+  letter could be spared.
+- Reading the table and the options, working out the layout, choosing the default tables, the rows
+  that `--pairs` prints, lining up the columns, and the exit codes.
