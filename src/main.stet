@@ -42,6 +42,15 @@ Options is cli.Cli {
 }
 
 fn full_report(found: Experiment, options: Options) -> Text {
+  // No refusal is swallowed, and the model that's printed is the one that was chosen.
+  claim if succeeds {
+    Model.new never failed and Fit.new never failed and Means.new never failed
+  }
+
+  claim before report.variance(_, printed, _) {
+    last Model.new returned chosen and identical(printed, chosen)
+  }
+
   // Tukey's test gets the degrees of freedom that the terms leave of the runs that have a result.
   claim before Tukey.new(_, _, error_df, alpha) {
     identical(alpha, options.alpha)

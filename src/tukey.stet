@@ -91,6 +91,10 @@ pub fn Tukey.new(
 ) -> Tukey {
   claim result.codes.size == treatments.size
   claim compares(result, treatments, error_variance) and result.range.df == error_df
+  claim before StudentizedRange.critical_value(used, _) {
+    used.groups == treatments.size and used.df == error_df
+  }
+
   claim last StudentizedRange.critical_value(_, level) returned q
     and identical(level, alpha)
     and identical(q, result.critical)
