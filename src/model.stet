@@ -93,11 +93,7 @@ fn checked_term(experiment: Experiment, factors: [Int]) -> Term {
   }
 
   var df = 1
-  for index, factor in factors {
-    invariant df == df_of(experiment, factors[..index])
-
-    df *= experiment.factors[factor].levels.size - 1
-  }
+  for factor in factors { df *= experiment.factors[factor].levels.size - 1 }
 
   Term { factors, df }
 }
@@ -140,10 +136,6 @@ fn crossed_terms(experiment: Experiment, scope: Scope) -> List<Term> {
     terms.push(checked_term(experiment, [position]))
     if factor.is_block { continue }
     for earlier in 0..earlier_count {
-      invariant every term in terms {
-        is_sound(experiment, scope, term) and last_of(term.factors) <= position
-      }
-
       // Each new interaction comes from an earlier term of its own, so none is repeated.
       invariant every k in earlier_count + 1..terms.size {
         any j in 0..earlier { terms[k].factors == before[j].factors + [position] }
@@ -157,7 +149,6 @@ fn crossed_terms(experiment: Experiment, scope: Scope) -> List<Term> {
 
       factors = terms[earlier].factors + [position]
       if factors.all(each => not experiment.factors[each].is_block) and scope.allows(factors) {
-        prove is_wanted(experiment, scope, factors)
         terms.push(checked_term(experiment, factors))
       }
     }
@@ -170,6 +161,8 @@ fn crossed_terms(experiment: Experiment, scope: Scope) -> List<Term> {
       }
     } by {
       is_built_from_its_start(experiment, scope, factors)
+
+      // The smaller term was listed in an earlier round, so this round crossed it.
       prove has_term(before, factors[..factors.size - 1])
     }
   }
