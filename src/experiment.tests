@@ -108,3 +108,8 @@ test "options that don't fit the table are refused" {
   expect problem("a,y\np,1\n", Roles { factors: ["a", "y"] })
     == "no column is left to be the response"
 }
+
+test "ditto marks don't join two runs into one" {
+  expect problem("a,note,y\np,wet,1\np,\",2\nq,\",30\nq,dry,31\n", Roles { ignored: ["note"] })
+    .starts_with("line 3: a quote joins this row to the next")
+}
