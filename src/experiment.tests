@@ -113,3 +113,28 @@ test "ditto marks don't join two runs into one" {
   expect problem("a,note,y\np,wet,1\np,\",2\nq,\",30\nq,dry,31\n", Roles { ignored: ["note"] })
     .starts_with("line 3: a quote joins this row to the next")
 }
+
+// A quote at the start of one cell, and another at the end of one.
+data QuotePair { opened: u8, closed: u8 }
+
+test "wherever quotes stray, each run that was typed is counted, or the table is refused" (
+  first: QuotePair,
+  second: QuotePair?,
+) {
+  separator = each(",", "\t", ";", "|")
+  var cells = "p u 1 p v 2 q u NA q v 4 p u 5 q v 6".words().map(word => copy word)
+  for pair in [some(first), second].filter_map(pair => pair) {
+    cells[Int(pair.opened) % 18].insert(0, "\"")
+    cells[Int(pair.closed) % 18].add("\"")
+  }
+
+  var text = ["a", "note", "y"].join(separator)
+  for row in cells.chunks(3) { text.add("\n{row.join(separator)}") }
+  found = read(text, Roles { ignored: ["note"] }) catch _ { return }
+  expect found.runs.size + found.lost_lines.size == 6
+}
+
+test "a quoted note may have separators, or line breaks" {
+  note = each("wet, cold, late", "wet\ncold\nlate", "wet, cold\nand late")
+  expect read("a,note,y\np,\"{note}\",1\np,,2\nq,,3\n", Roles { ignored: ["note"] }).runs.size == 3
+}
