@@ -22,6 +22,8 @@
 ## Other rules
 - A result of `N/A`, `NaN`, `.`, `*` or `-`, in either case, marks a lost run too. Anything else has
   to be a number with no decimal comma, and be 0 or from 1e-100 to 1e100 in size.
+- A quoted cell may have line breaks, unless its row's cells also hold a whole row's separators.
+  That's refused, since stray quotes may have joined two runs.
 - If options give the last column another role, the response is the last one that has none.
 - Cells are trimmed, and then levels are compared exactly, so `1` and `1.0` are two levels. A number
   is only a name: no trend is fitted. A blank level is refused.

@@ -46,11 +46,26 @@ type Role = factor | block | unused(Unused)
 
 fn refuse(message: Str) -> BadTable { BadTable { message } }
 
+// Two stray quotes, such as ditto marks, make one cell of all that's between them. If that joins
+// rows, the cells hold a line break and a whole row's separators.
+fn hides_a_row(cells: [Text], separator: csv.Separator) -> Bool {
+  cells.any(cell => cell.has('\n'))
+    and cells.sum(cell => cell.bytes.count(byte => byte == separator)) >= cells.size - 1
+}
+
 fn read_sheet(text: Str) -> Sheet {
-  var reader = csv.named_reader(text, csv.guess_separator(text))
+  separator = csv.guess_separator(text)
+  var reader = csv.named_reader(text, separator)
   reader.rename_columns(name => unicode.trim(name))
   var rows = List<Row>()
   while reader.next() {
+    if hides_a_row(reader.row, separator) {
+      fail refuse(
+        "line {reader.line}: a quote joins this row to the next. Take out the quote, or the line "
+          + "break that's inside the cell"
+      )
+    }
+
     cells: List<Text> = reader.row.map(cell => copy unicode.trim(cell))
     if cells.any(cell => not cell.is_empty()) { rows.push(Row { line: reader.line, cells }) }
   }
@@ -189,7 +204,10 @@ pub fn read(input: [u8], roles: Roles = Roles {}) -> Experiment {
   }
 
   text = input.utf8() else fail refuse("the table isn't UTF-8 text")
-  sheet = read_sheet(text) catch e { fail refuse("line {e.line}: {e.kind.message()}") }
+  sheet = read_sheet(text) catch csv.ParseError(e) {
+    fail refuse("line {e.line}: {e.kind.message()}")
+  }
+
   if sheet.rows.is_empty() {
     fail refuse("the table needs a header, and then a row for each run")
   }
