@@ -138,3 +138,7 @@ test "a quoted note may have separators, or line breaks" {
   note = each("wet, cold, late", "wet\ncold\nlate", "wet, cold\nand late")
   expect read("a,note,y\np,\"{note}\",1\np,,2\nq,,3\n", Roles { ignored: ["note"] }).runs.size == 3
 }
+
+test "a table with no header doesn't lose its first run" {
+  expect problem("p,10\np,2\np,4\nq,3\nq,5\n").starts_with("the first row looks like a run")
+}
