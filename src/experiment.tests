@@ -142,3 +142,13 @@ test "a quoted note may have separators, or line breaks" {
 test "a table with no header doesn't lose its first run" {
   expect problem("p,10\np,2\np,4\nq,3\nq,5\n").starts_with("the first row looks like a run")
 }
+
+test "a result is taken for the response's name only on request" (digits: i16, exponent: i8) {
+  first = each("{digits}", "{digits}.5", "{digits}e{exponent / 2}")
+  (text, roles) = each(
+    ("r,{first}\np,2\np,4\nq,3\n", Roles {}),
+    ("{first};p\n2;p\n4;p\n3;q\n", Roles { factors: ["p"] }),
+  )
+  expect read(text, roles) fails BadTable { .. }
+  expect read(text, Roles { ..roles, response: first }).runs.size == 3
+}
