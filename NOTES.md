@@ -25,6 +25,7 @@
 - A quoted cell may have line breaks, unless its row's cells also hold a whole row's separators.
   That's refused, since stray quotes may have joined two runs.
 - If options give the last column another role, the response is the last one that has none.
+- A response whose name is a number is refused as a missing header, unless `--response` names it.
 - Cells are trimmed, and then levels are compared exactly, so `1` and `1.0` are two levels. A number
   is only a name: no trend is fitted. A blank level is refused.
 - A column that's named by `--factor` or `--block` is used even if no value repeats. One called

@@ -99,8 +99,16 @@ fn Sheet.response_column(self, roles: Roles) -> Int {
   if roles.response is some(name) { return @names.find(name) else panic("names were checked") }
 
   others = roles.factors + roles.blocks + roles.ignored
-  @names.find_last_where(name => not others.has(name))
+  column = @names.find_last_where(name => not others.has(name))
     else fail refuse("no column is left to be the response")
+  if @names[column].to_float() is not none {
+    fail refuse(
+      "the first row looks like a run, and the table needs a header. If that row is the header, "
+        + "use --response {@names[column]}"
+    )
+  }
+
+  column
 }
 
 // This goes by the digits, since a number as small as 1e-400 is read as 0 too.
