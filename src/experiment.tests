@@ -152,3 +152,7 @@ test "a result is taken for the response's name only on request" (digits: i16, e
   expect read(text, roles) fails BadTable { .. }
   expect read(text, Roles { ..roles, response: first }).runs.size == 3
 }
+
+test "a last column of blocks isn't the response" {
+  expect read("a,y,block\np,1.1,1\np,2,2\nq,3,1\nq,5,2\n").response == "y"
+}
