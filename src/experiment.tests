@@ -1,3 +1,5 @@
+import random
+
 fn problem(text: Str, roles: Roles = Roles {}) -> Text {
   _ = read(text, roles) catch e { return e.message }
   "accepted"
@@ -155,4 +157,23 @@ test "a result is taken for the response's name only on request" (digits: i16, e
 
 test "a last column of blocks isn't the response" {
   expect read("a,y,block\np,1.1,1\np,2,2\nq,3,1\nq,5,2\n").response == "y"
+}
+
+test "a column that has a role keeps it, wherever it stands" (seed: u8) {
+  block = each("block", "Blocks", "REP", "replicate")
+  var columns: List<List<Text>> = [
+    [block, "1", "1", "2", "2"],
+    ["day", "1", "2", "2", "1"],
+    ["dose", "5", "9", "5", "9"],
+    ["rain", "0", "0", "3", "4"],
+    ["y", "1.5", "2", "3", "5"],
+  ]
+  roles = Roles { factors: ["dose"], blocks: ["day"], ignored: ["rain"] }
+  var rng = random.new(u64(seed))
+  rng.shuffle(edit columns)
+  lines = List.filled_by(5, line => columns.map(column => column[line]).join(","))
+  found = read(lines.join("\n"), roles)
+  expect found.response == "y" and found.unused == [("rain", :ignored)]
+  expect found.factors.size == 3
+  expect found.factors.all(factor => factor.is_block == (factor.name != "dose"))
 }
