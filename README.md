@@ -37,8 +37,8 @@ means, and gives them letters that show which ones Tukey's test can't tell apart
 It's a CSV file, or standard input, with a header and a row for each run. Commas, tabs, semicolons
 and bars all work. For a lost run, leave the result blank, write `NA`, or leave the row out.
 
-The last column is the response. Columns called `block`, `rep` or `replicate` are blocks. A column
-that has one value, or in which no value repeats, isn't used. The rest are factors, and every
+Columns called `block`, `rep` or `replicate` are blocks. The last of the others is the response. A
+column that has one value, or in which no value repeats, isn't used. The rest are factors, and every
 interaction of them is fitted. The report begins with what was decided, and options override it.
 
 | Option | What it does |

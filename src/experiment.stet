@@ -95,11 +95,13 @@ fn Sheet.check_names(self, roles: Roles) {
   }
 }
 
+fn is_block_name(name: Str) -> Bool { block_names.has(name.lower_ascii()) }
+
 fn Sheet.response_column(self, roles: Roles) -> Int {
   if roles.response is some(name) { return @names.find(name) else panic("names were checked") }
 
   others = roles.factors + roles.blocks + roles.ignored
-  column = @names.find_last_where(name => not others.has(name))
+  column = @names.find_last_where(name => not others.has(name) and not is_block_name(name))
     else fail refuse("no column is left to be the response")
   if @names[column].to_float() is not none {
     fail refuse(
@@ -136,7 +138,7 @@ fn read_result(row: Row, column: Int, name: Str) -> F64? {
 fn intended_role(name: Text, roles: Roles) -> Role {
   if roles.ignored.has(name) { return :unused(:ignored) }
   if roles.factors.has(name) { return :factor }
-  if roles.blocks.has(name) or block_names.has(name.lower_ascii()) { return :block }
+  if roles.blocks.has(name) or is_block_name(name) { return :block }
   if roles.factors.is_empty() { :factor } else { :unused(:ignored) }
 }
 

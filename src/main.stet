@@ -16,7 +16,7 @@ type Order = Int where it >= 1
 // standard input.
 data Options {
   file: cli.FileOrDash?,
-  response: Text?,      // the column that was measured (default: the last)
+  response: Text?,      // the column that was measured (default: the last with no other role)
   factors: List<Text>,  // a column that's a factor (default: all the others)
   blocks: List<Text>,   // a column of blocks, besides any called block, rep or replicate
   ignored: List<Text>,  // a column to leave out
