@@ -177,3 +177,7 @@ test "a column that has a role keeps it, wherever it stands" (seed: u8) {
   expect found.factors.size == 3
   expect found.factors.all(factor => factor.is_block == (factor.name != "dose"))
 }
+
+test "a second measurement doesn't become a factor when two runs are lost" {
+  expect factor_names("a,height,y\np,11,1\np,12,2\np,NA,NA\nq,13,4\nq,15,6\nq,NA,NA\n") == ["a"]
+}
