@@ -30,6 +30,7 @@
   is only a name: no trend is fitted. A blank level is refused.
 - A column that's named by `--factor` or `--block` is used even if no value repeats. One called
   `blocks` is a block too, and case doesn't matter in those names.
+- A mark such as `NA` that only lost runs have doesn't count as a value that repeats.
 - Blocks have fixed effects, and are in no interaction. Columns of blocks are crossed with each
   other, so blocks within replicates each need a label of their own. A column that only groups
   another's blocks is then left out.

@@ -119,10 +119,12 @@ fn is_written_as_zero(number: Str) -> Bool {
   not digits.bytes.any(digit => digit is '1'..='9')
 }
 
+fn is_lost_mark(cell: Str) -> Bool { lost_marks.has(cell.lower_ascii()) }
+
 // Returns none if the run was lost.
 fn read_result(row: Row, column: Int, name: Str) -> F64? {
   cell = row.cells[column]
-  if lost_marks.has(cell.lower_ascii()) { return none }
+  if is_lost_mark(cell) { return none }
 
   value = cell.to_float()
     else fail refuse("line {row.line}: the response, {name}, is \"{cell}\", which isn't a number")
@@ -155,10 +157,14 @@ fn is_nested(rows: [Row], inner: Int, outer: Int) -> Bool {
   rows.all(row => outer_of.get_or_insert(row.cells[inner], row.cells[outer]) == row.cells[outer])
 }
 
-// Lost runs count here, or blocks that are each down to one run would pass for labels.
-fn Sheet.repeats_any(self, column: Int, levels: [Text]) -> Bool {
-  known = Set.of(levels)
-  @rows.count(row => known.has(row.cells[column])) > levels.size
+// Lost runs count here, or blocks that are each down to one run would pass for labels. But a mark
+// that only lost runs have isn't a value, since such a run lacks its other measurements too.
+fn Sheet.repeats_any(self, column: Int, levels: [Text], completed: [Row]) -> Bool {
+  values = Set.of(levels.filter(level => {
+    not is_lost_mark(level) or completed.any(row => row.cells[column] == level)
+  }))
+
+  @rows.count(row => values.has(row.cells[column])) > values.size
 }
 
 // Sorts the columns other than the response into factors, by column, and unused ones.
@@ -184,7 +190,7 @@ fn Sheet.find_factors(
     is_named = roles.factors.has(name) or roles.blocks.has(name)
     if levels.size == 1 {
       unused.push((name, :constant))
-    } else if not is_named and levels.size == rows.size and not @repeats_any(column, levels) {
+    } else if not is_named and not @repeats_any(column, levels, completed) {
       unused.push((name, :label))
     } else if rows.first_where(row => row.cells[column].is_empty()) is some(row) {
       fail refuse("line {row.line}: {name} is blank. Fill it in, or use --ignore")
