@@ -288,3 +288,17 @@ test "a reader that goes away ends the tool with 141" with scenarios {
     expect process.wait_for_exit(1m) == 141
   })
 }
+
+test "the option that a refusal suggests is accepted" with scenarios {
+  rows = "p,u,1\np,u,2\np,v,4\nq,u,6\n"
+  between_blocks = "block,a,b,y\n1,p,u,1\n1,p,v,2\n2,q,u,4\n2,q,v,7\n2,q,v,8\n"
+  (options, input) = each(("--drop N:P:b", "N:P,b,y\n{rows}"), ("-f a -f b -i a", between_blocks))
+  with_tool(() => { expect run_command(options, input: input).stderr == "" })
+}
+
+test "the option that a refusal suggests is quoted for the shell" with scenarios {
+  with_tool(() => {
+    expect run_command("", input: "seed rate,b,y\np,u,1\np,u,2\np,v,4\nq,u,6\n").stderr
+      .ends_with("use --drop 'seed rate:b'\n")
+  })
+}
