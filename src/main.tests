@@ -1,4 +1,5 @@
 // These tests run the real main on a simulated machine.
+import shlex
 import tasks
 import server/scenarios { CommandResult, run_command, start_command }
 import ./samples
@@ -300,5 +301,22 @@ test "the option that a refusal suggests is quoted for the shell" with scenarios
   with_tool(() => {
     expect run_command("", input: "seed rate,b,y\np,u,1\np,u,2\np,v,4\nq,u,6\n").stderr
       .ends_with("use --drop 'seed rate:b'\n")
+  })
+}
+
+test "following a refusal's advice gets an analysis, whatever the columns are called"
+    with scenarios {
+  name = each("a", "seed rate", "N:P", "b:c", "dose (mg)", "it's $5", "-x")
+  options = each("", "-f b --factor={shlex.quote(name)}")
+  rows = each(
+    "1,p,u,1\n1,p,u,2\n1,p,v,4\n1,q,u,6\n",           // A combination is empty.
+    "1,p,u,1\n1,p,v,2\n2,q,u,4\n2,q,v,7\n2,q,v,8\n",  // The factor is confounded.
+    "1,p,u,1\n2,p,v,2\n2,q,u,4\n1,q,v,7\n1,q,v,8\n",  // The interaction is.
+  )
+  input = "block,{name},b,y\n{rows}"
+  with_tool(() => {
+    refused = run_command(options, input: input)
+    advice = refused.stderr.trim().cut_text(", use ").1 else panic("there's no advice")
+    expect run_command("{options} {advice}", input: input).stdout.contains("Analysis of variance")
   })
 }
