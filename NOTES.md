@@ -43,6 +43,7 @@
 - If no degrees of freedom are left for the error, or the model fits every run exactly, the sums of
   squares and the means are printed with a note, and with no tests or letters. The exit code is 0.
   A fit counts as exact if it misses by no more than rounding, about 1e-13 of the results' range.
+- In `--drop` and `--means`, a colon may be part of a name. The longest factor's name that fits wins.
 - `--means` refuses factors that have an empty combination, even if their interaction was dropped.
   If all the factors together have one, the default tables end with the model's highest
   interactions instead.

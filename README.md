@@ -46,7 +46,7 @@ interaction of them is fitted. The report begins with what was decided, and opti
 | `-r`, `--response COLUMN` | Names the column that was measured |
 | `-f`, `--factor COLUMN` | Names a factor. If any are named, no other column is one |
 | `-b`, `--block COLUMN` | Names a column of blocks. Use it twice for a Latin square |
-| `-i`, `--ignore COLUMN` | Leaves a column out |
+| `-i`, `--ignore COLUMN` | Leaves a column out, even if `--factor` or `--block` names it |
 | `--order N` | Pools interactions of more than N factors into the error |
 | `--drop A:B` | Pools that interaction, and those that contain it |
 | `-m`, `--means A:B` | Prints just these means. The default is each factor, then all together |

@@ -84,7 +84,9 @@ fn read_sheet(text: Str) -> Sheet {
 }
 
 fn Sheet.check_names(self, roles: Roles) {
-  var named = roles.factors + roles.blocks + roles.ignored
+  // --ignore overrides --factor and --block, so that it can be added when a refusal suggests it.
+  in_layout = roles.factors + roles.blocks
+  var named = in_layout + roles.ignored.filter(name => not in_layout.has(name))
   if roles.response is some(response) { named.push(response) }
   for name in named {
     if not @names.has(name) {

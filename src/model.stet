@@ -1,4 +1,5 @@
 // Chooses the terms that the variation is split among, and shares out the degrees of freedom (df).
+import shlex
 import ./combinations { is_complete, is_empty_combination }
 import ./experiment { BadTable, Experiment }
 
@@ -208,12 +209,28 @@ pub fn Model.new(experiment: Experiment, scope: Scope = Scope {}) -> Model {
   Model { terms, error_df }
 }
 
+// Splits at each colon that isn't part of a factor's name. The longest name that fits is taken.
+fn split_names(experiment: Experiment, text: Str) -> List<Text> {
+  parts = text.split(':').list()
+  var names = List<Text>(), start = 0
+  while start < parts.size {
+    var end = start + 1
+    for longer in start + 2..=parts.size {
+      name = parts[start..longer].join(":")
+      if experiment.factors.any(factor => factor.name == name) { end = longer }
+    }
+
+    names.push(parts[start..end].join(":"))
+    start = end
+  }
+
+  names
+}
+
 // Reads a name such as "dose:variety", in which the factors may come in any order.
 pub fn parse_factors(experiment: Experiment, text: Str) -> List<Int> {
-  is_one_name = experiment.factors.any(factor => factor.name == text)
-  names: List<Str> = if is_one_name { [text] } else { text.split(':').list() }
   var factors = List<Int>()
-  for name in names {
+  for name in split_names(experiment, text) {
     position = experiment.factors.find_where(factor => factor.name == name and not factor.is_block)
       else fail BadTable { message: "\"{name}\" isn't one of the factors" }
     if factors.has(position) { fail BadTable { message: "{text} names {name} twice" } }
@@ -232,6 +249,11 @@ pub fn parse_interaction(experiment: Experiment, text: Str) -> List<Int> {
   factors
 }
 
+// An option as it has to be typed in a shell.
+fn typed(option: Str, value: Str) -> Text {
+  "{option}{if value.starts_with("-") { "=" } else { " " }}{shlex.quote(value)}"
+}
+
 pub fn Refusal.explain(self, experiment: Experiment) -> Text {
   match self {
     :empty_combination(factors, levels) => {
@@ -242,7 +264,7 @@ pub fn Refusal.explain(self, experiment: Experiment) -> Text {
       }
 
       "the interaction {name} has an empty combination: there's no result for {empty}. "
-        + "To leave the interaction out, use --drop {name}"
+        + "To leave the interaction out, use {typed("--drop", name)}"
     }
     :too_few_runs(needed_df) => {
       "the terms need {needed_df} degrees of freedom, but the runs have only "
@@ -252,7 +274,7 @@ pub fn Refusal.explain(self, experiment: Experiment) -> Text {
       name = combinations.name(experiment, factors)
       option = if factors.size == 1 { "--ignore" } else { "--drop" }
       "{name} is confounded: these runs can't tell its effect from those of the blocks and other "
-        + "terms. To leave it out, use {option} {name}"
+        + "terms. To leave it out, use {typed(option, name)}"
     }
     :untried_treatment(factors, levels) => {
       "the means of {combinations.name(experiment, factors)} have an empty combination: there's no "
