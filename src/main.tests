@@ -320,3 +320,11 @@ test "following a refusal's advice gets an analysis, whatever the columns are ca
     expect run_command("{options} {advice}", input: input).stdout.contains("Analysis of variance")
   })
 }
+
+test "with nothing left to chance, a small mean isn't shown as 0" with scenarios {
+  input =
+    each("a,b,y\np,u,0.012\np,v,0.3\nq,u,40.4\nq,v,9000\n", "a,y\np,0.012\np,0.012\nq,0.012\n")
+  with_tool(() => {
+    expect run_command("", input: input).stdout.ends_with(" 0.0120\n")
+  })
+}
