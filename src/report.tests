@@ -407,3 +407,23 @@ test "a refusal names a combination that's empty in the table, and lost runs are
 test "that holds whichever runs are lost" (kept: u32, order: u8) with scenarios {
   with_tool(() => check_gaps(kept *% 0x9e37_79b9, 1 + Int(order % 3)))
 }
+
+data Measured { digits: i8, exponent: u8 }
+
+test "a mean with no standard error has three digits, in any units" (
+  first: Measured,
+  second: Measured?,
+  units: i8,
+) with scenarios {
+  written = [first, second else first].map(measured => {
+    "{measured.digits}e{Int(measured.exponent % 7) + Int(units) / 2}"
+  })
+
+  input = "a,y\n0,{written[0]}\n0,{written[0]}\n1,{written[1]}\n"
+  with_tool(() => {
+    rows = section(run_command("", input: input).stdout, "Adjusted means").sorted()
+    for level, result in written {
+      expect number(rows[level][2]).is_near(number(result), 1e-3 * number(result).abs())
+    }
+  })
+}
