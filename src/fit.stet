@@ -33,6 +33,7 @@ pub type Fit {
 
   // This is none if there's no chance variation to measure, since the model fits every run.
   pub readonly error_variance: F64?,
+  pub readonly rounding: F64,  // A fitted value may be off by this much.
 
   origin: F64,  // The coefficients measure the results from here.
   coefficients: List<F64>,
@@ -193,6 +194,7 @@ pub fn Fit.new(experiment: Experiment, model: Model) -> Fit {
     error_squares: if is_exact { 0.0 } else { error_squares },
     total_squares: squares_about_mean(results.map(value => value - lowest)),
     error_variance: if is_exact { none } else { error_squares / F64(model.error_df) },
+    rounding,
     origin: lowest,
     coefficients,
     design,

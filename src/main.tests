@@ -328,3 +328,10 @@ test "with nothing left to chance, a small mean isn't shown as 0" with scenarios
     expect run_command("", input: input).stdout.ends_with(" 0.0120\n")
   })
 }
+
+test "a mean that's 0 but for rounding adds no digits" with scenarios {
+  input = "a,b,y\np,u,0.1\np,v,0.2\np,w,-0.3\nq,u,1\nq,v,2\nq,w,6\n"
+  with_tool(() => {
+    expect run_command("-m a", input: input).stdout.ends_with(" 0.000\n")
+  })
+}

@@ -135,10 +135,21 @@ pub fn variance(experiment: Experiment, model: Model, fit: Fit) -> Text {
   text
 }
 
+// With no error to go by, shows three digits of the variation, and of each mean that has as many
+// above the fit's rounding.
+fn places_of_untested(means: Means, fit: Fit) -> Int {
+  var places = numbers.places_for(fit.typical_variance().sqrt(), 3)
+  for treatment in means.treatments {
+    size = treatment.estimate.value().abs()
+    if size > 1000.0 * fit.rounding { places = max(places, numbers.places_for(size, 3)) }
+  }
+
+  places
+}
+
 // Shows three digits of the smallest standard error, as more would be noise.
 fn places_of_means(means: Means, fit: Fit) -> Int {
-  error_variance =
-    fit.error_variance else return numbers.places_for(fit.typical_variance().sqrt(), 3)
+  error_variance = fit.error_variance else return places_of_untested(means, fit)
   errors = means.treatments.map(treatment => treatment.estimate.standard_error(error_variance))
   numbers.places_for(errors.min() else panic("a factor has levels"), 3)
 }
