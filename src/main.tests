@@ -335,3 +335,10 @@ test "a mean that's 0 but for rounding adds no digits" with scenarios {
     expect run_command("-m a", input: input).stdout.ends_with(" 0.000\n")
   })
 }
+
+test "a fit isn't called just exact when a huge mean hides the error" with scenarios {
+  with_tool(() => {
+    expect run_command("", input: "a,y\np,1\np,1.1\nq,1e13\nq,1e13\n").stdout
+      .contains("fits every run exactly, or to within rounding.\n")
+  })
+}

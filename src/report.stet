@@ -56,7 +56,7 @@ fn why_untested(model: Model) -> Text {
     "Nothing is tested, since no degrees of freedom are left to measure chance.\n"
       + "To free some, pool the highest interactions into the error with --order or --drop.\n"
   } else {
-    "Nothing is tested, since the model fits every run exactly, and leaves nothing to chance.\n"
+    "Nothing is tested, since the model fits every run exactly, or to within rounding.\n"
   }
 }
 
