@@ -44,6 +44,14 @@ awk 'BEGIN {
 expect_line out '^Error +299988 '
 expect_line out '^0 +100000 +0\.(49|50)[0-9]+ +0\.0009[0-9]+ +c$'
 
+# Ten thousand pairs, each of which is a block.
+awk 'BEGIN {
+  srand(5); print "rep,a,y"
+  for (n = 0; n < 10000; n++) print n ",p," n + rand() "\n" n ",q," n + 1 + rand()
+}' > pairs
+timeout 60 "$PROGRAM" pairs > out || { echo "10,000 pairs weren't analyzed in a minute"; exit 1; }
+expect_line out '^Error +9999 '
+
 # Blocks of two link 500 varieties in a chain. It can be analyzed until one link is missing.
 chain() {
   awk -v missing="$1" 'BEGIN {
