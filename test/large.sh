@@ -52,6 +52,20 @@ awk 'BEGIN {
 timeout 60 "$PROGRAM" pairs > out || { echo "10,000 pairs weren't analyzed in a minute"; exit 1; }
 expect_line out '^Error +9999 '
 
+# The time grows in step with the number of blocks, whatever their size, and with runs lost too.
+for size in 30 6 4; do
+  blocks=$((240000 / size))
+  awk -v size="$size" 'BEGIN {
+    srand(6); print "block,a,b,y"
+    for (n = 0; n < 240000; n++) {
+      print int(n / size) "," n % 2 "," int(n % size / 2) "," (n % 11 == 0 ? "NA" : rand())
+    }
+  }' > blocked
+  timeout 60 "$PROGRAM" blocked > out || { echo "$blocks blocks took over a minute"; exit 1; }
+  expect_line out "^block +$((blocks - 1)) .* (0\.9|1\.0)[0-9] +[0-9.]+\$"
+  expect_line out '^Error .* 0\.08[23][0-9]+$'
+done
+
 # Blocks of two link 500 varieties in a chain. It can be analyzed until one link is missing.
 chain() {
   awk -v missing="$1" 'BEGIN {
