@@ -66,7 +66,9 @@ a wrong option or a file that can't be read, and with 3 if output was lost.
 - **Letters** come from Tukey-Kramer comparisons, in which each table of means is one family. With
   `--pairs`, a pair differs if its **Difference** is more than its **Margin**.
 
-A thousand treatments take a second or two, and four thousand take nearly a minute.
+A thousand treatments take a second or two, and four thousand take about a minute. The first column
+of blocks costs little, even with 100,000 of them. Each level of another costs about as much as a
+treatment, so put the column with the most blocks first.
 
 ## What's proved, and what's tested
 The proofs begin with the runs that were read, and end with the cells of the report's tables. They

@@ -1,9 +1,12 @@
 // Fits the model by least squares.
 //
-// The design matrix X has a column of ones, and then a column for each degree of freedom of each
-// term. The coding is sum-to-zero: a factor's last level is minus the sum of the others. That's
-// what makes the adjusted sums of squares Type III, and what makes leaving a factor out of a row
-// the same as averaging over its levels.
+// The design matrix X has a column of ones and zeros for each level of the first term. That's the
+// blocks, if there are any, and it makes their part of XᵀX diagonal, so there can be very many.
+//
+// Then X has a column for each degree of freedom of each other term. That coding is sum-to-zero: a
+// factor's last level is minus the sum of the others. That's what makes the adjusted sums of
+// squares Type III, and what makes leaving a factor out of a row the same as averaging over its
+// levels.
 import math
 import ./cholesky { Cholesky }
 import ./experiment { Experiment }
@@ -68,10 +71,19 @@ fn term_entries(experiment: Experiment, term: Term, levels: [Int?]) -> List<Entr
   entries
 }
 
+// The number of columns that the first term has.
+fn first_width(model: Model) -> Int { model.terms[0].df + 1 }
+
 // The row is averaged over each factor whose level is none. Its entries are in order of column.
 fn design_row(experiment: Experiment, model: Model, levels: [Int?]) -> List<Entry> {
-  var row: List<Entry> = [Entry { column: 0, value: 1.0 }], first_column = 1
-  for term in model.terms {
+  count = first_width(model)
+  var row: List<Entry> = match levels[model.terms[0].factors[0]] {
+    some(level) => [Entry { column: level, value: 1.0 }]
+    none => List.filled_by(count, level => Entry { column: level, value: 1.0 / F64(count) })
+  }
+
+  var first_column = count
+  for term in model.terms[1..] {
     for entry in term_entries(experiment, term, levels) {
       row.push(Entry { ..entry, column: first_column + entry.column })
     }
@@ -84,6 +96,12 @@ fn design_row(experiment: Experiment, model: Model, levels: [Int?]) -> List<Entr
 
 fn apply(row: [Entry], coefficients: [F64]) -> F64 {
   math.sum_of(row, entry => entry.value * coefficients[entry.column])
+}
+
+fn written_out(row: [Entry], width: Int) -> List<F64> {
+  var values = List.filled(width, 0.0)
+  for entry in row { values[entry.column] = entry.value }
+  values
 }
 
 fn mean_of(values: [F64]) -> F64 { math.exact_sum(values) / F64(values.size) }
@@ -108,26 +126,32 @@ fn cells_of(experiment: Experiment, model: Model, origin: F64) -> List<Cell> {
   })
 }
 
-// Factors XᵀX. Its entries are whole numbers, so they're exact.
-fn factor_design(model: Model, cells: [Cell], width: Int) -> Cholesky {
-  var products = cholesky.zeros(width)
+// Factors XᵀX. Its entries are whole numbers, so they're exact. Each cell's row has a single 1 in
+// the first `leading` columns.
+fn factor_design(cells: [Cell], leading: Int, width: Int) -> Cholesky {
+  var counts = List.filled(leading, 0.0)
+  var products = List.filled_by(width - leading, row => List.filled(leading + row + 1, 0.0))
   for cell in cells {
-    for index, entry in cell.row {
-      edit sums = products[entry.column]
+    counts[cell.row[0].column] += cell.count
+    for index in 1..cell.row.size {
+      entry = cell.row[index]
+      edit sums = products[entry.column - leading]
       weight = cell.count * entry.value
       for other in cell.row[..index + 1] { sums[other.column] += weight * other.value }
     }
   }
 
-  Cholesky(products, confounded_fraction) catch dependent {
-    var end = 1
-    for term in model.terms {
-      end += term.df
-      if dependent.row < end { fail Refusal.confounded(term.factors) }
-    }
+  Cholesky(products, confounded_fraction, diagonal: counts)
+}
 
-    panic("every column but the first belongs to a term")
+fn term_of_column(model: Model, column: Int) -> Term {
+  var end = 1
+  for term in model.terms {
+    end += term.df
+    if column < end { return term }
   }
+
+  panic("every column belongs to a term")
 }
 
 // Returns Xᵀr, where r is what these coefficients leave unexplained.
@@ -141,19 +165,70 @@ fn residual_totals(cells: [Cell], coefficients: [F64]) -> List<F64> {
   totals
 }
 
-// Returns bᵀV⁻¹b, where b is the term's coefficients, and V is their block of the inverse of XᵀX.
-fn adjusted_squares(design: Cholesky, coefficients: [F64], first: Int, end: Int) -> F64 {
-  var columns = List<List<F64>>(), covariance = cholesky.Triangle()
-  for column in first..end {
-    whitened =
-      design.whiten(List.filled_by(coefficients.size, i => if i == column { 1.0 } else { 0.0 }))
-    columns.push(whitened)
-    covariance.push(columns.map(other => math.dot(other[column..], whitened[column..])))
+// The second solve fits what the first left over, which removes most of its rounding error.
+fn best_coefficients(design: Cholesky, cells: [Cell], width: Int) -> List<F64> {
+  var coefficients = List.filled(width, 0.0)
+  for _ in 0..2 {
+    for column, change in design.solve(residual_totals(cells, coefficients)) {
+      coefficients[column] += change
+    }
+  }
+
+  coefficients
+}
+
+// What the error would gain if these contrasts of the coefficients had to be 0. That's bᵀV⁻¹b,
+// where b is their values, and V is their covariance. The contrasts are in order of their first
+// columns.
+fn contrast_squares(design: Cholesky, coefficients: [F64], contrasts: [List<Entry>]) -> F64 {
+  var loadings = List<List<F64>>(), covariance = cholesky.Triangle()
+  for contrast in contrasts {
+    start = contrast[0].column
+    whitened = design.whiten(written_out(contrast, coefficients.size))
+    loadings.push(whitened)
+    covariance.push(loadings.map(other => math.dot(other[start..], whitened[start..])))
   }
 
   factored = Cholesky(covariance) catch _ { panic("the inverse of XᵀX is positive definite too") }
-  scores = factored.whiten(copy coefficients[first..end])
+  scores = factored.whiten(contrasts.map(contrast => apply(contrast, coefficients)))
   math.dot(scores, scores)
+}
+
+// The variation between the plain means of the first term's levels.
+fn first_sequential(model: Model, cells: [Cell]) -> F64 {
+  var levels = List.filled(first_width(model), (0.0, 0.0))
+  for cell in cells {
+    (count, total) = levels[cell.row[0].column]
+    levels[cell.row[0].column] = (count + cell.count, total + cell.count * cell.mean)
+  }
+
+  mean = math.sum_of(levels, ((_, total)) => total) / math.sum_of(levels, ((count, _)) => count)
+  math.sum_of(levels, ((count, total)) => count * (total / count - mean).powi(2))
+}
+
+// Contrasts cost the cube of their number. So if the first term has most of the columns, this fits
+// the model again with one column of ones in their place, and sees how far the fit moves.
+fn first_adjusted(model: Model, cells: [Cell], design: Cholesky, coefficients: [F64]) -> F64 {
+  df = model.terms[0].df
+  width_without = coefficients.size - df
+  if df < width_without {
+    steps: List<List<Entry>> = List.filled_by(df, column => {
+      [Entry { column, value: 1.0 }, Entry { column: column + 1, value: -1.0 }]
+    })
+
+    return contrast_squares(design, coefficients, steps)
+  }
+
+  pooled = cells.map(cell => Cell {
+    ..cell,
+    row: cell.row.map(entry => Entry { ..entry, column: max(entry.column - df, 0) }),
+  })
+
+  smaller = factor_design(pooled, 1, width_without) catch _ { panic("fewer terms confound none") }
+  without = best_coefficients(smaller, pooled, width_without)
+  math.exact_sum(List.filled_by(cells.size, i => {
+    cells[i].count * (apply(cells[i].row, coefficients) - apply(pooled[i].row, without)).powi(2)
+  }))
 }
 
 pub fn Fit.new(experiment: Experiment, model: Model) -> Fit {
@@ -162,22 +237,26 @@ pub fn Fit.new(experiment: Experiment, model: Model) -> Fit {
   (some(lowest), some(highest)) = (results.min(), results.max()) else panic("there are runs")
   cells = cells_of(experiment, model, lowest)
   width = 1 + model.terms.sum(term => term.df)
-  design = factor_design(model, cells, width)
-
-  // The second solve fits what the first left over, which removes most of its rounding error.
-  totals = residual_totals(cells, List.filled(width, 0.0))
-  var coefficients = design.solve(totals)
-  for column, change in design.solve(residual_totals(cells, coefficients)) {
-    coefficients[column] += change
+  design = factor_design(cells, first_width(model), width) catch dependent {
+    fail Refusal.confounded(term_of_column(model, dependent.row).factors)
   }
 
-  scores = design.whiten(totals)
-  var term_squares = List<TermSquares>(), first = 1
-  for term in model.terms {
+  coefficients = best_coefficients(design, cells, width)
+  var term_squares: List<TermSquares> = [
+    TermSquares {
+      sequential: first_sequential(model, cells),
+      adjusted: first_adjusted(model, cells, design, coefficients),
+    },
+  ]
+
+  scores = design.whiten(residual_totals(cells, List.filled(width, 0.0)))
+  var first = first_width(model)
+  for term in model.terms[1..] {
     end = first + term.df
+    own: List<List<Entry>> = List.filled_by(term.df, k => [Entry { column: first + k, value: 1.0 }])
     term_squares.push(TermSquares {
       sequential: math.dot(scores[first..end], scores[first..end]),
-      adjusted: adjusted_squares(design, coefficients, first, end),
+      adjusted: contrast_squares(design, coefficients, own),
     })
 
     first = end
@@ -215,12 +294,10 @@ pub fn Fit.estimate(
   point =
     List.filled_by(experiment.factors.size, factor => factors.find(factor).map(k => levels[k]))
   row = design_row(experiment, model, point)
-  var dense = List.filled(@coefficients.size, 0.0)
-  for entry in row { dense[entry.column] = entry.value }
   Estimate {
     origin: @origin,
     above_origin: apply(row, @coefficients),
-    loadings: @design.whiten(dense),
+    loadings: @design.whiten(written_out(row, @coefficients.size)),
   }
 }
 

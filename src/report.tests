@@ -319,6 +319,20 @@ test "every number is right, or the model is rightly refused" (
   })
 }
 
+// The blocks' adjusted sum of squares is found another way once they outnumber the other columns.
+test "every number is right for few blocks or many, with repeats and runs lost" with scenarios {
+  var planned = samples.scattered(Shape { blocks: 2, a: 2, b: 2, c: none }, []), rng = random.new(3)
+  planned.factors[0].levels = List.filled_by(each(4, 5, 9), level => "{level}")
+  grid = plain.every_run(planned)
+  planned.runs = (grid + grid[..6]).map(run => {
+    Run { ..run, response: F64(9 * run.levels.sum() + rng.below(30)) }
+  })
+
+  with_tool(() => {
+    expect check_numbers(planned, lost: [0, 7, 9, 10], order: 2) > 0
+  })
+}
+
 test "every number is right for a Latin square with runs lost" with scenarios {
   levels: List<Text> = ["0", "1", "2", "3", "4"]
   var planned = Experiment { response: "y", factors: [], runs: [], lost_lines: [], unused: [] }
