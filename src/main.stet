@@ -51,6 +51,13 @@ fn full_report(found: Experiment, options: Options) -> Text {
     last Model.new returned chosen and identical(printed, chosen)
   }
 
+  // The model is of these runs, and no limit or dropped interaction is added to the user's.
+  claim before Model.new(given, scope) {
+    identical(given, found)
+      and scope.highest_order == options.order
+      and scope.dropped.size == options.dropped.size
+  }
+
   // Tukey's test gets the degrees of freedom that the terms leave of the runs that have a result.
   claim before Tukey.new(_, _, error_df, alpha) {
     identical(alpha, options.alpha)
@@ -82,6 +89,13 @@ fn full_report(found: Experiment, options: Options) -> Text {
 }
 
 fn analyze(input: [u8], options: Options) -> Text {
+  // The report is of just the runs that were read, and a refusal is passed on.
+  claim before full_report(given, _) {
+    last experiment.read returned whole and identical(given, whole)
+  }
+
+  claim if succeeds { full_report never failed and full_report returned result }
+
   roles = experiment.Roles {
     response: options.response,
     factors: options.factors,

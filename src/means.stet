@@ -49,7 +49,7 @@ spec fn runs_at(runs: [Run], factors: [Int], levels: [Int]) -> Int {
 pub fn Means.new(experiment: Experiment, model: Model, fit: Fit, factors: [Int]) -> Means {
   claim if succeeds { combinations.is_complete(experiment, factors) }
   claim if fails :untried_treatment(named, levels) {
-    combinations.is_empty_combination(experiment, named, levels)
+    named == factors and combinations.is_empty_combination(experiment, factors, levels)
   }
 
   claim succeeds or fails :untried_treatment(_, _)

@@ -182,6 +182,7 @@ fn treatment_cells(
 // The header, and a row for each treatment.
 fn mean_rows(experiment: Experiment, fit: Fit, means: Means, tukey: Tukey?) -> List<List<Text>> {
   proved require if tukey is some(tested) { is_test_of(tested, means, fit) }
+  proved require if tukey is none { fit.error_variance is none }
   claim result.size == means.treatments.size + 1
 
   // Each row has one treatment's levels and numbers, and then that treatment's code.
@@ -219,6 +220,7 @@ fn mean_rows(experiment: Experiment, fit: Fit, means: Means, tukey: Tukey?) -> L
 
 pub fn adjusted_means(experiment: Experiment, fit: Fit, means: Means, tukey: Tukey?) -> Text {
   proved require if tukey is some(tested) { is_test_of(tested, means, fit) }
+  proved require if tukey is none { fit.error_variance is none }
 
   rows = mean_rows(experiment, fit, means, tukey)
   "Adjusted means for {title(experiment, means)}\n"

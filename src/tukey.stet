@@ -9,7 +9,12 @@ pub type Alpha = F64 where 1e-9 <= it < 1.0, "has to be at least 1e-9, and less 
 // `margin` is half the width of the difference's simultaneous confidence interval.
 pub data Comparison { difference: F64, standard_error: F64, margin: F64 }
 
-pub fn Comparison.is_significant(self) -> Bool { @difference.abs() > @margin }
+pub fn Comparison.is_significant(self) -> Bool {
+  // The claims about letters rest on this function, so they can't say what it means.
+  claim result == (@difference > @margin or -@difference > @margin)
+
+  @difference.abs() > @margin
+}
 
 pub fn Comparison.p_value(self, edit range: StudentizedRange) -> F64 {
   range.tail(F64(2).sqrt() * @difference.abs() / @standard_error)
