@@ -7,6 +7,19 @@
   sequential sums of squares, which add up, and adjusted (Type III) ones, which the F tests use.
 - Should an interaction with an empty combination be left out, and the rest analysed? Taken as no:
   the whole analysis is refused, and the message says which option leaves the interaction out.
+- With columns `rep` and `block`, and blocks numbered from 1 in each replicate, is block 1 the same
+  block each time? Taken as yes, as in a Latin square. For a lattice that's the wrong analysis, and
+  nothing warns of it. The alternative is to nest `block` in `rep`, or to refuse until told which.
+- Should a column called `block` in which no value repeats be refused? Taken as no: it's reported as
+  not used. But that's also how blocks look that are each down to one run, if the lost rows were
+  left out, and with those rows marked `NA` the same runs are refused.
+- Should a term that's only partly confounded be fitted with fewer degrees of freedom? Taken as no,
+  which refuses repeated Latin squares that each have their own rows and columns.
+- Is `NA` a level, in a run that has a result? And are `1` and `1.0` two levels? Both are taken as
+  yes, and the report lists the levels. The alternative is to refuse them as likely slips.
+- Should results that need more than about 13 digits be refused, such as 1 and 1.1 beside 1e13?
+  Taken as no. Their error may then pass for rounding, and the last digits that are printed of a
+  mean or a sum of squares may be rounding too.
 
 ## Rules that must always hold
 1. Two treatments share a letter exactly when their comparison finds no significant difference, and
@@ -24,7 +37,8 @@
   to be a number with no decimal comma, and be 0 or from 1e-100 to 1e100 in size.
 - A quoted cell may have line breaks, unless its row's cells also hold a whole row's separators.
   That's refused, since stray quotes may have joined two runs.
-- If options give the last column another role, the response is the last one that has none.
+- If options give the last column another role, the response is the last one that has none. A column
+  that's called `block` or the like is the response only if `--response` names it.
 - A response whose name is a number is refused as a missing header, unless `--response` names it.
 - Cells are trimmed, and then levels are compared exactly, so `1` and `1.0` are two levels. A number
   is only a name: no trend is fitted. A blank level is refused.
@@ -42,7 +56,9 @@
   terms that together need more degrees of freedom than the runs have.
 - If no degrees of freedom are left for the error, or the model fits every run exactly, the sums of
   squares and the means are printed with a note, and with no tests or letters. The exit code is 0.
-  A fit counts as exact if it misses by no more than rounding, about 1e-13 of the results' range.
+  A fit counts as exact if it misses by no more than rounding, about 1e-13 of the results' range
+  plus 2e-16 of their size. Each mean then shows at least three digits, if it has that many above
+  the rounding.
 - In `--drop` and `--means`, a colon may be part of a name. The longest factor's name that fits wins.
 - `--means` refuses factors that have an empty combination, even if their interaction was dropped.
   If all the factors together have one, the default tables end with the model's highest

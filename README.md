@@ -41,6 +41,9 @@ Columns called `block`, `rep` or `replicate` are blocks. The last of the others 
 column that has one value, or in which no value repeats, isn't used. The rest are factors, and every
 interaction of them is fitted. The report begins with what was decided, and options override it.
 
+Two columns of blocks are crossed. So if each replicate has blocks of its own, give them labels of
+their own, such as `1-1` and `2-1`, or block 1 is taken to be the same block in every replicate.
+
 | Option | What it does |
 |-|-|
 | `-r`, `--response COLUMN` | Names the column that was measured |
@@ -53,8 +56,9 @@ interaction of them is fitted. The report begins with what was decided, and opti
 | `-a`, `--alpha P` | Sets the significance level, which is 0.05 by default |
 | `-p`, `--pairs` | Prints each comparison too |
 
-It exits with 1 if it refuses the table, as for an interaction with an empty combination, with 2 for
-a wrong option or a file that can't be read, and with 3 if output was lost.
+It exits with 1 if it refuses the table, as for an interaction with an empty combination, or if the
+options name its columns wrongly. It exits with 2 for any other wrong option or a file that can't be
+read, with 3 if output was lost, and with 141 if its reader stops early, as `head` does.
 
 ## Reading the report
 - **Seq SS** is what a term adds to those above it. These add up to the total, and **Share** is each
@@ -78,7 +82,8 @@ indexes and integer overflow are checked at run time.
 **Proved**
 - **Letters.** Two rows of a table of means share a letter exactly when their comparison finds no
   significant difference, and every row has a letter. That's proved of the codes as they're written,
-  past `Z` too. A comparison is significant if its difference is more than its margin.
+  past `Z` too. A comparison is significant if its difference is more than its margin. A table has
+  letters whenever the fit leaves some variation to chance. Judging that it does is only tested.
 - **Comparisons.** Each is of the two treatments in those rows. Its margin comes from the standard
   error of their difference, and from the critical value for the chosen alpha, the number of means
   in the table and the error's degrees of freedom. Working out that standard error and that critical
@@ -93,8 +98,8 @@ indexes and integer overflow are checked at run time.
   for that reason, and so is a table of means that has one. The combination that's refused really
   has no run with a result. Putting it into words is only tested.
 - **Nothing left out.** The runs with a result and the lost ones add up to the number of rows that
-  were read. A table of means has each treatment once, with its own count of runs. Writing a
-  treatment's levels and numbers into its row is only tested.
+  were read. A table of means has each treatment once, with its own count of runs. Splitting the
+  file into rows, and writing a treatment's levels and numbers into its row, are only tested.
 
 **Only tested**
 - All of the floating-point arithmetic: sums of squares, F, p, means and standard errors. Tests work
