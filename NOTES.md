@@ -59,7 +59,7 @@
   A fit counts as exact if it misses by no more than rounding, about 1e-13 of the results' range
   plus 2e-16 of their size. Each mean then shows at least three digits, if it has that many above
   the rounding.
-- In `--drop` and `--means`, a colon may be part of a name. The longest factor's name that fits wins.
+- In `--drop` and `--means`, a colon may be part of a name. The longest name that fits wins.
 - `--means` refuses factors that have an empty combination, even if their interaction was dropped.
   If all the factors together have one, the default tables end with the model's highest
   interactions instead.
