@@ -1,32 +1,16 @@
 # Notes
 
 ## Open questions
-- Is a lost run one of "the number of runs"? Taken as no: degrees of freedom add up to one less than
-  the number of runs that have a result.
-- Once runs are lost, there's more than one way to split the variation. Both usual ways are printed:
-  sequential sums of squares, which add up, and adjusted (Type III) ones, which the F tests use.
-- Should an interaction with an empty combination be left out, and the rest analysed? Taken as no:
-  the whole analysis is refused, and the message says which option leaves the interaction out.
 - With columns `rep` and `block`, and blocks numbered from 1 in each replicate, is block 1 the same
   block each time? Taken as yes, as in a Latin square. For a lattice that's the wrong analysis, and
   nothing warns of it. The alternative is to nest `block` in `rep`, or to refuse until told which.
-- Should a column called `block` in which no value repeats be refused? Taken as no: it's reported as
-  not used. But that's also how blocks look that are each down to one run, if the lost rows were
-  left out, and with those rows marked `NA` the same runs are refused.
-- Should a term that's only partly confounded be fitted with fewer degrees of freedom? Taken as no,
-  which refuses repeated Latin squares that each have their own rows and columns.
-- Is `NA` a level, in a run that has a result? And are `1` and `1.0` two levels? Both are taken as
-  yes, and the report lists the levels. The alternative is to refuse them as likely slips.
-- Should results that need more than about 13 digits be refused, such as 1 and 1.1 beside 1e13?
-  Taken as no. Their error may then pass for rounding, and the last digits that are printed of a
-  mean or a sum of squares may be rounding too.
 
 ## Rules that must always hold
 1. Two treatments share a letter exactly when their comparison finds no significant difference, and
    every treatment has a letter.
-2. The degrees of freedom add up to one less than the number of runs.
+2. The degrees of freedom add up to one less than the number of runs. Lost runs don't count.
 3. An interaction with an empty combination is refused, and the combination that's named really is
-   empty.
+   empty. That refuses the whole analysis, and the message says how to leave the interaction out.
 4. Lost runs don't tilt a mean: it weighs every block, and every level of the other factors, alike.
 5. No variation is lost or counted twice: the sequential sums of squares add up to the total.
 6. The order of the rows doesn't change the answer.
@@ -41,9 +25,10 @@
   that's called `block` or the like is the response only if `--response` names it.
 - A response whose name is a number is refused as a missing header, unless `--response` names it.
 - Cells are trimmed, and then levels are compared exactly, so `1` and `1.0` are two levels. A number
-  is only a name: no trend is fitted. A blank level is refused.
+  is only a name: no trend is fitted. `NA` can be a level, but a blank level is refused.
 - A column that's named by `--factor` or `--block` is used even if no value repeats. One called
   `blocks` is a block too, and case doesn't matter in those names.
+- Otherwise, a column called `block` in which no value repeats is reported as not used.
 - A mark such as `NA` that only lost runs have doesn't count as a value that repeats.
 - Blocks have fixed effects, and are in no interaction. Columns of blocks are crossed with each
   other, so blocks within replicates each need a label of their own. A column that only groups
@@ -52,6 +37,8 @@
 - A block's label repeats even if its other runs were lost, so blocks that are each down to one run
   are refused. If those rows were left out, the column can't be told from a label, and isn't used.
 - Blocks come first in the analysis, then factors in the order of their columns, then interactions.
+- Both sequential and adjusted (Type III) sums of squares are printed. F tests use the latter.
+- Results that need more than about 13 digits are accepted.
 - A term that's confounded, even in some of its degrees of freedom, is refused and named. So are
   terms that together need more degrees of freedom than the runs have.
 - If no degrees of freedom are left for the error, or the model fits every run exactly, the sums of

@@ -70,6 +70,13 @@ read, with 3 if output was lost, and with 141 if its reader stops early, as `hea
 - **Letters** come from Tukey-Kramer comparisons, in which each table of means is one family. With
   `--pairs`, a pair differs if its **Difference** is more than its **Margin**.
 
+## Limits
+Results that need more than about 13 digits, such as 1 and 1.1 beside 1e13, are accepted. But their
+error may pass for rounding, and the last digits of a mean or a sum of squares may be rounding too.
+
+A term that's even partly confounded is refused. So repeated Latin squares that each have their own
+rows and columns are refused.
+
 A thousand treatments take a second or two, and four thousand take about a minute. The first column
 of blocks costs little, even with 100,000 of them. Each level of another costs about as much as a
 treatment, so put the column with the most blocks first.
