@@ -342,3 +342,52 @@ test "a fit isn't called just exact when a huge mean hides the error" with scena
       .contains("fits every run exactly, or to within rounding.\n")
   })
 }
+
+// Makes a line of each word, so that a test can show a block's runs side by side.
+fn as_table(rows: Str) -> Text { rows.words().list().join("\n") + "\n" }
+
+test "a lattice whose blocks are numbered from 1 in each replicate has nine blocks" with scenarios {
+  rows = """
+    rep,block,variety,yield
+    1,1,A,44.3  1,1,B,46.6  1,1,C,40.7
+    1,2,D,38.7  1,2,E,34.9  1,2,F,34.0
+    1,3,G,38.0  1,3,H,34.2  1,3,I,33.7
+    2,1,A,39.1  2,1,D,40.4  2,1,G,44.3
+    2,2,B,45.5  2,2,E,39.3  2,2,H,41.0
+    2,3,C,28.6  2,3,F,29.0  2,3,I,30.4
+    3,1,A,42.5  3,1,E,44.4  3,1,I,44.6
+    3,2,B,43.0  3,2,F,38.5  3,2,G,45.5
+    3,3,C,35.7  3,3,D,41.5  3,3,H,38.6
+    """
+  expected = """
+    Response  yield
+    Block     block (9 levels: 1-1, 1-2, 1-3, 2-1, 2-2, 2-3, 3-1, 3-2, 3-3)
+    Factor    variety (9 levels: A, B, C, D, E, F, G, H, I)
+    Not used  rep (it only groups other blocks)
+    Runs      27 with a result
+
+    Analysis of variance
+    Source   DF    Seq SS   Share    Adj SS   Adj MS      F        p
+    block     8  566.4407   82.2%  346.3219  43.2902  45.96  <0.0001
+    variety   8  113.4085   16.5%  113.4085  14.1761  15.05   0.0001
+    Error    10    9.4181    1.4%    9.4181   0.9418
+    Total    26  689.2674  100.0%
+
+    Adjusted means for variety
+    variety  Runs    Mean     SE  Letters
+    G           3  43.650  0.647  a
+    B           3  41.961  0.647  ab
+    D           3  40.911  0.647  abc
+    H           3  38.750  0.647  bcd
+    I           3  38.594  0.647  bcd
+    A           3  38.233  0.647  cd
+    E           3  37.683  0.647  cd
+    F           3  36.750  0.647  d
+    C           3  35.800  0.647  d
+
+    Means in a table that share a letter don't differ significantly (Tukey, alpha 0.05).
+    """
+  with_tool(() => {
+    expect run_command("", input: as_table(rows)) == CommandResult { stdout: "{expected}\n" }
+  })
+}
