@@ -1,4 +1,5 @@
 import random
+import ./report
 
 fn problem(text: Str, roles: Roles = Roles {}) -> Text {
   _ = read(text, roles) catch e { return e.message }
@@ -202,4 +203,76 @@ test "marking runs as lost is the same as leaving their rows out" (pattern: u8) 
 
 test "a level that looks like a mark is repeated by its lost runs" {
   expect factor_names("a,y\n-,1\n-,-\n+,2\n") == ["a"]
+}
+
+data Plot { replicate: u8, label: u8, is_lost: Bool }
+
+// With these among them, neither column only groups the other, and a block has two results.
+const nested_plots: List<Plot> = [(0, 0), (0, 0), (0, 1), (1, 0)].map(((replicate, label)) => Plot {
+  replicate: u8(replicate),
+  label: u8(label),
+  is_lost: false,
+})
+
+test "two runs are in one block exactly when their replicate and their label agree" (
+  drawn: List<Plot>,
+) {
+  // Whatever a replicate and a label are joined by, two different pairs of these read alike.
+  joint = each("-", "", " ", ",", "\"", "\\", "\u{0}", "é")
+  cells = ["1", "1{joint}1", "1{joint}1{joint}1", "NA"].map(cell => cell.replace("\"", "\"\""))
+  plots = drawn.first_items(20) + nested_plots
+  var text = "rep,block,a,y\n"
+  for n, plot in plots {
+    result = if plot.is_lost { "" } else { "{n}" }
+    text.add("\"{cells[plot.replicate % 4]}\",\"{cells[plot.label % 4]}\",{n % 2},{result}\n")
+  }
+
+  found = read(text)
+  expect found.factors.map(factor => factor.name) == ["block", "a"]
+  pairs = plots.filter(plot => not plot.is_lost).map(plot => (plot.replicate % 4, plot.label % 4))
+  expect found.factors[0].levels.size == Set.of(pairs).size
+  for i, run in found.runs {
+    for j, other in found.runs {
+      expect (run.levels[0] == other.levels[0]) == (pairs[i] == pairs[j])
+    }
+  }
+}
+
+// The layout as it's printed, and each run's levels and result. Or else the refusal.
+fn outcome(text: Str, roles: Roles = Roles {}) -> Text {
+  found = read(text, roles) catch e { return e.message }
+  var lines = report.layout(found)
+  for run in found.runs {
+    for k, factor in found.factors { lines.add("{factor.levels[run.levels[k]]},") }
+    lines.add("{run.response}\n")
+  }
+
+  lines
+}
+
+test "blocks within replicates are read as if they were relabelled by hand" (
+  drawn: List<Plot>,
+  seed: u16,
+) {
+  (replicate, block) = each(("rep", "block"), ("Replicate", "BLOCKS"))
+  roles = Roles { blocks: if seed % 2 == 0 { ["day"] } else { [block, "day", replicate] } }
+  var rng = random.new(u64(seed)), order = [0, 1, 2, 3, 4, 5]
+  rng.shuffle(edit order)
+
+  header: List<Text> = [replicate, block, "day", "plot", "a", "site"]
+  var written = "{order.map(k => header[k]).join(",")},y\n", by_hand = copy written
+  for n, plot in drawn.first_items(30) + nested_plots {
+    (outer, label) = (9 + Int(plot.replicate % 3), 9 + Int(plot.label % 3))
+
+    // A third column of blocks goes with the replicates, the labels, the blocks or none of them.
+    day = [outer, label, 3 * outer + label, rng.below(3)][seed / 2 % 4]
+    var cells = [outer, label, day, n, n % 2, 0].map(cell => "{cell}")
+    result = if plot.is_lost { "NA" } else { "{n}" }
+    written.add("{order.map(k => cells[k]).join(",")},{result}\n")
+    cells[1] = "{outer}-{label}"
+    by_hand.add("{order.map(k => cells[k]).join(",")},{result}\n")
+  }
+
+  expect outcome(written, roles) == outcome(by_hand, roles)
+  expect read(written, roles).unused.has((replicate, :outer_block))
 }
