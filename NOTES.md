@@ -1,9 +1,7 @@
 # Notes
 
 ## Open questions
-- With columns `rep` and `block`, and blocks numbered from 1 in each replicate, is block 1 the same
-  block each time? Taken as yes, as in a Latin square. For a lattice that's the wrong analysis, and
-  nothing warns of it. The alternative is to nest `block` in `rep`, or to refuse until told which.
+None.
 
 ## Rules that must always hold
 1. Two treatments share a letter exactly when their comparison finds no significant difference, and
@@ -15,6 +13,8 @@
 5. No variation is lost or counted twice: the sequential sums of squares add up to the total.
 6. The order of the rows doesn't change the answer.
 7. I'm never shown a number that my runs can't support, and no run is dropped without my being told.
+8. When blocks are within replicates, two runs are in one block exactly when both their replicate
+   and their block label agree, whatever characters those hold.
 
 ## Other rules
 - A result of `N/A`, `NaN`, `.`, `*` or `-`, in either case, marks a lost run too. Anything else has
@@ -30,9 +30,12 @@
   `blocks` is a block too, and case doesn't matter in those names.
 - Otherwise, a column called `block` in which no value repeats is reported as not used.
 - A mark such as `NA` that only lost runs have doesn't count as a value that repeats.
-- Blocks have fixed effects, and are in no interaction. Columns of blocks are crossed with each
-  other, so blocks within replicates each need a label of their own. A column that only groups
-  another's blocks is then left out.
+- Blocks have fixed effects, and are in no interaction. A column that only groups another's blocks
+  is left out. Only runs with a result count in judging that.
+- Blocks within replicates are listed by their plain names, even if two then read alike, as block
+  `1` of replicate `1-1` and block `1-1` of replicate `1` do.
+- In finding the leftmost `rep` or `block`, one that's ignored, a factor or the response is passed
+  over. One that has a single value, or none that repeats, isn't, and then no blocks are relabelled.
 - A block whose runs were all lost is left out. A factor's level whose runs were all lost is refused.
 - A block's label repeats even if its other runs were lost, so blocks that are each down to one run
   are refused. If those rows were left out, the column can't be told from a label, and isn't used.

@@ -41,9 +41,6 @@ Columns called `block`, `rep` or `replicate` are blocks. The last of the others 
 column that has one value, or in which no value repeats, isn't used. The rest are factors, and every
 interaction of them is fitted. The report begins with what was decided, and options override it.
 
-Two columns of blocks are crossed. So if each replicate has blocks of its own, give them labels of
-their own, such as `1-1` and `2-1`, or block 1 is taken to be the same block in every replicate.
-
 | Option | What it does |
 |-|-|
 | `-r`, `--response COLUMN` | Names the column that was measured |
@@ -59,6 +56,23 @@ their own, such as `1-1` and `2-1`, or block 1 is taken to be the same block in 
 It exits with 1 if it refuses the table, as for an interaction with an empty combination, or if the
 options name its columns wrongly. It exits with 2 for any other wrong option or a file that can't be
 read, with 3 if output was lost, and with 141 if its reader stops early, as `head` does.
+
+## Blocks within replicates
+If one column of blocks is called `rep` or `replicate`, and another `block` or `blocks`, a block is
+a replicate and a label together. So you can number the blocks from 1 in each replicate. Block 1 of
+replicate 2 is listed as `2-1`, and the replicate column as not used. The names may be in any case
+and either order, with or without `--block`. Of several of a kind, the leftmost is meant.
+
+The labels are taken as written if:
+- one of the two columns already only groups the other's blocks, as when blocks have labels of
+  their own
+- no two runs with a result have the same replicate and label. The columns are then crossed, like
+  the rows and columns of a Latin square
+- either column is ignored, or is named as a factor
+
+Columns of blocks with any other names are crossed. The table can't always show which you meant. To
+cross `rep` and `block`, rename one and name it by `--block`. To nest columns with other names, give
+the blocks labels of their own.
 
 ## Reading the report
 - **Seq SS** is what a term adds to those above it. These add up to the total, and **Share** is each

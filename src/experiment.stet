@@ -7,7 +7,8 @@ const smallest_result = 1e-100
 const largest_result = 1e100
 
 const lost_marks: List<Text> = ["", "na", "n/a", "nan", ".", "*", "-"]
-const block_names: List<Text> = ["block", "blocks", "rep", "replicate"]
+const block_names: List<Text> = ["block", "blocks"]
+const replicate_names: List<Text> = ["rep", "replicate"]
 
 // What the user said about the columns. The rest is worked out from the table.
 pub data Roles {
@@ -43,6 +44,9 @@ pub data BadTable { message: Text }
 data Row { line: Int, cells: List<Text> }
 data Sheet { names: List<Text>, rows: List<Row> }
 type Role = factor | block | unused(Unused)
+
+// A column that's used. `positions` has one in `factor.levels` for each run that has a result.
+data Column { index: Int, factor: Factor, positions: List<Int> }
 
 fn refuse(message: Str) -> BadTable { BadTable { message } }
 
@@ -97,7 +101,7 @@ fn Sheet.check_names(self, roles: Roles) {
   }
 }
 
-fn is_block_name(name: Str) -> Bool { block_names.has(name.lower_ascii()) }
+fn is_block_name(name: Str) -> Bool { (block_names + replicate_names).has(name.lower_ascii()) }
 
 fn Sheet.response_column(self, roles: Roles) -> Int {
   if roles.response is some(name) { return @names.find(name) else panic("names were checked") }
@@ -147,16 +151,59 @@ fn intended_role(name: Text, roles: Roles) -> Role {
 }
 
 // Levels are sorted, as numbers if they all are, so that the order of the rows doesn't show.
+pub fn sorted_levels(levels: [Text]) -> List<Text> {
+  sorted = levels.sorted()
+  if sorted.any(level => level.to_float() is none) { return sorted }
+  sorted.sorted_by(level => level.to_float() else panic("every level is a number"))
+}
+
 fn levels_in(rows: [Row], column: Int) -> List<Text> {
-  levels = Set.of(rows.map(row => row.cells[column])).keys().sorted()
-  if levels.any(level => level.to_float() is none) { return levels }
-  levels.sorted_by(level => level.to_float() else panic("every level is a number"))
+  sorted_levels(Set.of(rows.map(row => row.cells[column])).keys())
+}
+
+fn positions_in<K: Key + Copy>(levels: [K], values: [K]) -> List<Int> {
+  var positions = Map<K, Int>()
+  for position, level in levels { positions[level] = position }
+  values.map(value => positions.get(value) else panic("a level is listed"))
 }
 
 // Whether each level of the inner column occurs with just one level of the outer one.
-fn is_nested(rows: [Row], inner: Int, outer: Int) -> Bool {
-  var outer_of = Map<Text, Text>()
-  rows.all(row => outer_of.get_or_insert(row.cells[inner], row.cells[outer]) == row.cells[outer])
+fn is_nested(inner: Column, outer: Column) -> Bool {
+  var outer_of = Map<Int, Int>()
+  for run, level in outer.positions {
+    if outer_of.get_or_insert(inner.positions[run], level) != level { return false }
+  }
+
+  true
+}
+
+// Finds the leftmost column of blocks that has one of these names. It's none if that isn't used.
+fn Sheet.find_blocks(self, names: [Text], roles: Roles, columns: [Column]) -> Int? {
+  index = try @names.find_where(name => {
+    names.has(name.lower_ascii())
+      and roles.response != name
+      and intended_role(name, roles) is :block
+  })
+
+  columns.find_where(column => column.index == index)
+}
+
+// Returns the blocks that a replicate and a label make together, or none if the labels stand as
+// they're written.
+fn within_replicates(replicate: Column, block: Column, completed: [Row]) -> Column? {
+  if is_nested(block, replicate) or is_nested(replicate, block) { return none }
+
+  // Blocks are told apart by these pairs, since 1-1 and 1 make the same name as 1 and 1-1.
+  pairs: List<(Text, Text)> =
+    completed.map(row => (row.cells[replicate.index], row.cells[block.index]))
+  blocks = Set.of(pairs).keys().sorted()
+  if blocks.size == pairs.size { return none }  // They're crossed, as in a Latin square.
+
+  Column {
+    index: block.index,
+    factor: Factor { ..block.factor, levels: blocks.map(((outer, label)) => "{outer}-{label}") },
+    positions: positions_in(blocks, pairs),
+  }
 }
 
 // Lost runs count here, or blocks that are each down to one run would pass for labels. But a mark
@@ -169,14 +216,14 @@ fn Sheet.repeats_any(self, column: Int, levels: [Text], completed: [Row]) -> Boo
   @rows.count(row => values.has(row.cells[column])) > values.size
 }
 
-// Sorts the columns other than the response into factors, by column, and unused ones.
+// Sorts the columns other than the response into factors and unused ones.
 fn Sheet.find_factors(
   self,
   roles: Roles,
   response: Int,
   completed: [Row],
-) -> (List<(Int, Factor)>, List<(Text, Unused)>) {
-  var factors = List<(Int, Factor)>(), unused = List<(Text, Unused)>()
+) -> (List<Column>, List<(Text, Unused)>) {
+  var columns = List<Column>(), unused = List<(Text, Unused)>()
   for column, name in @names {
     if column == response { continue }
     role = intended_role(name, roles)
@@ -197,22 +244,31 @@ fn Sheet.find_factors(
     } else if rows.first_where(row => row.cells[column].is_empty()) is some(row) {
       fail refuse("line {row.line}: {name} is blank. Fill it in, or use --ignore")
     } else {
-      factors.push((column, Factor { name, levels, is_block }))
+      positions = positions_in(levels, completed.map(row => row.cells[column]))
+      columns.push(Column { index: column, factor: Factor { name, levels, is_block }, positions })
     }
   }
 
-  // Replicates that are made of whole blocks explain nothing that those blocks don't.
-  for index in reverse 0..factors.size {
-    (outer, candidate) = factors[index]
-    is_outer = candidate.is_block and factors.any(((inner, other)) => {
-      other.is_block and inner != outer and is_nested(completed, inner, outer)
-    })
-
-    if is_outer { unused.push((factors.remove(index).1.name, :outer_block)) }
+  if @find_blocks(replicate_names, roles, columns) is some(replicate)
+      and @find_blocks(block_names, roles, columns) is some(block)
+      and within_replicates(columns[replicate], columns[block], completed) is some(nested) {
+    columns[block] = nested
   }
 
-  factors.sort_by(((_, factor)) => not factor.is_block)
-  (factors, unused)
+  // Replicates that are made of whole blocks explain nothing that those blocks don't.
+  for index in reverse 0..columns.size {
+    outer = columns[index]
+    is_outer = outer.factor.is_block and columns.any(inner => {
+      inner.factor.is_block and inner.index != outer.index and is_nested(inner, outer)
+    })
+
+    if is_outer {
+      unused.push((columns.remove(index).factor.name, :outer_block))
+    }
+  }
+
+  columns.sort_by(column => not column.factor.is_block)
+  (columns, unused)
 }
 
 pub fn read(input: [u8], roles: Roles = Roles {}) -> Experiment {
@@ -248,18 +304,14 @@ pub fn read(input: [u8], roles: Roles = Roles {}) -> Experiment {
     fail refuse("no run has a result for the response, {response}")
   }
 
-  (factors, unused) = sheet.find_factors(roles, response_column, completed)
-  if factors.all(((_, factor)) => factor.is_block) {
+  (columns, unused) = sheet.find_factors(roles, response_column, completed)
+  if columns.all(column => column.factor.is_block) {
     fail refuse("no column is a factor, which needs two or more levels that repeat")
   }
 
-  for (column, factor) in factors {
-    var positions = Map<Text, Int>()
-    for position, level in factor.levels { positions[level] = position }
-    for index, row in completed {
-      runs[index].levels.push(positions.get(row.cells[column]) else panic("a level is listed"))
-    }
+  for column in columns {
+    for index, position in column.positions { runs[index].levels.push(position) }
   }
 
-  Experiment { response, factors: factors.map(pair => pair.1), runs, lost_lines, unused }
+  Experiment { response, factors: columns.map(column => column.factor), runs, lost_lines, unused }
 }
