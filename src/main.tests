@@ -391,3 +391,164 @@ test "a lattice whose blocks are numbered from 1 in each replicate has nine bloc
     expect run_command("", input: as_table(rows)) == CommandResult { stdout: "{expected}\n" }
   })
 }
+
+test "blocks are within replicates in either order, and when options name them" with scenarios {
+  rows = """
+    Block,Replicate,feed,gain
+    1,I,hay,10.2  1,I,oats,13.1  2,I,rye,19.4  2,I,soy,22.0
+    1,II,hay,16.3  1,II,rye,20.9  2,II,oats,11.8  2,II,soy,17.1
+    1,III,hay,12.4  1,III,soy,NA  2,III,oats,14.6  2,III,rye,17.0
+    """
+  expected = """
+    Response  gain
+    Block     Block (6 levels: I-1, I-2, II-1, II-2, III-1, III-2)
+    Factor    feed (4 levels: hay, oats, rye, soy)
+    Not used  Replicate (it only groups other blocks)
+    Runs      11 with a result
+    Lost      1 (line 11)
+
+    Analysis of variance
+    Source  DF     Seq SS   Share    Adj SS    Adj MS       F       p
+    Block    5  113.25909   76.3%  42.62333   8.52467  126.29  0.0079
+    feed     3   34.95500   23.6%  34.95500  11.65167  172.62  0.0058
+    Error    2    0.13500    0.1%   0.13500   0.06750
+    Total   10  148.34909  100.0%
+
+    Adjusted means for feed
+    feed  Runs    Mean     SE  Letters
+    soy      2  20.142  0.247  a
+    rye      3  17.342  0.181  b
+    oats     3  15.042  0.181  c
+    hay      3  12.442  0.196  d
+
+    Means in a table that share a letter don't differ significantly (Tukey, alpha 0.05).
+    """
+  with_tool(() => {
+    expect run_command("--block Replicate --block Block", input: as_table(rows))
+      == CommandResult { stdout: "{expected}\n" }
+  })
+}
+
+test "an interaction may be confounded with blocks within replicates" with scenarios {
+  rows = """
+    rep,block,N,P,yield
+    1,1,0,0,20  1,1,1,1,29  1,2,0,1,31  1,2,1,0,34
+    2,1,0,1,25  2,1,1,0,27  2,2,0,0,15  2,2,1,1,23
+    """
+  with_tool(() => {
+    expect run_command("", input: as_table(rows)) == refusal(
+      "N:P is confounded: these runs can't tell its effect from those of the blocks and other "
+        + "terms. To leave it out, use --drop N:P"
+    )
+  })
+}
+
+test "rep and block stay crossed if no two results share both" with scenarios {
+  rows = """
+    rep,block,t,y
+    1,1,A,10  1,2,B,14  1,3,C,NA
+    2,1,B,13  2,2,C,20  2,3,A,13
+    3,1,C,21  3,2,A,13  3,3,B,18
+    1,3,C,19
+    """
+  expected = """
+    Response  y
+    Block     rep (3 levels: 1, 2, 3)
+    Block     block (3 levels: 1, 2, 3)
+    Factor    t (3 levels: A, B, C)
+    Runs      9 with a result
+    Lost      1 (line 4)
+
+    Analysis of variance
+    Source  DF    Seq SS   Share   Adj SS   Adj MS      F       p
+    rep      2   14.0000   11.7%  14.0000   7.0000   7.00  0.1250
+    block    2    6.0000    5.0%   6.0000   3.0000   3.00  0.2500
+    t        2   98.0000   81.7%  98.0000  49.0000  49.00  0.0200
+    Error    2    2.0000    1.7%   2.0000   1.0000
+    Total    8  120.0000  100.0%
+
+    Adjusted means for t
+    t  Runs    Mean     SE  Letters
+    C     3  20.000  0.577  a
+    B     3  15.000  0.577  b
+    A     3  12.000  0.577  b
+
+    Means in a table that share a letter don't differ significantly (Tukey, alpha 0.05).
+    """
+  with_tool(() => {
+    expect run_command("", input: as_table(rows)) == CommandResult { stdout: "{expected}\n" }
+  })
+}
+
+test "blocks that have labels of their own keep them" with scenarios {
+  rows = """
+    rep,block,feed,gain
+    I,1,hay,10.2  I,1,oats,13.1  I,2,rye,19.4  I,2,soy,22.0
+    II,3,hay,16.3  II,3,rye,20.9  II,4,oats,11.8  II,4,soy,17.1
+    III,5,hay,12.4  III,5,soy,20.1  III,6,oats,14.6  III,6,rye,17.0
+    """
+  expected = """
+    Response  gain
+    Block     block (6 levels: 1, 2, 3, 4, 5, 6)
+    Factor    feed (4 levels: hay, oats, rye, soy)
+    Not used  rep (it only groups other blocks)
+    Runs      12 with a result
+
+    Analysis of variance
+    Source  DF     Seq SS   Share    Adj SS    Adj MS       F       p
+    block    5   99.85417   60.7%  42.82500   8.56500  190.33  0.0006
+    feed     3   64.60000   39.2%  64.60000  21.53333  478.52  0.0002
+    Error    3    0.13500    0.1%   0.13500   0.04500
+    Total   11  164.58917  100.0%
+
+    Adjusted means for feed
+    feed  Runs    Mean     SE  Letters
+    soy      3  20.142  0.144  a
+    rye      3  17.342  0.144  b
+    oats     3  15.042  0.144  c
+    hay      3  12.442  0.144  d
+
+    Means in a table that share a letter don't differ significantly (Tukey, alpha 0.05).
+    """
+  with_tool(() => {
+    expect run_command("", input: as_table(rows)) == CommandResult { stdout: "{expected}\n" }
+  })
+}
+
+test "columns of blocks with other names stay crossed" with scenarios {
+  rows = """
+    pen,rep,feed,gain
+    1,I,hay,10.2  1,I,oats,13.1  2,I,rye,19.4  2,I,soy,22.0
+    1,II,hay,16.3  1,II,rye,20.9  2,II,oats,11.8  2,II,soy,17.1
+    1,III,hay,12.4  1,III,soy,NA  2,III,oats,14.6  2,III,rye,17.0
+    """
+  expected = """
+    Response  gain
+    Block     pen (2 levels: 1, 2)
+    Block     rep (3 levels: I, II, III)
+    Factor    feed (4 levels: hay, oats, rye, soy)
+    Runs      11 with a result
+    Lost      1 (line 11)
+
+    Analysis of variance
+    Source  DF  Seq SS   Share  Adj SS  Adj MS     F       p
+    pen      1   15.75   10.6%    1.57    1.57  0.16  0.7125
+    rep      2    9.94    6.7%    0.33    0.16  0.02  0.9840
+    feed     3   82.48   55.6%   82.48   27.49  2.74  0.1777
+    Error    4   40.18   27.1%   40.18   10.04
+    Total   10  148.35  100.0%
+
+    Adjusted means for feed
+    feed  Runs   Mean    SE  Letters
+    soy      2  20.07  2.99  a
+    rye      3  19.30  1.90  a
+    oats     3  13.37  1.90  a
+    hay      3  12.37  2.37  a
+
+    Means in a table that share a letter don't differ significantly (Tukey, alpha 0.05).
+    """
+  with_tool(() => {
+    expect run_command("--block pen", input: as_table(rows))
+      == CommandResult { stdout: "{expected}\n" }
+  })
+}
