@@ -1,7 +1,10 @@
 # Notes
 
 ## Open questions
-None.
+- Does rule 9 cover blocks that have labels of their own? Taken as no, since their report was to
+  stay as it is. Swapping those labels can change last digits that are only rounding, in a very
+  large sum of squares or F. Rule 9 is kept exactly where the command does the relabelling, so such
+  digits can differ from those of the same blocks relabelled by hand.
 
 ## Rules that must always hold
 1. Two treatments share a letter exactly when their comparison finds no significant difference, and
@@ -15,6 +18,8 @@ None.
 7. I'm never shown a number that my runs can't support, and no run is dropped without my being told.
 8. When blocks are within replicates, two runs are in one block exactly when both their replicate
    and their block label agree, whatever characters those hold.
+9. When blocks are within replicates, swapping two blocks' labels in one replicate changes no number
+   and no letter in the tables.
 
 ## Other rules
 - A result of `N/A`, `NaN`, `.`, `*` or `-`, in either case, marks a lost run too. Anything else has

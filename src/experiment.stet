@@ -188,22 +188,32 @@ fn Sheet.find_blocks(self, names: [Text], roles: Roles, columns: [Column]) -> In
   columns.find_where(column => column.index == index)
 }
 
-// Returns the blocks that a replicate and a label make together, or none if the labels stand as
-// they're written.
-fn within_replicates(replicate: Column, block: Column, completed: [Row]) -> Column? {
-  if is_nested(block, replicate) or is_nested(replicate, block) { return none }
+// A replicate and a label. Their joined name won't do, since 1-1 and 1 read like 1 and 1-1.
+type Block = (Text, Text)
 
-  // Blocks are told apart by these pairs, since 1-1 and 1 make the same name as 1 and 1-1.
-  pairs: List<(Text, Text)> =
-    completed.map(row => (row.cells[replicate.index], row.cells[block.index]))
-  blocks = Set.of(pairs).keys().sorted()
-  if blocks.size == pairs.size { return none }  // They're crossed, as in a Latin square.
+// Lists the block of each run that has a result. It's none if the labels stand as they're written.
+fn nested_blocks(replicate: Column, label: Column, completed: [Row]) -> List<Block>? {
+  if is_nested(label, replicate) or is_nested(replicate, label) { return none }
 
-  Column {
-    index: block.index,
-    factor: Factor { ..block.factor, levels: blocks.map(((outer, label)) => "{outer}-{label}") },
-    positions: positions_in(blocks, pairs),
+  blocks: List<Block> = completed.map(row => (row.cells[replicate.index], row.cells[label.index]))
+  is_like_latin_square = Set.of(blocks).size == blocks.size
+  if is_like_latin_square { none } else { blocks }
+}
+
+// The order of the blocks decides how the fit rounds. So that their labels can't change one digit,
+// it goes by what their runs have in these other columns.
+fn sorted_by_runs(blocks: [Block], completed: [Row], others: [Int]) -> List<Block> {
+  var runs = Map<Block, List<List<Text>>>()
+  for index, row in completed {
+    runs.get_or_insert(blocks[index], []).push(others.map(column => row.cells[column]))
   }
+
+  runs.entry_list().sorted_by(entry => (entry.value.sorted(), entry.key)).map(entry => entry.key)
+}
+
+fn Column.relabel(edit self, blocks: [Block], order: [Block]) {
+  @factor.levels = order.map(((replicate, label)) => "{replicate}-{label}")
+  @positions = positions_in(order, blocks)
 }
 
 // Lost runs count here, or blocks that are each down to one run would pass for labels. But a mark
@@ -250,9 +260,10 @@ fn Sheet.find_factors(
   }
 
   if @find_blocks(replicate_names, roles, columns) is some(replicate)
-      and @find_blocks(block_names, roles, columns) is some(block)
-      and within_replicates(columns[replicate], columns[block], completed) is some(nested) {
-    columns[block] = nested
+      and @find_blocks(block_names, roles, columns) is some(label)
+      and nested_blocks(columns[replicate], columns[label], completed) is some(blocks) {
+    others = columns.map(column => column.index).filter(index => index != columns[label].index)
+    columns[label].relabel(blocks, sorted_by_runs(blocks, completed, others + [response]))
   }
 
   // Replicates that are made of whole blocks explain nothing that those blocks don't.

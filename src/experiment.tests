@@ -285,7 +285,7 @@ const field_book = "rep,block,a,y\n1,1,p,1\n1,1,q,2\n1,2,p,4\n2,1,q,3\n2,2,p,5\n
 // Such as "rep 1 2, block 1 2".
 fn blocks_of(text: Str, roles: Roles = Roles {}) -> Text {
   blocks = read(text, roles).factors.filter(factor => factor.is_block)
-  blocks.map(factor => "{factor.name} {factor.levels.join(" ")}").join(", ")
+  blocks.map(factor => "{factor.name} {factor.levels.sorted().join(" ")}").join(", ")
 }
 
 test "labels are taken as written unless both columns are blocks" {

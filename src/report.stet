@@ -2,7 +2,7 @@
 import printf
 import unicode
 import ./combinations
-import ./experiment { Experiment }
+import ./experiment { Experiment, sorted_levels }
 import ./f_distribution
 import ./fit { Fit }
 import ./letters { codes_share_a_letter }
@@ -32,7 +32,8 @@ fn aligned(rows: [List<Text>], label_count: Int, number_count: Int) -> Text {
 pub fn layout(experiment: Experiment) -> Text {
   var rows: List<List<Text>> = [["Response", experiment.response]]
   for factor in experiment.factors {
-    levels = "{factor.levels.size.with_noun("level")}: {listed(factor.levels)}"
+    // Blocks within replicates aren't kept in the order of their names.
+    levels = "{factor.levels.size.with_noun("level")}: {listed(sorted_levels(factor.levels))}"
     rows.push([if factor.is_block { "Block" } else { "Factor" }, "{factor.name} ({levels})"])
   }
 
