@@ -552,3 +552,31 @@ test "columns of blocks with other names stay crossed" with scenarios {
       == CommandResult { stdout: "{expected}\n" }
   })
 }
+
+test "a line of only spaces and tabs is passed over, but is counted" with scenarios {
+  expected = """
+    Response  y
+    Factor    a (2 levels: x, z)
+    Runs      4 with a result
+    Lost      1 (line 7)
+
+    Analysis of variance
+    Source  DF   Seq SS   Share   Adj SS   Adj MS      F       p
+    a        1  16.0000   94.1%  16.0000  16.0000  32.00  0.0299
+    Error    2   1.0000    5.9%   1.0000   0.5000
+    Total    3  17.0000  100.0%
+
+    Adjusted means for a
+    a  Runs   Mean     SE  Letters
+    z     2  5.500  0.500  a
+    x     2  1.500  0.500  b
+
+    Means in a table that share a letter don't differ significantly (Tukey, alpha 0.05).
+    """
+  with_tool(() => {
+    expect run_command("", input: " \na,y\nx,1\nx,2\n   \nz,5\nz,NA\nz,6\n \t ")
+      == CommandResult { stdout: "{expected}\n" }
+    expect run_command("", input: "a,y\nx,1\nx,2\n  \nz,5\n z \nz,6\n")
+      == refusal("line 6: a row has a different number of cells than the header")
+  })
+}
