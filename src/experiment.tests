@@ -326,3 +326,52 @@ test "two blocks whose names read alike are still two" {
   expect blocks_of("rep,block,a,y\n1,1,p,1\n1,1,q,2\n1,1-1,p,4\n1-1,1,q,3\n")
     == "block 1-1 1-1-1 1-1-1"
 }
+
+// It goes before this line of a table, and has a tab for each true and a space for each false.
+data BlankLine { before: u8, tabs: List<Bool> }
+
+test "blank lines change nothing but line numbers" (blanks: List<BlankLine>, has_bom: Bool) {
+  separator = each(",", "\t", ";", "|")
+  ending = each("\n", "\r\n")
+
+  // Only the blank lines inside their quotes tell the two levels apart.
+  levels = ["p\"{ending}{ending}q", "p\"{ending} {ending}q"]
+  cells = levels.map(level => "\"{level.replace("\"", "\"\"")}\"")
+  rows = ["a,y", "{cells[0]},1", "{cells[1]},2", "{cells[0]},NA", "{cells[1]},4"]
+  var lines = List<Text>()
+  for n in 0..=rows.size {
+    for blank in blanks.filter(blank => Int(blank.before) % (rows.size + 1) == n) {
+      lines.push(blank.tabs.map(is_tab => if is_tab { "\t" } else { " " }).join(""))
+    }
+
+    if rows.get(n) is some(row) { lines.push(row.replace(",", separator)) }
+  }
+
+  text = "{if has_bom { "\u{feff}" } else { "" }}{lines.join(ending)}"
+  lost_line = text.cut_text("NA").0.count("\n") - 1
+  expect read(text) == Experiment {
+    response: "y",
+    factors: [Factor { name: "a", levels: copy levels[..], is_block: false }],
+    runs: [
+      Run { levels: [0], response: 1.0 },
+      Run { levels: [1], response: 2.0 },
+      Run { levels: [1], response: 4.0 },
+    ],
+    lost_lines: [lost_line],
+    unused: [],
+  }
+
+  expect problem(text.replace("{separator}NA", ""))
+    == "line {lost_line}: a row has a different number of cells than the header"
+}
+
+test "no number of blank lines hides the separator" {
+  blanks = each("\n", " \r\n").repeat(100_000)
+  expect read("{blanks}a;y\n{blanks}p;1\np;2\nq;3\n") == read("a,y\np,1\np,2\nq,3\n")
+}
+
+test "a short row that has anything else in it is still refused" {
+  row = each(" p ", " , ", "\"\"", "\" \"", "\u{a0}", "\u{c}", "\u{feff}")
+  expect problem("a,b,y\np,u,1\n \n{row}\n")
+    == "line 4: a row has a different number of cells than the header"
+}
