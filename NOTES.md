@@ -20,6 +20,7 @@
    and their block label agree, whatever characters those hold.
 9. When blocks are within replicates, swapping two blocks' labels in one replicate changes no number
    and no letter in the tables.
+10. Blank lines change nothing but line numbers.
 
 ## Other rules
 - A result of `N/A`, `NaN`, `.`, `*` or `-`, in either case, marks a lost run too. Anything else has

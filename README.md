@@ -36,6 +36,7 @@ means, and gives them letters that show which ones Tukey's test can't tell apart
 ## The run table
 It's a CSV file, or standard input, with a header and a row for each run. Commas, tabs, semicolons
 and bars all work. For a lost run, leave the result blank, write `NA`, or leave the row out.
+Outside a quoted cell, a line of only spaces and tabs is passed over, but counts in line numbers.
 
 Columns called `block`, `rep` or `replicate` are blocks. The last of the others is the response. A
 column that has one value, or in which no value repeats, isn't used. The rest are factors, and every

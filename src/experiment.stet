@@ -57,8 +57,31 @@ fn hides_a_row(cells: [Text], separator: csv.Separator) -> Bool {
     and cells.sum(cell => cell.bytes.count(byte => byte == separator)) >= cells.size - 1
 }
 
-fn read_sheet(text: Str) -> Sheet {
-  separator = csv.guess_separator(text)
+const spaces_and_tabs = ascii_set(" \t")
+
+// Empties each line of only spaces and tabs that's outside quotes, so that the reader counts it and
+// passes over it.
+fn empty_blank_lines(text: Str) -> Text {
+  var lines = List<Str>(), is_in_quotes = false
+  for line in text.trim_prefix("\u{feff}").split('\n') {
+    trimmed = line.trim_chars(spaces_and_tabs)
+    lines.push(if is_blank_line(line) and not is_in_quotes { trimmed } else { line })
+    if line.count("\"") % 2 == 1 { is_in_quotes = not is_in_quotes }
+  }
+
+  lines.join("\n")
+}
+
+fn is_blank_line(line: Str) -> Bool {
+  line.trim_suffix("\r").trim_chars(spaces_and_tabs).is_empty()
+}
+
+fn read_sheet(written: Str) -> Sheet {
+  text = empty_blank_lines(written)
+
+  // The guess goes by the start of the text, which blank lines mustn't use up.
+  separator =
+    csv.guess_separator(text.split('\n').filter(line => not is_blank_line(line)).join("\n"))
   var reader = csv.named_reader(text, separator)
   reader.rename_columns(name => unicode.trim(name))
   var rows = List<Row>()
