@@ -119,6 +119,9 @@ indexes and integer overflow are checked at run time.
 - **Empty combinations.** If one of those terms has an empty combination, the analysis is refused
   for that reason, and so is a table of means that has one. The combination that's refused really
   has no run with a result. Putting it into words is only tested.
+- **Blocks within replicates.** When blocks are relabelled, two runs get one block exactly when both
+  their replicate and their label agree. Choosing the two columns, deciding to relabel them, naming
+  the blocks, and leaving out a column that only groups others are only tested.
 - **Nothing left out.** The runs with a result and the lost ones add up to the number of rows that
   were read. A table of means has each treatment once, with its own count of runs. Splitting the
   file into rows, and writing a treatment's levels and numbers into its row, are only tested.
@@ -132,5 +135,7 @@ indexes and integer overflow are checked at run time.
   other integrations.
 - That the order of the rows changes nothing, that means go from highest to lowest, and that no
   letter could be spared.
+- That swapping two blocks' labels in a replicate changes no number or letter, and that blank lines
+  change nothing but line numbers.
 - Reading the table and the options, working out the layout, choosing the default tables, the rows
   that `--pairs` prints, lining up the columns, and the exit codes.

@@ -185,8 +185,22 @@ fn levels_in(rows: [Row], column: Int) -> List<Text> {
 }
 
 fn positions_in<K: Key + Copy>(levels: [K], values: [K]) -> List<Int> {
+  claim result.size == values.size
+  claim every i, position in result {
+    0 <= position < levels.size and levels[position] == values[i]
+  }
+
+  claim every i in 0..values.size {
+    every j in 0..values.size { (result[i] == result[j]) == (values[i] == values[j]) }
+  }
+
   var positions = Map<K, Int>()
-  for position, level in levels { positions[level] = position }
+  for position, level in levels {
+    invariant every seen, at in positions { 0 <= at < levels.size and levels[at] == seen }
+
+    positions[level] = position
+  }
+
   values.map(value => positions.get(value) else panic("a level is listed"))
 }
 
@@ -216,6 +230,13 @@ type Block = (Text, Text)
 
 // Lists the block of each run that has a result. It's none if the labels stand as they're written.
 fn nested_blocks(replicate: Column, label: Column, completed: [Row]) -> List<Block>? {
+  claim if result is some(blocks) {
+    blocks.size == completed.size and every run, row in completed {
+      row.cells.get(replicate.index) == blocks[run].0
+        and row.cells.get(label.index) == blocks[run].1
+    }
+  }
+
   if is_nested(label, replicate) or is_nested(replicate, label) { return none }
 
   blocks: List<Block> = completed.map(row => (row.cells[replicate.index], row.cells[label.index]))
@@ -235,6 +256,11 @@ fn sorted_by_runs(blocks: [Block], completed: [Row], others: [Int]) -> List<Bloc
 }
 
 fn Column.relabel(edit self, blocks: [Block], order: [Block]) {
+  claim @index == old @index and @positions.size == blocks.size
+  claim every i in 0..blocks.size {
+    every j in 0..blocks.size { (@positions[i] == @positions[j]) == (blocks[i] == blocks[j]) }
+  }
+
   @factor.levels = order.map(((replicate, label)) => "{replicate}-{label}")
   @positions = positions_in(order, blocks)
 }
@@ -249,6 +275,17 @@ fn Sheet.repeats_any(self, column: Int, levels: [Text], completed: [Row]) -> Boo
   @rows.count(row => values.has(row.cells[column])) > values.size
 }
 
+// Two runs have one position exactly when they agree in both of these columns.
+spec fn groups_by_both(positions: [Int], rows: [Row], first: Int, second: Int) -> Bool {
+  positions.size == rows.size and every i, one in rows {
+    every j, other in rows {
+      (positions[i] == positions[j])
+        == (one.cells.get(first) == other.cells.get(first)
+          and one.cells.get(second) == other.cells.get(second))
+    }
+  }
+}
+
 // Sorts the columns other than the response into factors and unused ones.
 fn Sheet.find_factors(
   self,
@@ -256,8 +293,30 @@ fn Sheet.find_factors(
   response: Int,
   completed: [Row],
 ) -> (List<Column>, List<(Text, Unused)>) {
+  claim if succeeds {
+    every column in result.0 { column.positions.size == completed.size }
+  }
+
+  // When blocks are within replicates, two runs are in one block exactly when both their replicate
+  // and their label agree.
+  claim if succeeds and last nested_blocks(replicate, label, _) returned some(_) {
+    every column in result.0 {
+      if column.index == label.index {
+        groups_by_both(column.positions, completed, replicate.index, label.index)
+      }
+    }
+  }
+
   var columns = List<Column>(), unused = List<(Text, Unused)>()
   for column, name in @names {
+    invariant every earlier in columns {
+      earlier.index < column and earlier.positions.size == completed.size
+    }
+
+    invariant every i in 0..columns.size {
+      every j in 0..i { columns[j].index < columns[i].index }
+    }
+
     if column == response { continue }
     role = intended_role(name, roles)
     if role is :unused(why) {
@@ -287,10 +346,24 @@ fn Sheet.find_factors(
       and nested_blocks(columns[replicate], columns[label], completed) is some(blocks) {
     others = columns.map(column => column.index).filter(index => index != columns[label].index)
     columns[label].relabel(blocks, sorted_by_runs(blocks, completed, others + [response]))
+    prove groups_by_both(
+      columns[label].positions,
+      completed,
+      columns[replicate].index,
+      columns[label].index,
+    )
+    prove every column in columns {
+      if column.index == columns[label].index {
+        groups_by_both(column.positions, completed, columns[replicate].index, columns[label].index)
+      }
+    }
   }
 
   // Replicates that are made of whole blocks explain nothing that those blocks don't.
+  spec all = columns
   for index in reverse 0..columns.size {
+    invariant every column in columns { all.has(column) }
+
     outer = columns[index]
     is_outer = outer.factor.is_block and columns.any(inner => {
       inner.factor.is_block and inner.index != outer.index and is_nested(inner, outer)
@@ -302,6 +375,7 @@ fn Sheet.find_factors(
   }
 
   columns.sort_by(column => not column.factor.is_block)
+  prove every column in columns { all.has(column) }
   (columns, unused)
 }
 
@@ -309,6 +383,14 @@ pub fn read(input: [u8], roles: Roles = Roles {}) -> Experiment {
   // Every row is either analyzed or listed as lost.
   claim if succeeds {
     last read_sheet returned sheet and result.runs.size + result.lost_lines.size == sheet.rows.size
+  }
+
+  // The runs are grouped just as their columns were.
+  claim if succeeds {
+    last Sheet.find_factors returned found and every k, column in found.0 {
+      result.factors.get(k) == column.factor
+        and every index, run in result.runs { run.levels.get(k) == column.positions.get(index) }
+    }
   }
 
   text = input.utf8() else fail refuse("the table isn't UTF-8 text")
@@ -343,9 +425,7 @@ pub fn read(input: [u8], roles: Roles = Roles {}) -> Experiment {
     fail refuse("no column is a factor, which needs two or more levels that repeat")
   }
 
-  for column in columns {
-    for index, position in column.positions { runs[index].levels.push(position) }
-  }
+  for index, edit run in runs { run.levels = columns.map(column => column.positions[index]) }
 
   Experiment { response, factors: columns.map(column => column.factor), runs, lost_lines, unused }
 }
