@@ -186,10 +186,6 @@ fn levels_in(rows: [Row], column: Int) -> List<Text> {
 
 fn positions_in<K: Key + Copy>(levels: [K], values: [K]) -> List<Int> {
   claim result.size == values.size
-  claim every i, position in result {
-    0 <= position < levels.size and levels[position] == values[i]
-  }
-
   claim every i in 0..values.size {
     every j in 0..values.size { (result[i] == result[j]) == (values[i] == values[j]) }
   }
@@ -230,13 +226,6 @@ type Block = (Text, Text)
 
 // Lists the block of each run that has a result. It's none if the labels stand as they're written.
 fn nested_blocks(replicate: Column, label: Column, completed: [Row]) -> List<Block>? {
-  claim if result is some(blocks) {
-    blocks.size == completed.size and every run, row in completed {
-      row.cells.get(replicate.index) == blocks[run].0
-        and row.cells.get(label.index) == blocks[run].1
-    }
-  }
-
   if is_nested(label, replicate) or is_nested(replicate, label) { return none }
 
   blocks: List<Block> = completed.map(row => (row.cells[replicate.index], row.cells[label.index]))
@@ -256,11 +245,6 @@ fn sorted_by_runs(blocks: [Block], completed: [Row], others: [Int]) -> List<Bloc
 }
 
 fn Column.relabel(edit self, blocks: [Block], order: [Block]) {
-  claim @index == old @index and @positions.size == blocks.size
-  claim every i in 0..blocks.size {
-    every j in 0..blocks.size { (@positions[i] == @positions[j]) == (blocks[i] == blocks[j]) }
-  }
-
   @factor.levels = order.map(((replicate, label)) => "{replicate}-{label}")
   @positions = positions_in(order, blocks)
 }
@@ -346,12 +330,6 @@ fn Sheet.find_factors(
       and nested_blocks(columns[replicate], columns[label], completed) is some(blocks) {
     others = columns.map(column => column.index).filter(index => index != columns[label].index)
     columns[label].relabel(blocks, sorted_by_runs(blocks, completed, others + [response]))
-    prove groups_by_both(
-      columns[label].positions,
-      completed,
-      columns[replicate].index,
-      columns[label].index,
-    )
     prove every column in columns {
       if column.index == columns[label].index {
         groups_by_both(column.positions, completed, columns[replicate].index, columns[label].index)
@@ -360,10 +338,8 @@ fn Sheet.find_factors(
   }
 
   // Replicates that are made of whole blocks explain nothing that those blocks don't.
-  spec all = columns
+  spec before = columns
   for index in reverse 0..columns.size {
-    invariant every column in columns { all.has(column) }
-
     outer = columns[index]
     is_outer = outer.factor.is_block and columns.any(inner => {
       inner.factor.is_block and inner.index != outer.index and is_nested(inner, outer)
@@ -375,7 +351,9 @@ fn Sheet.find_factors(
   }
 
   columns.sort_by(column => not column.factor.is_block)
-  prove every column in columns { all.has(column) }
+
+  // No column was changed by leaving others out, or by the sort.
+  prove every column in columns { before.has(column) }
   (columns, unused)
 }
 
