@@ -320,7 +320,8 @@ fn Sheet.find_factors(
     } else if rows.first_where(row => row.cells[column].is_empty()) is some(row) {
       fail refuse("line {row.line}: {name} is blank. Fill it in, or use --ignore")
     } else {
-      positions = positions_in(levels, completed.map(row => row.cells[column]))
+      cells: List<Str> = completed.map(row => row.cells[column][..])
+      positions = positions_in(levels.map(level => level[..]), cells)
       columns.push(Column { index: column, factor: Factor { name, levels, is_block }, positions })
     }
   }
