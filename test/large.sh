@@ -66,6 +66,26 @@ for size in 30 6 4; do
   expect_line out '^Error .* 0\.08[23][0-9]+$'
 done
 
+# 60,000 blocks within replicates get the report that they do when they're relabelled by hand.
+# A line of spaces after each run counts just as an empty one does.
+field_book() {
+  awk -v by_hand="$1" 'BEGIN {
+    srand(7); print "rep,block,a,y"
+    for (n = 0; n < 240000; n++) {
+      rep = int(n / 200)
+      block = (by_hand ? rep "-" : "") int(n / 4) % 50
+      print rep "," block "," n % 4 "," (n % 11 == 0 ? "NA" : rand())
+      print by_hand ? "" : "  "
+    }
+  }'
+}
+
+field_book 0 > nested
+timeout 60 "$PROGRAM" nested > out || { echo "nested blocks took over a minute"; exit 1; }
+expect_line out '^block +59999 '
+field_book 1 | "$PROGRAM" > by_hand
+diff by_hand out
+
 # Blocks of two link 500 varieties in a chain. It can be analyzed until one link is missing.
 chain() {
   awk -v missing="$1" 'BEGIN {
