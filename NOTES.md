@@ -1,10 +1,11 @@
 # Notes
 
 ## Open questions
-- Does rule 9 cover blocks that have labels of their own? Taken as no, since their report was to
-  stay as it is. Swapping those labels can change last digits that are only rounding, in a very
-  large sum of squares or F. Rule 9 is kept exactly where the command does the relabelling, so such
-  digits can differ from those of the same blocks relabelled by hand.
+- Do the empty combinations that come before the whole-plot refusals include those of `--means`?
+  Taken as no. A table of means is still refused last, once the model has been fitted.
+- Does rule 12 cover a column in which no value repeats, such as a run's number? Taken as no.
+  Entering the runs twice makes it a factor, as it does without whole plots, and the table is then
+  refused until that column is ignored.
 
 ## Rules that must always hold
 1. Two treatments share a letter exactly when their comparison finds no significant difference, and
@@ -19,8 +20,13 @@
 8. When blocks are within replicates, two runs are in one block exactly when both their replicate
    and their block label agree, whatever characters those hold.
 9. When blocks are within replicates, swapping two blocks' labels in one replicate changes no number
-   and no letter in the tables.
+   and no letter in the tables. That's where the command does the relabelling. With labels of their
+   own, a swap can change last digits that are only rounding.
 10. Blank lines change nothing but line numbers.
+11. Two runs are in one whole plot exactly when their blocks, whole-plot factors and unit label all
+    agree. Rules 1 and 2 hold with whole plots too.
+12. More measurements never pass for more plots: entering every run twice changes no whole-plot
+    term's F or p, beyond rounding.
 
 ## Other rules
 - A result of `N/A`, `NaN`, `.`, `*` or `-`, in either case, marks a lost run too. Anything else has
@@ -40,12 +46,14 @@
   is left out. Only runs with a result count in judging that.
 - Blocks within replicates are listed by their plain names, even if two then read alike, as block
   `1` of replicate `1-1` and block `1-1` of replicate `1` do.
-- In finding the leftmost `rep` or `block`, one that's ignored, a factor or the response is passed
-  over. One that has a single value, or none that repeats, isn't, and then no blocks are relabelled.
+- In finding the leftmost `rep` or `block`, one that's ignored, a factor, the unit or the response
+  is passed over. One that has a single value, or none that repeats, isn't, and then no blocks are
+  relabelled.
 - A block whose runs were all lost is left out. A factor's level whose runs were all lost is refused.
 - A block's label repeats even if its other runs were lost, so blocks that are each down to one run
   are refused. If those rows were left out, the column can't be told from a label, and isn't used.
 - Blocks come first in the analysis, then factors in the order of their columns, then interactions.
+  With whole plots, that's the order on each side of `Plot error`. It's always that of the means.
 - Both sequential and adjusted (Type III) sums of squares are printed. F tests use the latter.
 - Results that need more than about 13 digits are accepted.
 - A term that's confounded, even in some of its degrees of freedom, is refused and named. So are
@@ -63,3 +71,19 @@
 - After `z` come `A` to `Z`, and then `a1`, `b1` and so on, with spaces between the letters. No
   letter could be left out, but there may be a way to use fewer.
 - `--alpha` is at least 1e-9, and less than 1.
+- `--whole` may name a factor twice, but not one that's ignored. So the advice for a confounded
+  whole-plot factor is to use `--ignore` in place of `--whole`.
+- The `--unit` column is used even if it has one value, or none that repeats. To ignore it is to
+  give it another role, which is refused. `NA` can be a label, and only a lost run's may be blank.
+- Only runs with a result count in finding the whole plots, and whether a factor varies within one.
+- The effects of `Plot error` sum to zero, counting each plot once, overall and at each level or
+  combination of each whole-plot term.
+- With whole plots, refusals come in this order: a term's empty combination, a factor that varies
+  within no whole plot and lacks `--whole`, no DF for `Plot error`, too few runs, a confounded term.
+- With whole plots, a standard error is √(U+V). Of the weights that the results have in the mean or
+  difference, A is the sum over plots of their total squared, divided by the plot's runs, and B is
+  the sum of their squares, less A. U is A times the Adj MS of `Plot error`, and V is B times that
+  of `Error`. If those have P and E degrees of freedom, a comparison has (U+V)²/(U²/P+V²/E), to the
+  nearest whole number. A half is rounded up.
+- If `Plot error` is only rounding, nothing is tested, but `Error` still shows its Adj MS, and sets
+  the decimal places of the sums of squares. If both errors are lacking, the note is about `Error`.
