@@ -16,13 +16,23 @@ pub data Roles {
   factors: List<Text> = [],
   blocks: List<Text> = [],
   ignored: List<Text> = [],
+  whole: List<Text> = [],  // These factors were applied to whole plots.
+  unit: Text? = none,      // This column has labels of whole plots.
 }
 
 // A block is a factor that takes part in no interaction, and whose levels aren't compared.
 pub data Factor { name: Text, levels: List<Text>, is_block: Bool }
 
-// `levels` has a position in `Factor.levels` for each of the experiment's factors.
-pub data Run { levels: List<Int>, response: F64 }
+// `levels` has a position in `Factor.levels` for each of the experiment's factors. If there are
+// whole plots, `plot` says which the run is in, counting from 0.
+pub data Run { levels: List<Int>, response: F64, plot: Int = 0 }
+
+// A whole plot is the runs that agree in these columns. One that's wholly lost isn't counted.
+pub data Plots {
+  factors: List<Int>,  // The blocks and whole-plot factors, as positions in `Experiment.factors`.
+  unit: Text?,
+  count: Int,
+}
 
 pub table Unused | reason: Str {
   ignored        | "as asked"
@@ -37,13 +47,14 @@ pub data Experiment {
   runs: List<Run>,        // These are the runs that have a result.
   lost_lines: List<Int>,
   unused: List<(Text, Unused)>,
+  plots: Plots? = none,
 }
 
 pub data BadTable { message: Text }
 
 data Row { line: Int, cells: List<Text> }
 data Sheet { names: List<Text>, rows: List<Row> }
-type Role = factor | block | unused(Unused)
+type Role = factor | block | unit | unused(Unused)
 
 // A column that's used. `positions` has one in `factor.levels` for each run that has a result.
 data Column { index: Int, factor: Factor, positions: List<Int> }
@@ -115,6 +126,7 @@ fn Sheet.check_names(self, roles: Roles) {
   in_layout = roles.factors + roles.blocks
   var named = in_layout + roles.ignored.filter(name => not in_layout.has(name))
   if roles.response is some(response) { named.push(response) }
+  if roles.unit is some(unit) { named.push(unit) }
   for name in named {
     if not @names.has(name) {
       fail refuse("there's no column \"{name}\": the table has {@names.join(", ")}")
@@ -130,8 +142,10 @@ fn Sheet.response_column(self, roles: Roles) -> Int {
   if roles.response is some(name) { return @names.find(name) else panic("names were checked") }
 
   others = roles.factors + roles.blocks + roles.ignored
-  column = @names.find_last_where(name => not others.has(name) and not is_block_name(name))
-    else fail refuse("no column is left to be the response")
+  column = @names.find_last_where(name => {
+    not others.has(name) and roles.unit != name and not is_block_name(name)
+  }) else fail refuse("no column is left to be the response")
+
   if @names[column].to_float() is not none {
     fail refuse(
       "the first row looks like a run, and the table needs a header. If that row is the header, "
@@ -141,6 +155,8 @@ fn Sheet.response_column(self, roles: Roles) -> Int {
 
   column
 }
+
+fn Sheet.unit_column(self, roles: Roles) -> Int? { @names.find(try roles.unit) }
 
 // This goes by the digits, since a number as small as 1e-400 is read as 0 too.
 fn is_written_as_zero(number: Str) -> Bool {
@@ -167,6 +183,7 @@ fn read_result(row: Row, column: Int, name: Str) -> F64? {
 }
 
 fn intended_role(name: Text, roles: Roles) -> Role {
+  if roles.unit == name { return :unit }
   if roles.ignored.has(name) { return :unused(:ignored) }
   if roles.factors.has(name) { return :factor }
   if roles.blocks.has(name) or is_block_name(name) { return :block }
@@ -301,8 +318,8 @@ fn Sheet.find_factors(
       every j in 0..i { columns[j].index < columns[i].index }
     }
 
-    if column == response { continue }
     role = intended_role(name, roles)
+    if column == response or role is :unit { continue }
     if role is :unused(why) {
       unused.push((name, why))
       continue
@@ -329,7 +346,8 @@ fn Sheet.find_factors(
   if @find_blocks(replicate_names, roles, columns) is some(replicate)
       and @find_blocks(block_names, roles, columns) is some(label)
       and nested_blocks(columns[replicate], columns[label], completed) is some(blocks) {
-    others = columns.map(column => column.index).filter(index => index != columns[label].index)
+    var others = columns.map(column => column.index).filter(index => index != columns[label].index)
+    if @unit_column(roles) is some(unit) { others.push(unit) }
     columns[label].relabel(blocks, sorted_by_runs(blocks, completed, others + [response]))
     prove every column in columns {
       if column.index == columns[label].index {
@@ -356,6 +374,49 @@ fn Sheet.find_factors(
   // No column was changed by leaving others out, or by the sort.
   prove every column in columns { before.has(column) }
   (columns, unused)
+}
+
+// The positions of the blocks, and of the factors that were applied to whole plots.
+fn whole_plot_factors(factors: [Factor], whole: [Text]) -> List<Int> {
+  for name in whole {
+    if not factors.any(factor => factor.name == name and not factor.is_block) {
+      fail refuse("\"{name}\" isn't one of the factors, so --whole can't name it")
+    }
+  }
+
+  var positions = List<Int>()
+  for position, factor in factors {
+    if factor.is_block or whole.has(factor.name) { positions.push(position) }
+  }
+
+  positions
+}
+
+// The plots are numbered in sorted order, so that the order of the rows doesn't show.
+fn Sheet.find_plots(
+  self,
+  roles: Roles,
+  completed: [Row],
+  factors: [Factor],
+  edit runs: List<Run>,
+) -> Plots {
+  whole = whole_plot_factors(factors, roles.whole)
+  unit = @unit_column(roles)
+  if unit is some(column)
+      and completed.first_where(row => row.cells[column].is_empty()) is some(row) {
+    fail refuse("line {row.line}: {@names[column]} is blank. Fill in its whole plot's label")
+  }
+
+  keys: List<(List<Int>, Text)> = List.filled_by(runs.size, index => {
+    label: Text = if unit is some(column) { completed[index].cells[column] } else { "" }
+    (whole.map(factor => runs[index].levels[factor]), label)
+  })
+
+  plots = Set.of(keys).keys().sorted()
+  positions = positions_in(plots, keys)
+  for index, edit run in runs { run.plot = positions[index] }
+
+  Plots { factors: whole, unit: roles.unit, count: plots.size }
 }
 
 pub fn read(input: [u8], roles: Roles = Roles {}) -> Experiment {
@@ -406,5 +467,11 @@ pub fn read(input: [u8], roles: Roles = Roles {}) -> Experiment {
 
   for index, edit run in runs { run.levels = columns.map(column => column.positions[index]) }
 
-  Experiment { response, factors: columns.map(column => column.factor), runs, lost_lines, unused }
+  factors = columns.map(column => column.factor)
+  var plots: Plots? = none
+  if not roles.whole.is_empty() or roles.unit is not none {
+    plots = sheet.find_plots(roles, completed, factors, edit runs)
+  }
+
+  Experiment { response, factors, runs, lost_lines, unused, plots }
 }

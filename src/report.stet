@@ -38,6 +38,12 @@ pub fn layout(experiment: Experiment) -> Text {
   }
 
   for (name, why) in experiment.unused { rows.push(["Not used", "{name} ({why.reason})"]) }
+  if experiment.plots is some(plots) {
+    var columns = plots.factors.map(factor => experiment.factors[factor].name)
+    if plots.unit is some(unit) { columns.push(unit) }
+    rows.push(["Plots", "{plots.count.with_commas()} whole plots ({columns.join(", ")})"])
+  }
+
   rows.push(["Runs", "{experiment.runs.size.with_commas()} with a result"])
   lost = experiment.lost_lines
   if not lost.is_empty() {
