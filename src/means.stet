@@ -22,6 +22,7 @@ pub fn usual_tables(experiment: Experiment, model: Model) -> List<List<Int>> {
   terms = model.terms
     .map(term => term.factors)
     .filter(factors => not experiment.factors[factors[0]].is_block)
+    .sorted_by(factors => (factors.size, factors.reversed()))  // Whole-plot terms don't go first.
   singles = terms.filter(factors => factors.size == 1)
   if singles.size == 1 { return singles }
 

@@ -58,6 +58,18 @@ test "of the interactions that stand in for it, only the highest get tables" {
   expect usual_tables(found, chosen) == [[0], [1], [2], [3], [0, 3], [0, 1, 2]]
 }
 
+test "whole plots don't change the usual tables, or their order" {
+  var text = "block,a,b,c,d,y\n"
+  for n in 0..each(30, 32) {
+    text.add("{n % 2},{n / 16},{n / 8 % 2},{n / 4 % 2},{n / 2 % 2},{n}\n")
+  }
+
+  (flat, split) =
+    (experiment.read(text), experiment.read(text, experiment.Roles { whole: ["b", "d"] }))
+  scope = Scope { highest_order: 2 }
+  expect usual_tables(split, Model(split, scope)) == usual_tables(flat, Model(flat, scope))
+}
+
 test "means and their errors agree with plain projections" (
   shape: Shape,
   trials: List<Trial>,

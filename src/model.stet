@@ -1,18 +1,27 @@
 // Chooses the terms that the variation is split among, and shares out the degrees of freedom (df).
 import shlex
 import ./combinations { is_complete, is_empty_combination }
-import ./experiment { BadTable, Experiment }
+import ./experiment { BadTable, Experiment, Plots, Run }
 
 // A block, a factor or an interaction. `factors` has rising positions in `Experiment.factors`.
 pub data Term { factors: List<Int>, df: Int }
 
-pub type Model { pub readonly terms: List<Term>, pub readonly error_df: Int }
+pub type Model {
+  // Plot error isn't one of these, since it's made of no factors. It follows the first
+  // `whole_count` of them, which are the whole-plot terms.
+  pub readonly terms: List<Term>,
+  pub readonly whole_count: Int,
+  pub readonly plot_df: Int?,  // This is Plot error's, if there are whole plots.
+  pub readonly error_df: Int,
+}
 
 // Which interactions the user wants. To drop one also drops those that contain it.
 pub data Scope { highest_order: Int? = none, dropped: List<List<Int>> = [] }
 
 pub type Refusal =
   | empty_combination(factors: List<Int>, levels: List<Int>)
+  | unnamed_whole(factor: Int)
+  | unreplicated_plots
   | too_few_runs(needed_df: Int)
   | confounded(factors: List<Int>)
   | untried_treatment(factors: List<Int>, levels: List<Int>)
@@ -171,6 +180,32 @@ fn crossed_terms(experiment: Experiment, scope: Scope) -> List<Term> {
   terms
 }
 
+fn is_whole(experiment: Experiment, term: Term) -> Bool {
+  experiment.plots is some(plots) and term.factors.all(factor => plots.factors.has(factor))
+}
+
+fn varies_within_a_plot(runs: [Run], factor: Int) -> Bool {
+  var level_in = Map<Int, Int>()
+  for run in runs {
+    level = run.levels[factor]
+    if level_in.get_or_insert(run.plot, level) != level { return true }
+  }
+
+  false
+}
+
+fn checked_plot_df(experiment: Experiment, plots: Plots, whole_terms: [Term]) -> Int {
+  for factor in 0..experiment.factors.size {
+    if not plots.factors.has(factor) and not varies_within_a_plot(experiment.runs, factor) {
+      fail Refusal.unnamed_whole(factor)
+    }
+  }
+
+  df = plots.count - 1 - whole_terms.sum(term => term.df)
+  if df <= 0 { fail Refusal.unreplicated_plots }
+  df
+}
+
 pub fn Model.new(experiment: Experiment, scope: Scope = Scope {}) -> Model {
   claim if succeeds { are_the_terms(experiment, scope, result.terms) }
   claim if succeeds {
@@ -203,10 +238,17 @@ pub fn Model.new(experiment: Experiment, scope: Scope = Scope {}) -> Model {
 
   var terms = crossed_terms(experiment, scope)
   terms.sort_by(term => term.factors.size)
-  needed_df = terms.sum(term => term.df)
+  terms.sort_by(term => not is_whole(experiment, term))
+  whole_count = terms.find_where(term => not is_whole(experiment, term)) else terms.size
+  var plot_df: Int? = none
+  if experiment.plots is some(plots) {
+    plot_df = checked_plot_df(experiment, plots, terms[..whole_count])
+  }
+
+  needed_df = terms.sum(term => term.df) + (plot_df else 0)
   error_df = experiment.runs.size - 1 - needed_df
   if error_df < 0 { fail Refusal.too_few_runs(needed_df) }
-  Model { terms, error_df }
+  Model { terms, whole_count, plot_df, error_df }
 }
 
 // Splits at each colon that isn't part of a factor's name. The longest name that fits is taken.
@@ -254,6 +296,12 @@ fn typed(option: Str, value: Str) -> Text {
   "{option}{if value.starts_with("-") { "=" } else { " " }}{shlex.quote(value)}"
 }
 
+fn is_named_whole(experiment: Experiment, factor: Int) -> Bool {
+  experiment.plots is some(plots)
+    and plots.factors.has(factor)
+    and not experiment.factors[factor].is_block
+}
+
 pub fn Refusal.explain(self, experiment: Experiment) -> Text {
   match self {
     :empty_combination(factors, levels) => {
@@ -266,6 +314,15 @@ pub fn Refusal.explain(self, experiment: Experiment) -> Text {
       "the interaction {name} has an empty combination: there's no result for {empty}. "
         + "To leave the interaction out, use {typed("--drop", name)}"
     }
+    :unnamed_whole(factor) => {
+      name = experiment.factors[factor].name
+      "{name} varies within no whole plot. If it was applied to whole plots, use "
+        + typed("--whole", name)
+    }
+    :unreplicated_plots => {
+      "the whole plots aren't replicated, so no degrees of freedom are left for Plot error. If some "
+        + "were treated alike, --unit names a column that tells them apart"
+    }
     :too_few_runs(needed_df) => {
       "the terms need {needed_df} degrees of freedom, but the runs have only "
         + "{experiment.runs.size - 1}. Leave some out with --order, --drop or --ignore"
@@ -273,8 +330,13 @@ pub fn Refusal.explain(self, experiment: Experiment) -> Text {
     :confounded(factors) => {
       name = combinations.name(experiment, factors)
       option = if factors.size == 1 { "--ignore" } else { "--drop" }
+      var advice = typed(option, name)
+      if factors is [factor] and is_named_whole(experiment, factor) {
+        advice.add(" in place of {typed("--whole", name)}")
+      }
+
       "{name} is confounded: these runs can't tell its effect from those of the blocks and other "
-        + "terms. To leave it out, use {typed(option, name)}"
+        + "terms. To leave it out, use {advice}"
     }
     :untried_treatment(factors, levels) => {
       "the means of {combinations.name(experiment, factors)} have an empty combination: there's no "

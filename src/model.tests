@@ -13,7 +13,8 @@ fn trial(lost: Str = "none") -> Experiment {
 
 fn outline(found: Experiment, scope: Scope = Scope {}) -> Text {
   model = Model(found, scope) catch refusal { return refusal.explain(found) }
-  terms = model.terms.map(term => "{combinations.name(found, term.factors)} {term.df}")
+  var terms = model.terms.map(term => "{combinations.name(found, term.factors)} {term.df}")
+  if model.plot_df is some(df) { terms.insert(model.whole_count, "plots {df}") }
   "{terms.join(", ")}, error {model.error_df}"
 }
 
@@ -73,4 +74,41 @@ test "an empty combination is refused exactly when a treatment has no run" (
   var is_refused = false
   _ = Model(found) catch refusal { is_refused = refusal is :empty_combination(_, _) }
   expect is_refused == not is_full
+}
+
+fn split(whole: [Text], unit: Text?, rows: Str) -> Experiment {
+  experiment.read(rows.words().list().join("\n"), experiment.Roles { whole, unit })
+}
+
+// The trial above, with these factors on whole plots.
+fn split_trial(whole: [Text]) -> Experiment {
+  rows = List.filled_by(24, n => "{n / 12},{n / 6 % 2},{n / 2 % 3},{n % 2},{n}")
+  split(whole, none, "block,a,b,c,y {rows.join(" ")}")
+}
+
+test "whole-plot terms come first, and Plot error has what they leave of the plots" {
+  expect outline(split_trial(["c", "b"]))
+    == "block 1, b 2, c 1, b:c 2, plots 5, a 1, a:b 2, a:c 1, a:b:c 2, error 6"
+  expect outline(split_trial(["c", "b"]), Scope { dropped: [[2, 3]] })
+    == "block 1, b 2, c 1, plots 7, a 1, a:b 2, a:c 1, error 8"
+  expect outline(split([], "pen", "pen,a,y 1,p,1 1,q,2 2,p,4 2,q,3 3,p,5"))
+    == "plots 2, a 1, error 1"
+}
+
+test "whole plots are refused in order, after any empty combination" {
+  rows = "pen,a,b,y 1,p,u,1 1,p,u,2 2,p,v,4 3,q,u,3"
+  expect outline(split(["a"], "pen", rows)).contains("a:b has an empty combination")
+  expect outline(split(["a"], "pen", "{rows} 4,q,v,5"))
+    == "b varies within no whole plot. If it was applied to whole plots, use --whole b"
+  expect outline(split(["a"], "pen", "{rows} 4,q,v,5 4,q,u,NA")).starts_with("b varies within no")
+  expect outline(split(["a", "b"], "pen", "{rows} 4,q,v,5"))
+    == "the whole plots aren't replicated, so no degrees of freedom are left for Plot error. If "
+      + "some were treated alike, --unit names a column that tells them apart"
+  expect outline(split(["a"], "pen", "pen,a,b,y 1,p,u,1 1,p,v,2 2,q,u,4 3,q,v,3"))
+    .starts_with("the terms need 4 degrees of freedom, but the runs have only 3.")
+}
+
+test "whole-plot terms that need more than the plots have are refused as unreplicated" {
+  found = split(["a", "b"], none, "block,a,b,y 1,0,0,1 1,1,1,2 2,0,1,3 2,1,0,5")
+  expect Model(found) fails Refusal.unreplicated_plots
 }
