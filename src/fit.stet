@@ -21,8 +21,14 @@ const confounded_fraction = 1e-9
 // An entry of a row of X that isn't zero.
 data Entry { column: Int, value: F64 }
 
+// The columns of X. The first are for the levels of `leading`, and then come those of `terms`.
+data Design { leading: Int, leading_width: Int, terms: List<Term> }
+
 // The runs that have the same level of every factor and block.
 data Cell { row: List<Entry>, count: F64, mean: F64, squares_within: F64 }
+
+// The coefficients that fit some cells best. `products` is XᵀX.
+data Solution { design: Design, products: Cholesky, coefficients: List<F64> }
 
 pub data TermSquares {
   sequential: F64,  // What the term adds to those before it.
@@ -39,8 +45,7 @@ pub type Fit {
   pub readonly rounding: F64,  // A fitted value may be off by this much.
 
   origin: F64,  // The coefficients measure the results from here.
-  coefficients: List<F64>,
-  design: Cholesky,
+  solution: Solution,
 }
 
 // An adjusted mean. Its covariance with another is the error variance times the dot product of
@@ -71,19 +76,22 @@ fn term_entries(experiment: Experiment, term: Term, levels: [Int?]) -> List<Entr
   entries
 }
 
-// The number of columns that the first term has.
-fn first_width(model: Model) -> Int { model.terms[0].df + 1 }
+fn Design.new(terms: [Term]) -> Design {
+  Design { leading: terms[0].factors[0], leading_width: terms[0].df + 1, terms: terms[1..] }
+}
+
+fn Design.width(self) -> Int { @leading_width + @terms.sum(term => term.df) }
 
 // The row is averaged over each factor whose level is none. Its entries are in order of column.
-fn design_row(experiment: Experiment, model: Model, levels: [Int?]) -> List<Entry> {
-  count = first_width(model)
-  var row: List<Entry> = match levels[model.terms[0].factors[0]] {
+fn Design.row(self, experiment: Experiment, levels: [Int?]) -> List<Entry> {
+  count = @leading_width
+  var row: List<Entry> = match levels[@leading] {
     some(level) => [Entry { column: level, value: 1.0 }]
     none => List.filled_by(count, level => Entry { column: level, value: 1.0 / F64(count) })
   }
 
   var first_column = count
-  for term in model.terms[1..] {
+  for term in @terms {
     for entry in term_entries(experiment, term, levels) {
       row.push(Entry { ..entry, column: first_column + entry.column })
     }
@@ -92,6 +100,24 @@ fn design_row(experiment: Experiment, model: Model, levels: [Int?]) -> List<Entr
   }
 
   row
+}
+
+// These contrasts of the coefficients are all 0 if the leading term has no effect.
+fn Design.leading_contrasts(self) -> List<List<Entry>> {
+  List.filled_by(@leading_width - 1, column => {
+    [Entry { column, value: 1.0 }, Entry { column: column + 1, value: -1.0 }]
+  })
+}
+
+// The same, for each of the other terms.
+fn Design.term_contrasts(self) -> List<List<List<Entry>>> {
+  var contrasts = List<List<List<Entry>>>(), first = @leading_width
+  for term in @terms {
+    contrasts.push(List.filled_by(term.df, k => [Entry { column: first + k, value: 1.0 }]))
+    first += term.df
+  }
+
+  contrasts
 }
 
 fn apply(row: [Entry], coefficients: [F64]) -> F64 {
@@ -112,14 +138,14 @@ fn squares_about_mean(values: [F64]) -> F64 {
 }
 
 // The cells are sorted and their sums exact, so that the order of the runs can't change one bit.
-fn cells_of(experiment: Experiment, model: Model, origin: F64) -> List<Cell> {
+fn cells_of(experiment: Experiment, design: Design, origin: F64) -> List<Cell> {
   var results = Map<List<Int>, List<F64>>()
   for run in experiment.runs {
     results.get_or_insert(run.levels, []).push(run.response - origin)
   }
 
   results.entry_list().sorted_by(cell => cell.key).map(cell => Cell {
-    row: design_row(experiment, model, cell.key.map(level => some(level))),
+    row: design.row(experiment, cell.key.map(level => some(level))),
     count: F64(cell.value.size),
     mean: mean_of(cell.value),
     squares_within: squares_about_mean(cell.value),
@@ -144,9 +170,9 @@ fn factor_design(cells: [Cell], leading: Int, width: Int) -> Cholesky {
   Cholesky(products, confounded_fraction, diagonal: counts)
 }
 
-fn term_of_column(model: Model, column: Int) -> Term {
-  var end = 1
-  for term in model.terms {
+fn Design.term_of_column(self, column: Int) -> Term {
+  var end = @leading_width
+  for term in @terms {
     end += term.df
     if column < end { return term }
   }
@@ -165,38 +191,64 @@ fn residual_totals(cells: [Cell], coefficients: [F64]) -> List<F64> {
   totals
 }
 
-// The second solve fits what the first left over, which removes most of its rounding error.
-fn best_coefficients(design: Cholesky, cells: [Cell], width: Int) -> List<F64> {
-  var coefficients = List.filled(width, 0.0)
+fn Solution.new(design: Design, cells: [Cell]) -> Solution {
+  products = factor_design(cells, design.leading_width, design.width()) catch dependent {
+    fail Refusal.confounded(design.term_of_column(dependent.row).factors)
+  }
+
+  // The second solve fits what the first left over, which removes most of its rounding error.
+  var coefficients = List.filled(design.width(), 0.0)
   for _ in 0..2 {
-    for column, change in design.solve(residual_totals(cells, coefficients)) {
+    for column, change in products.solve(residual_totals(cells, coefficients)) {
       coefficients[column] += change
     }
   }
 
-  coefficients
+  Solution { design, products, coefficients }
+}
+
+fn Solution.value(self, row: [Entry]) -> F64 { apply(row, @coefficients) }
+
+fn Solution.loadings(self, row: [Entry]) -> List<F64> {
+  @products.whiten(written_out(row, @coefficients.size))
+}
+
+fn Solution.unexplained(self, cells: [Cell]) -> F64 {
+  math.sum_of(
+    cells,
+    cell => cell.squares_within + cell.count * (cell.mean - @value(cell.row)).powi(2),
+  )
 }
 
 // What the error would gain if these contrasts of the coefficients had to be 0. That's bᵀV⁻¹b,
 // where b is their values, and V is their covariance. The contrasts are in order of their first
 // columns.
-fn contrast_squares(design: Cholesky, coefficients: [F64], contrasts: [List<Entry>]) -> F64 {
+fn Solution.contrast_squares(self, contrasts: [List<Entry>]) -> F64 {
   var loadings = List<List<F64>>(), covariance = cholesky.Triangle()
   for contrast in contrasts {
     start = contrast[0].column
-    whitened = design.whiten(written_out(contrast, coefficients.size))
+    whitened = @loadings(contrast)
     loadings.push(whitened)
     covariance.push(loadings.map(other => math.dot(other[start..], whitened[start..])))
   }
 
   factored = Cholesky(covariance) catch _ { panic("the inverse of XᵀX is positive definite too") }
-  scores = factored.whiten(contrasts.map(contrast => apply(contrast, coefficients)))
+  scores = factored.whiten(contrasts.map(contrast => @value(contrast)))
   math.dot(scores, scores)
 }
 
+// What the error would gain with a smaller design, in which the same cells have the rows of
+// `pooled`.
+fn Solution.squares_beyond(self, cells: [Cell], smaller: Design, pooled: [Cell]) -> F64 {
+  without = Solution(smaller, pooled)
+  math.exact_sum(List.filled_by(cells.size, i => {
+    cells[i].count * (@value(cells[i].row) - without.value(pooled[i].row)).powi(2)
+  }))
+}
+
 // The variation between the plain means of the first term's levels.
-fn first_sequential(model: Model, cells: [Cell]) -> F64 {
-  var levels = List.filled(first_width(model), (0.0, 0.0))
+fn first_sequential(design: Design, cells: [Cell]) -> F64 {
+  var levels = List.filled(design.leading_width, (0.0, 0.0))
   for cell in cells {
     (count, total) = levels[cell.row[0].column]
     levels[cell.row[0].column] = (count + cell.count, total + cell.count * cell.mean)
@@ -206,66 +258,55 @@ fn first_sequential(model: Model, cells: [Cell]) -> F64 {
   math.sum_of(levels, ((count, total)) => count * (total / count - mean).powi(2))
 }
 
+// Each term's sequential sum of squares, beginning with the leading one's.
+fn Solution.sequential_squares(self, cells: [Cell]) -> List<F64> {
+  scores = @products.whiten(residual_totals(cells, List.filled(@coefficients.size, 0.0)))
+  var squares: List<F64> = [first_sequential(@design, cells)], first = @design.leading_width
+  for term in @design.terms {
+    end = first + term.df
+    squares.push(math.dot(scores[first..end], scores[first..end]))
+    first = end
+  }
+
+  squares
+}
+
 // Contrasts cost the cube of their number. So if the first term has most of the columns, this fits
 // the model again with one column of ones in their place, and sees how far the fit moves.
-fn first_adjusted(model: Model, cells: [Cell], design: Cholesky, coefficients: [F64]) -> F64 {
-  df = model.terms[0].df
-  width_without = coefficients.size - df
-  if df < width_without {
-    steps: List<List<Entry>> = List.filled_by(df, column => {
-      [Entry { column, value: 1.0 }, Entry { column: column + 1, value: -1.0 }]
-    })
-
-    return contrast_squares(design, coefficients, steps)
-  }
+fn Solution.first_adjusted(self, cells: [Cell]) -> F64 {
+  df = @design.leading_width - 1
+  if df < @coefficients.size - df { return @contrast_squares(@design.leading_contrasts()) }
 
   pooled = cells.map(cell => Cell {
     ..cell,
     row: cell.row.map(entry => Entry { ..entry, column: max(entry.column - df, 0) }),
   })
 
-  smaller = factor_design(pooled, 1, width_without) catch _ { panic("fewer terms confound none") }
-  without = best_coefficients(smaller, pooled, width_without)
-  math.exact_sum(List.filled_by(cells.size, i => {
-    cells[i].count * (apply(cells[i].row, coefficients) - apply(pooled[i].row, without)).powi(2)
-  }))
+  @squares_beyond(cells, Design { ..@design, leading_width: 1 }, pooled)
+}
+
+// The adjusted sum of squares of each term after the leading one.
+fn Solution.later_adjusted(self) -> List<F64> {
+  @design.term_contrasts().map(contrasts => @contrast_squares(contrasts))
+}
+
+fn paired(sequential: [F64], adjusted: [F64]) -> List<TermSquares> {
+  List.filled_by(adjusted.size, k => TermSquares {
+    sequential: sequential[k],
+    adjusted: adjusted[k],
+  })
 }
 
 pub fn Fit.new(experiment: Experiment, model: Model) -> Fit {
   // Measuring from the lowest result keeps the digits that differ, when all share a large offset.
   results = experiment.runs.map(run => run.response)
   (some(lowest), some(highest)) = (results.min(), results.max()) else panic("there are runs")
-  cells = cells_of(experiment, model, lowest)
-  width = 1 + model.terms.sum(term => term.df)
-  design = factor_design(cells, first_width(model), width) catch dependent {
-    fail Refusal.confounded(term_of_column(model, dependent.row).factors)
-  }
-
-  coefficients = best_coefficients(design, cells, width)
-  var term_squares: List<TermSquares> = [
-    TermSquares {
-      sequential: first_sequential(model, cells),
-      adjusted: first_adjusted(model, cells, design, coefficients),
-    },
-  ]
-
-  scores = design.whiten(residual_totals(cells, List.filled(width, 0.0)))
-  var first = first_width(model)
-  for term in model.terms[1..] {
-    end = first + term.df
-    own: List<List<Entry>> = List.filled_by(term.df, k => [Entry { column: first + k, value: 1.0 }])
-    term_squares.push(TermSquares {
-      sequential: math.dot(scores[first..end], scores[first..end]),
-      adjusted: contrast_squares(design, coefficients, own),
-    })
-
-    first = end
-  }
-
-  error_squares = math.sum_of(cells, cell => {
-    cell.squares_within + cell.count * (cell.mean - apply(cell.row, coefficients)).powi(2)
-  })
-
+  design = Design(model.terms)
+  cells = cells_of(experiment, design, lowest)
+  solution = Solution(design, cells)
+  adjusted = [solution.first_adjusted(cells)] + solution.later_adjusted()
+  term_squares = paired(solution.sequential_squares(cells), adjusted)
+  error_squares = solution.unexplained(cells)
   rounding = F64.epsilon() * max(lowest.abs(), highest.abs()) + fit_precision * (highest - lowest)
   is_exact = model.error_df == 0 or error_squares <= F64(results.size) * rounding * rounding
   Fit {
@@ -275,8 +316,7 @@ pub fn Fit.new(experiment: Experiment, model: Model) -> Fit {
     error_variance: if is_exact { none } else { error_squares / F64(model.error_df) },
     rounding,
     origin: lowest,
-    coefficients,
-    design,
+    solution,
   }
 }
 
@@ -284,20 +324,14 @@ pub fn Fit.new(experiment: Experiment, model: Model) -> Fit {
 pub fn Fit.typical_variance(self) -> F64 { @error_variance else @total_squares / 100.0 }
 
 // The fitted value at these levels, averaged over the blocks and over every other factor's levels.
-pub fn Fit.estimate(
-  self,
-  experiment: Experiment,
-  model: Model,
-  factors: [Int],
-  levels: [Int],
-) -> Estimate {
+pub fn Fit.estimate(self, experiment: Experiment, factors: [Int], levels: [Int]) -> Estimate {
   point =
     List.filled_by(experiment.factors.size, factor => factors.find(factor).map(k => levels[k]))
-  row = design_row(experiment, model, point)
+  row = @solution.design.row(experiment, point)
   Estimate {
     origin: @origin,
-    above_origin: apply(row, @coefficients),
-    loadings: @design.whiten(written_out(row, @coefficients.size)),
+    above_origin: @solution.value(row),
+    loadings: @solution.loadings(row),
   }
 }
 

@@ -73,7 +73,7 @@ fn full_report(found: Experiment, options: Options) -> Text {
   var sections: List<Text> = [report.layout(found), report.variance(found, chosen, fit)]
   tables = if asked.is_empty() { means.usual_tables(found, chosen) } else { asked }
   for factors in tables {
-    adjusted = Means(found, chosen, fit, factors)
+    adjusted = Means(found, fit, factors)
     tested = fit.error_variance.map(error_variance => {
       Tukey(adjusted.treatments, error_variance, chosen.error_df, options.alpha)
     })

@@ -47,7 +47,7 @@ spec fn runs_at(runs: [Run], factors: [Int], levels: [Int]) -> Int {
   runs.count(run => levels_at(run, factors) == levels)
 }
 
-pub fn Means.new(experiment: Experiment, model: Model, fit: Fit, factors: [Int]) -> Means {
+pub fn Means.new(experiment: Experiment, fit: Fit, factors: [Int]) -> Means {
   claim if succeeds { combinations.is_complete(experiment, factors) }
   claim if fails :untried_treatment(named, levels) {
     named == factors and combinations.is_empty_combination(experiment, factors, levels)
@@ -66,10 +66,7 @@ pub fn Means.new(experiment: Experiment, model: Model, fit: Fit, factors: [Int])
     every treatment in result.treatments {
       treatment.run_count == runs_at(experiment.runs, factors, treatment.levels)
         and treatment.run_count > 0
-        and identical(
-          treatment.estimate,
-          fit.estimate(experiment, model, factors, treatment.levels),
-        )
+        and identical(treatment.estimate, fit.estimate(experiment, factors, treatment.levels))
     }
   }
 
@@ -95,7 +92,7 @@ pub fn Means.new(experiment: Experiment, model: Model, fit: Fit, factors: [Int])
         == if run_counts.has(other) and not _rest.has(other) { 1 } else { 0 }
     }
 
-    estimate = fit.estimate(experiment, model, factors, levels)
+    estimate = fit.estimate(experiment, factors, levels)
     treatments.push(Treatment { levels, run_count, estimate })
   }
 

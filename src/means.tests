@@ -5,7 +5,7 @@ import ./samples { Shape, Trial }
 fn summary(text: Str, factors: [Int]) -> Text {
   found = experiment.read(text)
   chosen = Model(found)
-  Means(found, chosen, Fit(found, chosen), factors).treatments
+  Means(found, Fit(found, chosen), factors).treatments
     .map(treatment => {
       name = combinations.describe(found, factors, treatment.levels)
       "{name} {treatment.estimate.value().to_fixed(3)} ({treatment.run_count})"
@@ -44,7 +44,7 @@ test "the usual tables leave out one with an empty combination" {
   expect usual_tables(gap, chosen) == [[1], [2], [3], [2, 3]]
   expect usual_tables(gap, Model(gap, Scope { highest_order: 2 }))
     == [[1], [2], [3], [1, 2], [1, 3], [2, 3]]
-  expect Means(gap, chosen, Fit(gap, chosen), [1, 2, 3]) fails Refusal.untried_treatment(
+  expect Means(gap, Fit(gap, chosen), [1, 2, 3]) fails Refusal.untried_treatment(
     [1, 2, 3],
     [1, 1, 1],
   )
@@ -81,7 +81,7 @@ test "means and their errors agree with plain projections" (
   terms = chosen.terms.map(term => term.factors)
   tables = usual_tables(found, chosen)
   factors = tables[trials.size % tables.size]
-  treatments = Means(found, chosen, fit, factors).treatments
+  treatments = Means(found, fit, factors).treatments
   expect treatments.sum(treatment => treatment.run_count) == found.runs.size
 
   (first, last) = (treatments[0], treatments[treatments.size - 1])

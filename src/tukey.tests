@@ -13,7 +13,7 @@ fn compared(groups: [List<F64>], alpha: Alpha = 0.05) -> Tukey {
   chosen = Model(found)
   fit = Fit(found, chosen)
   error_variance = fit.error_variance else panic("the results vary")
-  Tukey(means.Means(found, chosen, fit, [0]).treatments, error_variance, chosen.error_df, alpha)
+  Tukey(means.Means(found, fit, [0]).treatments, error_variance, chosen.error_df, alpha)
 }
 
 const plant_growth: List<List<F64>> = [
