@@ -7,6 +7,11 @@
 // factor's last level is minus the sum of the others. That's what makes the adjusted sums of
 // squares Type III, and what makes leaving a factor out of a row the same as averaging over its
 // levels.
+//
+// With whole plots, X's first columns are one for each plot. Together those stand for the
+// whole-plot terms and Plot error, which whole_plots.stet then tells apart.
+part whole_plots
+
 import math
 import ./cholesky { Cholesky }
 import ./experiment { Experiment }
@@ -21,10 +26,13 @@ const confounded_fraction = 1e-9
 // An entry of a row of X that isn't zero.
 data Entry { column: Int, value: F64 }
 
-// The columns of X. The first are for the levels of `leading`, and then come those of `terms`.
-data Design { leading: Int, leading_width: Int, terms: List<Term> }
+// What X's first columns are for. `overall` is a single column of ones.
+type Leading = factor(Int) | plots | overall
 
-// The runs that have the same level of every factor and block.
+// The columns of X. Those of `terms` follow the leading ones.
+data Design { leading: Leading, leading_width: Int, terms: List<Term> }
+
+// The runs that have the same level of every factor and block, and are in one whole plot.
 data Cell { row: List<Entry>, count: F64, mean: F64, squares_within: F64 }
 
 // The coefficients that fit some cells best. `products` is XᵀX.
@@ -35,17 +43,28 @@ pub data TermSquares {
   adjusted: F64,    // What it adds to all the others.
 }
 
+// A measure of chance variation.
+pub data Chance { variance: F64, df: Int }
+
+// What tests are made against: Error, and Plot error if there are whole plots.
+pub data Errors { runs: Chance, plots: Chance? = none }
+
 pub type Fit {
   pub readonly term_squares: List<TermSquares>,
+  pub readonly plot_squares: TermSquares?,
   pub readonly error_squares: F64,
   pub readonly total_squares: F64,
 
   // This is none if there's no chance variation to measure, since the model fits every run.
   pub readonly error_variance: F64?,
+
+  // This is none if either error has no such variation, and then nothing is tested.
+  pub readonly errors: Errors?,
   pub readonly rounding: F64,  // A fitted value may be off by this much.
 
   origin: F64,  // The coefficients measure the results from here.
   solution: Solution,
+  whole_plots: WholePlots?,
 }
 
 // An adjusted mean. Its covariance with another is the error variance times the dot product of
@@ -77,15 +96,27 @@ fn term_entries(experiment: Experiment, term: Term, levels: [Int?]) -> List<Entr
 }
 
 fn Design.new(terms: [Term]) -> Design {
-  Design { leading: terms[0].factors[0], leading_width: terms[0].df + 1, terms: terms[1..] }
+  first = terms.first() else return Design { leading: :overall, leading_width: 1, terms: [] }
+  Design { leading: :factor(first.factors[0]), leading_width: first.df + 1, terms: terms[1..] }
+}
+
+fn full_design(experiment: Experiment, model: Model) -> Design {
+  plots = experiment.plots else return Design(model.terms)
+  Design { leading: :plots, leading_width: plots.count, terms: model.terms[model.whole_count..] }
 }
 
 fn Design.width(self) -> Int { @leading_width + @terms.sum(term => term.df) }
 
 // The row is averaged over each factor whose level is none. Its entries are in order of column.
-fn Design.row(self, experiment: Experiment, levels: [Int?]) -> List<Entry> {
+fn Design.row(self, experiment: Experiment, levels: [Int?], plot: Int? = none) -> List<Entry> {
+  leading_level: Int? = match @leading {
+    :factor(factor) => levels[factor]
+    :plots => plot
+    :overall => 0
+  }
+
   count = @leading_width
-  var row: List<Entry> = match levels[@leading] {
+  var row: List<Entry> = match leading_level {
     some(level) => [Entry { column: level, value: 1.0 }]
     none => List.filled_by(count, level => Entry { column: level, value: 1.0 / F64(count) })
   }
@@ -139,13 +170,13 @@ fn squares_about_mean(values: [F64]) -> F64 {
 
 // The cells are sorted and their sums exact, so that the order of the runs can't change one bit.
 fn cells_of(experiment: Experiment, design: Design, origin: F64) -> List<Cell> {
-  var results = Map<List<Int>, List<F64>>()
+  var results = Map<(Int, [Int]), List<F64>>()
   for run in experiment.runs {
-    results.get_or_insert(run.levels, []).push(run.response - origin)
+    results.get_or_insert((run.plot, run.levels[..]), []).push(run.response - origin)
   }
 
   results.entry_list().sorted_by(cell => cell.key).map(cell => Cell {
-    row: design.row(experiment, cell.key.map(level => some(level))),
+    row: design.row(experiment, cell.key.1.map(level => some(level)), plot: cell.key.0),
     count: F64(cell.value.size),
     mean: mean_of(cell.value),
     squares_within: squares_about_mean(cell.value),
@@ -154,7 +185,8 @@ fn cells_of(experiment: Experiment, design: Design, origin: F64) -> List<Cell> {
 
 // Factors XᵀX. Its entries are whole numbers, so they're exact. Each cell's row has a single 1 in
 // the first `leading` columns.
-fn factor_design(cells: [Cell], leading: Int, width: Int) -> Cholesky {
+fn factor_design(design: Design, cells: [Cell]) -> Cholesky {
+  (leading, width) = (design.leading_width, design.width())
   var counts = List.filled(leading, 0.0)
   var products = List.filled_by(width - leading, row => List.filled(leading + row + 1, 0.0))
   for cell in cells {
@@ -167,7 +199,9 @@ fn factor_design(cells: [Cell], leading: Int, width: Int) -> Cholesky {
     }
   }
 
-  Cholesky(products, confounded_fraction, diagonal: counts)
+  Cholesky(products, confounded_fraction, diagonal: counts) catch dependent {
+    fail Refusal.confounded(design.term_of_column(dependent.row).factors)
+  }
 }
 
 fn Design.term_of_column(self, column: Int) -> Term {
@@ -192,9 +226,7 @@ fn residual_totals(cells: [Cell], coefficients: [F64]) -> List<F64> {
 }
 
 fn Solution.new(design: Design, cells: [Cell]) -> Solution {
-  products = factor_design(cells, design.leading_width, design.width()) catch dependent {
-    fail Refusal.confounded(design.term_of_column(dependent.row).factors)
-  }
+  products = factor_design(design, cells)
 
   // The second solve fits what the first left over, which removes most of its rounding error.
   var coefficients = List.filled(design.width(), 0.0)
@@ -297,26 +329,58 @@ fn paired(sequential: [F64], adjusted: [F64]) -> List<TermSquares> {
   })
 }
 
+fn errors_of(model: Model, error_variance: F64?, plot_squares: TermSquares?) -> Errors? {
+  runs = Chance { variance: try error_variance, df: model.error_df }
+  df = model.plot_df else return Errors { runs }
+  squares = plot_squares else panic("the model has Plot error")
+  if squares.adjusted == 0.0 { return none }
+  Errors { runs, plots: Chance { variance: squares.adjusted / F64(df), df } }
+}
+
 pub fn Fit.new(experiment: Experiment, model: Model) -> Fit {
   // Measuring from the lowest result keeps the digits that differ, when all share a large offset.
   results = experiment.runs.map(run => run.response)
   (some(lowest), some(highest)) = (results.min(), results.max()) else panic("there are runs")
-  design = Design(model.terms)
+  rounding = F64.epsilon() * max(lowest.abs(), highest.abs()) + fit_precision * (highest - lowest)
+  rounding_squares = F64(results.size) * rounding * rounding
+
+  // Whole-plot terms come first in the model, so they're the first to be refused as confounded.
+  var whole_plots: WholePlots? = none
+  if experiment.plots is some(plots) {
+    whole_plots = WholePlots(experiment, plots.count, model.terms[..model.whole_count], lowest)
+  }
+
+  design = full_design(experiment, model)
   cells = cells_of(experiment, design, lowest)
   solution = Solution(design, cells)
-  adjusted = [solution.first_adjusted(cells)] + solution.later_adjusted()
-  term_squares = paired(solution.sequential_squares(cells), adjusted)
+  sequential = solution.sequential_squares(cells)
+  var term_squares = List<TermSquares>(), plot_squares: TermSquares? = none
+  if whole_plots is some(whole) {
+    term_squares = whole.term_squares(solution)
+    without = Design(model.terms)
+    adjusted = solution.squares_beyond(cells, without, cells_of(experiment, without, lowest))
+    plot_squares = TermSquares {
+      sequential: whole.unexplained(),
+      adjusted: if adjusted <= rounding_squares { 0.0 } else { adjusted },
+    }
+  } else {
+    term_squares = paired(sequential[..1], [solution.first_adjusted(cells)])
+  }
+
   error_squares = solution.unexplained(cells)
-  rounding = F64.epsilon() * max(lowest.abs(), highest.abs()) + fit_precision * (highest - lowest)
-  is_exact = model.error_df == 0 or error_squares <= F64(results.size) * rounding * rounding
+  is_exact = model.error_df == 0 or error_squares <= rounding_squares
+  error_variance: F64? = if is_exact { none } else { error_squares / F64(model.error_df) }
   Fit {
-    term_squares,
+    term_squares: term_squares + paired(sequential[1..], solution.later_adjusted()),
+    plot_squares,
     error_squares: if is_exact { 0.0 } else { error_squares },
     total_squares: squares_about_mean(results.map(value => value - lowest)),
-    error_variance: if is_exact { none } else { error_squares / F64(model.error_df) },
+    error_variance,
+    errors: errors_of(model, error_variance, plot_squares),
     rounding,
     origin: lowest,
     solution,
+    whole_plots,
   }
 }
 

@@ -88,3 +88,34 @@ test "agrees with plain projections" (shape: Shape, trials: List<Trial>, seed: u
   explained = math.sum_of(fit.term_squares, squares => squares.sequential)
   expect (explained + fit.error_squares).is_near(fit.total_squares, 1e-6)
 }
+
+fn fitted_in_plots(text: Str, whole: [Text], unit: Text? = none) -> Fit {
+  found = experiment.read(text, experiment.Roles { whole, unit })
+  Fit(found, Model(found))
+}
+
+test "gives the published sums of squares of a split plot" {
+  fit = fitted_in_plots(samples.oats(), ["variety"])
+  expect printed(fit) == "15875.278 1786.361 20020.500 321.750 7968.750 51985.944"
+  plots = fit.errors?.plots else panic("the plots vary")
+  expect plots.df == 10 and plots.variance.is_near(601.331, 1e-3)
+}
+
+test "a whole-plot term's adjusted squares weigh its plots alike, however many runs they have" {
+  // The plots' means are 1, 5, 10 and 12. So the levels differ by 8, with a variance of 5/6.
+  fit = fitted_in_plots("a,pen,y\np,1,0\np,1,1\np,1,2\np,2,5\nq,1,10\nq,2,12\n", ["a"], "pen")
+  expect fit.term_squares[0].adjusted.is_near(64.0 * 6.0 / 5.0, 1e-12)
+  expect (fit.plot_squares else panic("there are plots")).adjusted.is_near(14.0, 1e-12)
+}
+
+test "rounding isn't mistaken for Plot error, nor a little Plot error for rounding" {
+  text = "a,pen,y\np,1,0.1\np,1,0.5\np,2,0.3\nq,1,0.7\nq,2,0.7"
+  expect fitted_in_plots(text, ["a"], "pen").errors is none
+  expect fitted_in_plots("{text}000000001", ["a"], "pen").errors is not none
+}
+
+test "a term that's confounded with the blocks or the plots is named" {
+  between_blocks = "block,a,pen,y\n1,p,1,1\n1,p,1,3\n1,p,2,2\n2,q,1,4\n2,q,2,7\n"
+  expect fitted_in_plots(between_blocks, ["a"], "pen") fails Refusal.confounded([1])
+  expect fitted_in_plots(samples.peas(), [], "block") fails Refusal.confounded([0, 1, 2])
+}

@@ -4,7 +4,7 @@ import unicode
 import ./combinations
 import ./experiment { Experiment, sorted_levels }
 import ./f_distribution
-import ./fit { Fit }
+import ./fit { Chance, Fit, TermSquares }
 import ./letters { codes_share_a_letter }
 import ./means { Means, Treatment }
 import ./model { Model }
@@ -58,19 +58,59 @@ fn share_of_total(squares: F64, fit: Fit) -> Text {
   if fit.total_squares == 0.0 { "" } else { "{rounded(100.0 * squares / fit.total_squares, 1)}%" }
 }
 
-fn why_untested(model: Model) -> Text {
+fn why_untested(model: Model, fit: Fit) -> Text {
   if model.error_df == 0 {
     "Nothing is tested, since no degrees of freedom are left to measure chance.\n"
       + "To free some, pool the highest interactions into the error with --order or --drop.\n"
-  } else {
+  } else if fit.error_variance is none {
     "Nothing is tested, since the model fits every run exactly, or to within rounding.\n"
+  } else {
+    "Nothing is tested, since Plot error is only rounding: the terms fit every whole plot exactly.\n"
   }
 }
 
 // The number in a row's DF column.
 spec fn printed_df(row: [Text]) -> Int? { parsed_int(try row.get(1)) }
 
-// The header, a row for each term, and then the error's and the total's.
+// A term, or Plot error.
+data Source { name: Text, df: Int, squares: TermSquares, tested_against: Chance? }
+
+fn sources(experiment: Experiment, model: Model, fit: Fit) -> List<Source> {
+  var all = List.filled_by(model.terms.size, index => Source {
+    name: combinations.name(experiment, model.terms[index].factors),
+    df: model.terms[index].df,
+    squares: fit.term_squares[index],
+    tested_against: if index < model.whole_count { fit.errors?.plots } else { fit.errors?.runs },
+  })
+
+  if model.plot_df is some(df) {
+    squares = fit.plot_squares else panic("the model has Plot error")
+    all.insert(model.whole_count, Source { name: "Plot error", df, squares, tested_against: none })
+  }
+
+  all
+}
+
+fn source_row(source: Source, fit: Fit, places: Int) -> List<Text> {
+  mean_square = source.squares.adjusted / F64(source.df)
+  var row: List<Text> = [
+    source.name,
+    "{source.df}",
+    rounded(source.squares.sequential, places),
+    share_of_total(source.squares.sequential, fit),
+    rounded(source.squares.adjusted, places),
+    rounded(mean_square, places),
+  ]
+  if source.tested_against is some(chance) {
+    ratio = mean_square / chance.variance
+    row.push(rounded(ratio, 2))
+    row.push(numbers.probability(f_distribution.tail(ratio, source.df, chance.df)))
+  }
+
+  row
+}
+
+// The header, a row for each source, and then the error's and the total's.
 fn variance_rows(experiment: Experiment, model: Model, fit: Fit) -> List<List<Text>> {
   proved require model.terms.sum(term => term.df) + model.error_df == experiment.runs.size - 1
   claim result.size == model.terms.size + 3
@@ -85,35 +125,8 @@ fn variance_rows(experiment: Experiment, model: Model, fit: Fit) -> List<List<Te
 
   places = numbers.places_for(fit.typical_variance(), 4)
   var rows: List<List<Text>> = [["Source", "DF", "Seq SS", "Share", "Adj SS", "Adj MS"]]
-  if fit.error_variance is not none { rows[0].append(["F", "p"]) }
-  for index, term in model.terms {
-    invariant rows.size == index + 1
-    invariant every done in 0..index {
-      rows[done + 1].first() == combinations.name(experiment, model.terms[done].factors)
-        and printed_df(rows[done + 1]) == model.terms[done].df
-    }
-
-    invariant rows[1..].sum(row => printed_df(row) else 0)
-      == model.terms[..index].sum(each => each.df)
-
-    squares = fit.term_squares[index]
-    mean_square = squares.adjusted / F64(term.df)
-    var row: List<Text> = [
-      combinations.name(experiment, term.factors),
-      "{term.df}",
-      rounded(squares.sequential, places),
-      share_of_total(squares.sequential, fit),
-      rounded(squares.adjusted, places),
-      rounded(mean_square, places),
-    ]
-    if fit.error_variance is some(error_variance) {
-      ratio = mean_square / error_variance
-      row.push(rounded(ratio, 2))
-      row.push(numbers.probability(f_distribution.tail(ratio, term.df, model.error_df)))
-    }
-
-    rows.push(row)
-  }
+  if fit.errors is not none { rows[0].append(["F", "p"]) }
+  for source in sources(experiment, model, fit) { rows.push(source_row(source, fit, places)) }
 
   error = rounded(fit.error_squares, places)
   rows.push([
@@ -138,7 +151,7 @@ pub fn variance(experiment: Experiment, model: Model, fit: Fit) -> Text {
 
   rows = variance_rows(experiment, model, fit)
   var text = "Analysis of variance\n" + aligned(rows, label_count: 1, number_count: 7)
-  if fit.error_variance is none { text.add("\n{why_untested(model)}") }
+  if fit.errors is none { text.add("\n{why_untested(model, fit)}") }
   text
 }
 

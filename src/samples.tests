@@ -72,3 +72,23 @@ pub fn peas() -> Text {
 
   text
 }
+
+// Yates's oats. Each block has a whole plot of each variety, which is split among four doses.
+pub fn oats() -> Text {
+  yields = [
+    111, 130, 157, 174, 117, 114, 161, 141, 105, 140, 118, 156,
+    61, 91, 97, 100, 70, 108, 126, 149, 96, 124, 121, 144,
+    68, 64, 112, 86, 60, 102, 89, 96, 89, 129, 132, 124,
+    74, 89, 81, 122, 64, 103, 132, 133, 70, 89, 104, 117,
+    62, 90, 100, 116, 80, 82, 94, 126, 63, 70, 109, 99,
+    53, 74, 118, 113, 89, 82, 86, 104, 97, 99, 119, 121,
+  ]
+  (blocks, varieties) = (["I", "II", "III", "IV", "V", "VI"], ["Victory", "Golden", "Marvellous"])
+  doses = ["0", "0.2", "0.4", "0.6"]
+  var text = "block,variety,nitrogen,yield\n"
+  for n, amount in yields {
+    text.add("{blocks[n / 12]},{varieties[n / 4 % 3]},{doses[n % 4]},{amount}\n")
+  }
+
+  text
+}
