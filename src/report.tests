@@ -223,14 +223,14 @@ fn Reference.check_means(self, factors: [Int], rows: [Words]) -> List<PlainMean>
 fn Reference.check_pairs(self, means: [PlainMean], rows: [Words]) -> Int {
   expect rows.size == means.size * (means.size - 1) / 2
   var range = StudentizedRange(means.size, @error_df), next = 0
-  critical = range.critical_value(alpha)
+  critical = range.critical_value(alpha, @error_df)
   for index, higher in means {
     for lower in means[index + 1..] {
       difference = higher.value - lower.value
       error = @standard_error(
         List.filled_by(higher.weights.size, run => higher.weights[run] - lower.weights[run])
       )
-      p = range.tail(F64(2).sqrt() * difference.abs() / error)
+      p = range.tail(F64(2).sqrt() * difference.abs() / error, @error_df)
       row = rows[next]
       next += 1
       expect row.size == 7 and row[..2] == [higher.name, lower.name]

@@ -12,7 +12,7 @@ test "gives the critical values in published tables" {
     (0.01, 10, 30, "5.76"),
   )
   var range = StudentizedRange(groups, df)
-  expect range.critical_value(alpha).to_fixed(2) == expected
+  expect range.critical_value(alpha, df).to_fixed(2) == expected
 }
 
 test "agrees with Gauss-Legendre integration of the textbook formula" {
@@ -29,13 +29,23 @@ test "agrees with Gauss-Legendre integration of the textbook formula" {
     (0.0, 4, 9, 1.0),
   )
   var range = StudentizedRange(groups, df)
-  expect range.tail(q).is_near(expected, 1e-7 * expected)
+  expect range.tail(q, df).is_near(expected, 1e-7 * expected)
 }
 
 test "for two groups it's the F test, even at extreme levels" {
   df = each(1, 4, 50, 100_000)
   alpha = each(0.999, 0.05, 1e-9)
   var range = StudentizedRange(2, df)
-  q = range.critical_value(alpha)
+  q = range.critical_value(alpha, df)
   expect f_distribution.tail(q * q / 2.0, 1, df).is_near(alpha, 1e-8 * alpha)
+}
+
+test "a grid that's shared with other degrees of freedom gives the same tails" {
+  groups = each(2, 300)
+  var shared = StudentizedRange(groups, 40_000)
+  for df in [40_000, 1, 12, 313, 2500, 9999, 10_001] {
+    var own = StudentizedRange(groups, df)
+    expected = own.tail(5.5, df)
+    expect shared.tail(5.5, df).is_near(expected, 1e-10 * expected)
+  }
 }

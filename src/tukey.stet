@@ -7,7 +7,7 @@ import ./studentized_range { StudentizedRange }
 pub type Alpha = F64 where 1e-9 <= it < 1.0, "has to be at least 1e-9, and less than 1"
 
 // `margin` is half the width of the difference's simultaneous confidence interval.
-pub data Comparison { difference: F64, standard_error: F64, margin: F64 }
+pub data Comparison { difference: F64, standard_error: F64, df: Int, margin: F64 }
 
 pub fn Comparison.is_significant(self) -> Bool {
   // The claims about letters rest on this function, so they can't say what it means.
@@ -17,7 +17,7 @@ pub fn Comparison.is_significant(self) -> Bool {
 }
 
 pub fn Comparison.p_value(self, edit range: StudentizedRange) -> F64 {
-  range.tail(F64(2).sqrt() * @difference.abs() / @standard_error)
+  range.tail(F64(2).sqrt() * @difference.abs() / @standard_error, @df)
 }
 
 pub type Tukey {
@@ -75,11 +75,18 @@ pub spec fn compares(tukey: Tukey, treatments: [Treatment], error_variance: F64)
     }
 }
 
-fn compare(first: Treatment, second: Treatment, error_variance: F64, critical: F64) -> Comparison {
+fn compare(
+  first: Treatment,
+  second: Treatment,
+  error_variance: F64,
+  df: Int,
+  critical: F64,
+) -> Comparison {
   standard_error = first.estimate.error_of_difference(second.estimate, error_variance)
   Comparison {
     difference: first.estimate.above_origin - second.estimate.above_origin,
     standard_error,
+    df,
     margin: critical * standard_error / F64(2).sqrt(),
   }
 }
@@ -95,21 +102,21 @@ pub fn Tukey.new(
   alpha: Alpha,
 ) -> Tukey {
   claim result.codes.size == treatments.size
-  claim compares(result, treatments, error_variance) and result.range.df == error_df
-  claim before StudentizedRange.critical_value(used, _) {
-    used.groups == treatments.size and used.df == error_df
+  claim compares(result, treatments, error_variance)
+  claim before StudentizedRange.critical_value(used, _, df) {
+    used.groups == treatments.size and df == error_df
   }
 
-  claim last StudentizedRange.critical_value(_, level) returned q
+  claim last StudentizedRange.critical_value(_, level, _) returned q
     and identical(level, alpha)
     and identical(q, result.critical)
 
   count = treatments.size
   var range = StudentizedRange(count, error_df)
-  critical = range.critical_value(alpha)
+  critical = range.critical_value(alpha, error_df)
   comparisons = List.filled_by(count, later => {
     treatments[..later].map(
-      earlier => compare(earlier, treatments[later], error_variance, critical)
+      earlier => compare(earlier, treatments[later], error_variance, error_df, critical)
     )
   })
 
