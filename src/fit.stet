@@ -23,6 +23,9 @@ const fit_precision = 1e-13
 // A column is confounded if earlier ones explain all but this fraction of its sum of squares.
 const confounded_fraction = 1e-9
 
+// Degrees of freedom that end in a half are rounded up, even if they fall short by this much.
+const df_precision = 1e-9
+
 // An entry of a row of X that isn't zero.
 data Entry { column: Int, value: F64 }
 
@@ -67,9 +70,17 @@ pub type Fit {
   whole_plots: WholePlots?,
 }
 
-// An adjusted mean. Its covariance with another is the error variance times the dot product of
-// their loadings.
-pub type Estimate { origin: F64, pub readonly above_origin: F64, loadings: List<F64> }
+// An adjusted mean. Its covariance with another is Error's variance times the dot product of their
+// `loadings`, plus Plot error's times that of their `plot_loadings`. Each of those is the total
+// weight of a whole plot's runs, over the root of their number.
+pub type Estimate {
+  origin: F64,
+  pub readonly above_origin: F64,
+  plot_loadings: List<F64>,
+  loadings: List<F64>,
+}
+
+pub data Uncertainty { standard_error: F64, df: Int }
 
 // Returns the term's part of a row, with columns that count from the term's first. Averaged over
 // any one of its factors, that part is all zeros.
@@ -391,22 +402,53 @@ pub fn Fit.typical_variance(self) -> F64 { @error_variance else @total_squares /
 pub fn Fit.estimate(self, experiment: Experiment, factors: [Int], levels: [Int]) -> Estimate {
   point =
     List.filled_by(experiment.factors.size, factor => factors.find(factor).map(k => levels[k]))
-  row = @solution.design.row(experiment, point)
+  var row = @solution.design.row(experiment, point), plot_count = 0
+  if @whole_plots is some(whole) {
+    // That row weighs all the plots alike. The whole-plot terms say what each really weighs.
+    plot_count = whole.cells.size
+    row = whole.over_plots(whole.by_runs.design.row(experiment, point)) + row[plot_count..]
+  }
+
+  loadings = @solution.loadings(row)
   Estimate {
     origin: @origin,
     above_origin: @solution.value(row),
-    loadings: @solution.loadings(row),
+    plot_loadings: loadings[..plot_count],
+    loadings: loadings[plot_count..],
   }
 }
 
 pub fn Estimate.value(self) -> F64 { @origin + @above_origin }
 
-pub fn Estimate.standard_error(self, error_variance: F64) -> F64 {
-  (error_variance * math.dot(@loadings, @loadings)).sqrt()
+pub fn Errors.total_df(self) -> Int { @runs.df + (@plots?.df else 0) }
+
+// For a weighted sum of the results, whose squared weights come to this much between whole plots
+// and within them. The degrees of freedom are Satterthwaite's.
+fn Errors.uncertainty(self, between: F64, within: F64) -> Uncertainty {
+  of_runs = @runs.variance * within
+  plots = @plots else return Uncertainty { standard_error: of_runs.sqrt(), df: @runs.df }
+  of_plots = plots.variance * between
+  variance = of_plots + of_runs
+
+  // It goes by shares, since the square of a variance could overflow or vanish.
+  df = 1.0
+    / ((of_plots / variance).powi(2) / F64(plots.df) + (of_runs / variance).powi(2) / F64(@runs.df))
+  Uncertainty {
+    standard_error: variance.sqrt(),
+    df: (df + df_precision).round().to_int() else panic("the variance isn't zero"),
+  }
 }
 
-pub fn Estimate.error_of_difference(self, other: Estimate, error_variance: F64) -> F64 {
-  (
-    error_variance * math.sum_of_pairs(@loadings, other.loadings, (a, b) => (a - b) * (a - b))
-  ).sqrt()
+pub fn Estimate.standard_error(self, errors: Errors) -> F64 {
+  between = math.dot(@plot_loadings, @plot_loadings)
+  errors.uncertainty(between, math.dot(@loadings, @loadings)).standard_error
+}
+
+fn squared_distance(first: [F64], second: [F64]) -> F64 {
+  math.sum_of_pairs(first, second, (a, b) => (a - b) * (a - b))
+}
+
+pub fn Estimate.error_of_difference(self, other: Estimate, errors: Errors) -> Uncertainty {
+  between = squared_distance(@plot_loadings, other.plot_loadings)
+  errors.uncertainty(between, squared_distance(@loadings, other.loadings))
 }

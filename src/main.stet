@@ -58,11 +58,14 @@ fn full_report(found: Experiment, options: Options) -> Text {
       and scope.dropped.size == options.dropped.size
   }
 
-  // Tukey's test gets the degrees of freedom that the terms leave of the runs that have a result.
-  claim before Tukey.new(_, _, error_df, alpha) {
+  // Tukey's test gets the degrees of freedom that the terms leave of the runs that have a result,
+  // and Plot error has its own share of them.
+  claim before Tukey.new(_, errors, alpha) {
     identical(alpha, options.alpha)
       and last Model.new returned chosen
-      and chosen.terms.sum(term => term.df) + error_df == found.runs.size - 1
+      and errors.plots?.df == chosen.plot_df
+      and chosen.terms.sum(term => term.df) + (chosen.plot_df else 0) + errors.runs.df
+        == found.runs.size - 1
   }
 
   dropped = options.dropped.map(name => model.parse_interaction(found, name))
@@ -74,17 +77,14 @@ fn full_report(found: Experiment, options: Options) -> Text {
   tables = if asked.is_empty() { means.usual_tables(found, chosen) } else { asked }
   for factors in tables {
     adjusted = Means(found, fit, factors)
-    tested = fit.error_variance.map(error_variance => {
-      Tukey(adjusted.treatments, error_variance, chosen.error_df, options.alpha)
-    })
-
+    tested = fit.errors.map(errors => Tukey(adjusted.treatments, errors, options.alpha))
     sections.push(report.adjusted_means(found, fit, adjusted, tested))
     if options.pairs and tested is some(comparisons) {
       sections.push(report.pairs(found, fit, adjusted, comparisons))
     }
   }
 
-  if fit.error_variance is not none { sections.push(report.legend(options.alpha)) }
+  if fit.errors is not none { sections.push(report.legend(options.alpha)) }
   sections.join("\n")
 }
 

@@ -39,8 +39,9 @@ fn is_inside_another(factors: [Int], terms: [List<Int>]) -> Bool {
 fn tie_grain(fit: Fit, run_count: Int) -> F64 {
   if fit.total_squares == 0.0 { return 1.0 }
   grain = tie_precision * fit.total_squares.sqrt()
-  error_variance = fit.error_variance else return grain
-  min(grain, unprinted_fraction * (error_variance / F64(run_count)).sqrt())
+  errors = fit.errors else return grain
+  least_variance = min(errors.runs.variance, (errors.plots else errors.runs).variance)
+  min(grain, unprinted_fraction * (least_variance / F64(run_count)).sqrt())
 }
 
 spec fn runs_at(runs: [Run], factors: [Int], levels: [Int]) -> Int {

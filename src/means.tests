@@ -1,3 +1,4 @@
+import ./fit { Chance, Errors }
 import ./model { Scope }
 import ./plain
 import ./samples { Shape, Trial }
@@ -92,10 +93,12 @@ test "means and their errors agree with plain projections" (
   weights = plain.weights_of_mean(found, terms, factors, first.levels)
   mean = plain.dot(weights, found.runs.map(run => run.response))
   expect first.estimate.value().is_near(mean, 1e-8)
-  expect first.estimate.standard_error(4.0).is_near(2.0 * plain.dot(weights, weights).sqrt(), 1e-8)
+  errors = Errors { runs: Chance { variance: 4.0, df: 1 } }
+  expect first.estimate.standard_error(errors)
+    .is_near(2.0 * plain.dot(weights, weights).sqrt(), 1e-8)
 
   var contrast = plain.weights_of_mean(found, terms, factors, last.levels)
   for i, weight in weights { contrast[i] -= weight }
-  expect first.estimate.error_of_difference(last.estimate, 4.0)
+  expect first.estimate.error_of_difference(last.estimate, errors).standard_error
     .is_near(2.0 * plain.dot(contrast, contrast).sqrt(), 1e-8)
 }

@@ -169,9 +169,9 @@ fn places_of_untested(means: Means, fit: Fit) -> Int {
 
 // Shows three digits of the smallest standard error, as more would be noise.
 fn places_of_means(means: Means, fit: Fit) -> Int {
-  error_variance = fit.error_variance else return places_of_untested(means, fit)
-  errors = means.treatments.map(treatment => treatment.estimate.standard_error(error_variance))
-  numbers.places_for(errors.min() else panic("a factor has levels"), 3)
+  errors = fit.errors else return places_of_untested(means, fit)
+  standard_errors = means.treatments.map(treatment => treatment.estimate.standard_error(errors))
+  numbers.places_for(standard_errors.min() else panic("a factor has levels"), 3)
 }
 
 fn title(experiment: Experiment, means: Means) -> Text {
@@ -180,7 +180,7 @@ fn title(experiment: Experiment, means: Means) -> Text {
 
 // Whether this is the test of just these means, in this order.
 spec fn is_test_of(tukey: Tukey, means: Means, fit: Fit) -> Bool {
-  fit.error_variance is some(error_variance) and compares(tukey, means.treatments, error_variance)
+  fit.errors is some(errors) and compares(tukey, means.treatments, errors)
 }
 
 fn treatment_cells(
@@ -192,8 +192,8 @@ fn treatment_cells(
 ) -> List<Text> {
   var cells = combinations.level_names(experiment, factors, treatment.levels)
   cells.append(["{treatment.run_count}", rounded(treatment.estimate.value(), places)])
-  if fit.error_variance is some(error_variance) {
-    cells.push(rounded(treatment.estimate.standard_error(error_variance), places))
+  if fit.errors is some(errors) {
+    cells.push(rounded(treatment.estimate.standard_error(errors), places))
   }
 
   cells
@@ -202,7 +202,7 @@ fn treatment_cells(
 // The header, and a row for each treatment.
 fn mean_rows(experiment: Experiment, fit: Fit, means: Means, tukey: Tukey?) -> List<List<Text>> {
   proved require if tukey is some(tested) { is_test_of(tested, means, fit) }
-  proved require if tukey is none { fit.error_variance is none }
+  proved require if tukey is none { fit.errors is none }
   claim result.size == means.treatments.size + 1
 
   // Each row has one treatment's levels and numbers, and then that treatment's code.
@@ -226,7 +226,7 @@ fn mean_rows(experiment: Experiment, fit: Fit, means: Means, tukey: Tukey?) -> L
 
   places = places_of_means(means, fit)
   var header = means.factors.map(factor => experiment.factors[factor].name) + ["Runs", "Mean"]
-  if fit.error_variance is not none { header.push("SE") }
+  if fit.errors is not none { header.push("SE") }
   if tukey is not none { header.push("Letters") }
   var rows: List<List<Text>> = [header]
   for index, treatment in means.treatments {
@@ -240,7 +240,7 @@ fn mean_rows(experiment: Experiment, fit: Fit, means: Means, tukey: Tukey?) -> L
 
 pub fn adjusted_means(experiment: Experiment, fit: Fit, means: Means, tukey: Tukey?) -> Text {
   proved require if tukey is some(tested) { is_test_of(tested, means, fit) }
-  proved require if tukey is none { fit.error_variance is none }
+  proved require if tukey is none { fit.errors is none }
 
   rows = mean_rows(experiment, fit, means, tukey)
   "Adjusted means for {title(experiment, means)}\n"
@@ -256,24 +256,31 @@ pub fn pairs(experiment: Experiment, fit: Fit, means: Means, tukey: Tukey) -> Te
   })
 
   var range = copy tukey.range
-  var rows: List<List<Text>> = [["Higher", "Lower", "Difference", "SE", "Margin", "p", "Differ"]]
+  shows_df = experiment.plots is not none
+  var header: List<Text> = ["Higher", "Lower", "Difference", "SE"]
+  if shows_df { header.push("DF") }
+  var rows: List<List<Text>> = [header + ["Margin", "p", "Differ"]]
   for earlier in 0..names.size {
     for later in earlier + 1..names.size {
       comparison = tukey.comparisons[later][earlier]
-      rows.push([
+      var row: List<Text> = [
         names[earlier],
         names[later],
         rounded(comparison.difference, places),
         rounded(comparison.standard_error, places),
+      ]
+      if shows_df { row.push("{comparison.df}") }
+      row.append([
         rounded(comparison.margin, places),
         numbers.probability(comparison.p_value(edit range)),
         if comparison.is_significant() { "yes" } else { "no" },
       ])
+      rows.push(row)
     }
   }
 
   "Tukey comparisons for {title(experiment, means)}\n"
-    + aligned(rows, label_count: 2, number_count: 4)
+    + aligned(rows, label_count: 2, number_count: if shows_df { 5 } else { 4 })
 }
 
 pub fn legend(alpha: F64) -> Text {

@@ -1,4 +1,5 @@
 // Tukey-Kramer comparisons of every pair in one table of means.
+import ./fit { Errors, Uncertainty }
 import ./letters { codes_share_a_letter, symbols_in }
 import ./means { Treatment }
 import ./studentized_range { StudentizedRange }
@@ -22,7 +23,7 @@ pub fn Comparison.p_value(self, edit range: StudentizedRange) -> F64 {
 
 pub type Tukey {
   pub readonly range: StudentizedRange,
-  pub readonly critical: F64,  // The studentized range that's just significant.
+  pub readonly criticals: Map<Int, F64>,  // For each df, the range that's just significant.
 
   // `comparisons[later][earlier]` is the earlier treatment's mean less the later one's.
   pub readonly comparisons: List<List<Comparison>>,
@@ -42,24 +43,25 @@ pub type Tukey {
   // No treatment is left without a letter, even if it differs from all the others.
   claim every code in @codes { symbols_in(code).size > 0 }
 
-// The standard error has to be that of the difference, since adjusted means are correlated.
+// The standard error has to be that of the difference, since adjusted means are correlated. The
+// critical value has to be that for the difference's own degrees of freedom.
 spec fn is_comparison_of(
   comparison: Comparison,
   first: Treatment,
   second: Treatment,
-  error_variance: F64,
-  critical: F64,
+  errors: Errors,
+  criticals: Map<Int, F64>,
 ) -> Bool {
+  uncertainty = first.estimate.error_of_difference(second.estimate, errors)
   identical(comparison.difference, first.estimate.above_origin - second.estimate.above_origin)
-    and identical(
-      comparison.standard_error,
-      first.estimate.error_of_difference(second.estimate, error_variance),
-    )
+    and identical(comparison.standard_error, uncertainty.standard_error)
+    and comparison.df == uncertainty.df
+    and criticals.get(comparison.df) is some(critical)
     and identical(comparison.margin, critical * comparison.standard_error / F64(2).sqrt())
 }
 
 // These treatments are the family, and each comparison is of the two at its positions.
-pub spec fn compares(tukey: Tukey, treatments: [Treatment], error_variance: F64) -> Bool {
+pub spec fn compares(tukey: Tukey, treatments: [Treatment], errors: Errors) -> Bool {
   tukey.range.groups == treatments.size
     and tukey.comparisons.size == treatments.size
     and every later, row in tukey.comparisons {
@@ -68,21 +70,37 @@ pub spec fn compares(tukey: Tukey, treatments: [Treatment], error_variance: F64)
           row[earlier],
           treatments[earlier],
           treatments[later],
-          error_variance,
-          tukey.critical,
+          errors,
+          tukey.criticals,
         )
       }
     }
 }
 
+fn critical_values(
+  edit range: StudentizedRange,
+  uncertainties: [List<Uncertainty>],
+  alpha: Alpha,
+) -> Map<Int, F64> {
+  var criticals = Map<Int, F64>()
+  for row in uncertainties {
+    for uncertainty in row {
+      df = uncertainty.df
+      if not criticals.has(df) { criticals[df] = range.critical_value(alpha, df) }
+    }
+  }
+
+  criticals
+}
+
 fn compare(
   first: Treatment,
   second: Treatment,
-  error_variance: F64,
-  df: Int,
-  critical: F64,
+  uncertainty: Uncertainty,
+  criticals: Map<Int, F64>,
 ) -> Comparison {
-  standard_error = first.estimate.error_of_difference(second.estimate, error_variance)
+  Uncertainty { standard_error, df } = uncertainty
+  critical = criticals.get(df) else panic("each df has its critical value")
   Comparison {
     difference: first.estimate.above_origin - second.estimate.above_origin,
     standard_error,
@@ -95,31 +113,34 @@ fn are_alike(comparisons: [List<Comparison>], a: Int, b: Int) -> Bool {
   a == b or not comparisons[max(a, b)][min(a, b)].is_significant()
 }
 
-pub fn Tukey.new(
-  treatments: [Treatment],
-  error_variance: F64,
-  error_df: Int,
-  alpha: Alpha,
-) -> Tukey {
+pub fn Tukey.new(treatments: [Treatment], errors: Errors, alpha: Alpha) -> Tukey {
   claim result.codes.size == treatments.size
-  claim compares(result, treatments, error_variance)
-  claim before StudentizedRange.critical_value(used, _, df) {
-    used.groups == treatments.size and df == error_df
+  claim compares(result, treatments, errors)
+  claim before StudentizedRange.critical_value(used, level, _) {
+    used.groups == treatments.size and identical(level, alpha)
   }
 
-  claim last StudentizedRange.critical_value(_, level, _) returned q
-    and identical(level, alpha)
-    and identical(q, result.critical)
+  claim every df, critical in result.criticals {
+    any StudentizedRange.critical_value(_, _, asked) returned q {
+      asked == df and identical(q, critical)
+    }
+  }
 
   count = treatments.size
-  var range = StudentizedRange(count, error_df)
-  critical = range.critical_value(alpha, error_df)
+  uncertainties = List.filled_by(count, later => {
+    List.filled_by(later, earlier => {
+      treatments[earlier].estimate.error_of_difference(treatments[later].estimate, errors)
+    })
+  })
+
+  var range = StudentizedRange(count, errors.total_df())
+  criticals = critical_values(edit range, uncertainties, alpha)
   comparisons = List.filled_by(count, later => {
-    treatments[..later].map(
-      earlier => compare(earlier, treatments[later], error_variance, error_df, critical)
-    )
+    List.filled_by(later, earlier => {
+      compare(treatments[earlier], treatments[later], uncertainties[later][earlier], criticals)
+    })
   })
 
   alike = List.filled_by(count, a => List.filled_by(count, b => are_alike(comparisons, a, b)))
-  Tukey { range, critical, comparisons, codes: letters.codes(letters.assign(alike)) }
+  Tukey { range, criticals, comparisons, codes: letters.codes(letters.assign(alike)) }
 }

@@ -1,6 +1,7 @@
 import ./experiment
 import ./fit { Fit }
 import ./model { Model }
+import ./samples
 
 // Compares the levels of a table's only factor.
 fn compared(groups: [List<F64>], alpha: Alpha = 0.05) -> Tukey {
@@ -12,8 +13,8 @@ fn compared(groups: [List<F64>], alpha: Alpha = 0.05) -> Tukey {
   found = experiment.read(text)
   chosen = Model(found)
   fit = Fit(found, chosen)
-  error_variance = fit.error_variance else panic("the results vary")
-  Tukey(means.Means(found, fit, [0]).treatments, error_variance, chosen.error_df, alpha)
+  errors = fit.errors else panic("the results vary")
+  Tukey(means.Means(found, fit, [0]).treatments, errors, alpha)
 }
 
 const plant_growth: List<List<F64>> = [
@@ -42,4 +43,18 @@ test "a difference is significant once alpha passes its p-value" {
 test "a treatment with one run left can be like two that differ" {
   tukey = compared([[11.0], [9.0, 11.0, 9.0, 11.0, 9.0, 11.0], [7.0, 9.0, 7.0, 9.0, 7.0, 9.0]])
   expect tukey.codes == ["ab", "a", "b"]
+}
+
+test "in a split plot, a comparison's error depends on whether it's within the whole plots" {
+  found = experiment.read(samples.oats(), experiment.Roles { whole: ["variety"] })
+  fit = Fit(found, Model(found))
+  errors = fit.errors else panic("the results vary")
+  treatments = means.Means(found, fit, [1, 2]).treatments
+  for later, row in Tukey(treatments, errors, 0.05).comparisons {
+    for earlier, comparison in row {
+      is_within = treatments[earlier].levels[0] == treatments[later].levels[0]
+      expect "{comparison.standard_error.to_fixed(2)} on {comparison.df}"
+        == if is_within { "7.68 on 45" } else { "9.72 on 30" }
+    }
+  }
 }
