@@ -20,6 +20,8 @@ data Options {
   factors: List<Text>,  // a column that's a factor (default: all the others)
   blocks: List<Text>,   // a column of blocks, besides any called block, rep or replicate
   ignored: List<Text>,  // a column to leave out
+  whole: List<Text>,    // a factor that was applied to whole plots
+  unit: Text?,          // a column of whole-plot labels, such as tanks
   order: Order?,        // pool interactions of more than N factors into the error
   dropped: List<Text>,  // pool this interaction, and those that contain it, into the error
   tables: List<Text>,   // print the means of just this factor or combination of factors
@@ -34,6 +36,8 @@ Options is cli.Cli {
   blocks as "-b --block COLUMN",
   ignored as "-i --ignore COLUMN"
 
+  whole as "-w --whole FACTOR"
+  unit as "-u --unit COLUMN"
   order as "--order N"
   dropped as "--drop A:B"
   tables as "-m --means A:B"
@@ -101,6 +105,8 @@ fn analyze(input: [u8], options: Options) -> Text {
     factors: options.factors,
     blocks: options.blocks,
     ignored: options.ignored,
+    whole: options.whole,
+    unit: options.unit,
   }
 
   found = experiment.read(input, roles)

@@ -270,6 +270,8 @@ test "a damaged table is analyzed or refused, with no panic or hang" (position: 
     factors: [],
     blocks: [],
     ignored: [],
+    whole: [],
+    unit: none,
     order: none,
     dropped: [],
     tables: [],
