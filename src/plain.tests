@@ -63,6 +63,18 @@ pub fn design(found: Experiment, terms: [List<Int>], runs: [Run]) -> List<Column
   columns_of(found, [], runs) + terms.flat_map(factors => columns_of(found, factors, runs))
 }
 
+// Plot error's columns: each plot's own effect, less what makes it sum to zero at every level of
+// the whole-plot terms, counting each plot once.
+pub fn plot_error_columns(found: Experiment, whole_terms: [List<Int>]) -> List<Column> {
+  var once = found.runs.sorted_by(run => run.plot)
+  once.dedup_by(run => run.plot)
+  basis = basis_of(design(found, whole_terms, once))
+  once.map(own => {
+    effects = remainder(basis, once.map(run => if run.plot == own.plot { 1.0 } else { 0.0 }))
+    found.runs.map(run => effects[run.plot])
+  })
+}
+
 // A run for each combination of the levels of all the blocks and factors.
 pub fn every_run(found: Experiment) -> List<Run> {
   var grid: List<List<Int>> = [[]]
@@ -75,21 +87,23 @@ pub fn every_run(found: Experiment) -> List<Run> {
 
 // An adjusted mean is a weighted sum of the results. This finds each run's weight, by asking what
 // the model predicts, on average over every possible run at these levels, if that run's result is
-// 1 and the others' are 0.
+// 1 and the others' are 0. Plot error's effects average 0.
 pub fn weights_of_mean(
   found: Experiment,
   terms: [List<Int>],
   factors: [Int],
   levels: [Int],
+  plot_error: [Column] = [],
 ) -> Column {
   grid = every_run(found).filter(run => factors.map(factor => run.levels[factor]) == levels)
 
   // Each column carries its average over the grid as one more entry, which Gram-Schmidt changes
   // along with the rest, but doesn't measure.
   averages = design(found, terms, grid).map(column => column.sum() / F64(grid.size))
+    + plot_error.map(_ => 0.0)
   count = found.runs.size
   var basis = List<Column>(), weights = List.filled(count, 0.0)
-  for index, column in design(found, terms, found.runs) {
+  for index, column in design(found, terms, found.runs) + plot_error {
     var left = column + [averages[index]]
     for direction in basis {
       along = dot(left[..count], direction)

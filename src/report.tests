@@ -131,7 +131,18 @@ test "the units of the response change no test and no letter" with scenarios {
 const alpha = 0.3
 
 // What the plain least squares makes of the runs that have a result.
-data Reference { found: Experiment, terms: List<List<Int>>, error_df: Int, error_variance: F64 }
+data Reference {
+  found: Experiment,
+  terms: List<List<Int>>,
+  error_df: Int,
+  error_variance: F64,
+  plot_error: PlainPlotError? = none,
+}
+
+data PlainPlotError { position: Int, columns: List<plain.Column>, df: Int, variance: F64 }
+
+// A row of the analysis of variance.
+data PlainSource { name: Text, columns: List<plain.Column> }
 
 // A row of a table of means. The mean is the sum of the results, each times its weight.
 data PlainMean { name: Text, code: Text, weights: List<F64>, value: F64 }
@@ -166,23 +177,56 @@ fn left_by(found: Experiment, terms: [List<Int>]) -> F64 {
   plain.unexplained(found, plain.design(found, terms, found.runs))
 }
 
-fn Reference.check_variance(self, rows: [Words]) {
-  expect rows.size == @terms.size + 2
-  (total, error) = (left_by(@found, []), left_by(@found, @terms))
-  for index, factors in @terms {
-    (above, through) = (@terms[..index], @terms[..index + 1])
-    df = rank_of(@found, through) - rank_of(@found, above)
-    sequential = left_by(@found, above) - left_by(@found, through)
-    adjusted = max(left_by(@found, above + @terms[index + 1..]) - error, 0.0)
-    ratio = adjusted / F64(df) / @error_variance
+fn sources_of(found: Experiment, terms: [List<Int>]) -> List<PlainSource> {
+  terms.map(factors => PlainSource {
+    name: name_of(found, factors),
+    columns: plain.columns_of(found, factors, found.runs),
+  })
+}
+
+fn design_of(found: Experiment, all: [PlainSource]) -> List<plain.Column> {
+  plain.design(found, [], found.runs) + all.flat_map(source => source.columns)
+}
+
+// The degrees of freedom that a source adds to those above it.
+fn added_df(found: Experiment, all: [PlainSource], index: Int) -> Int {
+  plain.basis_of(design_of(found, all[..index + 1])).size
+    - plain.basis_of(design_of(found, all[..index])).size
+}
+
+// The sum of squares that a source adds to all the others.
+fn added_squares(found: Experiment, all: [PlainSource], index: Int) -> F64 {
+  without = plain.unexplained(found, design_of(found, all[..index] + all[index + 1..]))
+  max(without - plain.unexplained(found, design_of(found, all)), 0.0)
+}
+
+fn Reference.check_variance(self, all: [PlainSource], rows: [Words]) {
+  expect rows.size == all.size + 2
+  (total, error) = (left_by(@found, []), plain.unexplained(@found, design_of(@found, all)))
+  for index, source in all {
+    df = added_df(@found, all, index)
+    sequential = added_squares(@found, all[..index + 1], index)
+    adjusted = added_squares(@found, all, index)
     row = rows[index]
-    expect row.size == 8 and row[..2] == [name_of(@found, factors), "{df}"]
+    expect row[..2] == [source.name, "{df}"]
     expect shows(row[2], sequential) and shows(row[3], 100.0 * sequential / total)
     expect shows(row[4], adjusted) and shows(row[5], adjusted / F64(df))
-    expect shows(row[6], ratio) and shows(row[7], f_distribution.tail(ratio, df, @error_df))
+    if @plot_error?.position == index {
+      expect row.size == 6
+      continue
+    }
+
+    (against, against_df) = match @plot_error {
+      some(plots) if index < plots.position => (plots.variance, plots.df)
+      else => (@error_variance, @error_df)
+    }
+
+    ratio = adjusted / F64(df) / against
+    expect row.size == 8 and shows(row[6], ratio)
+    expect shows(row[7], f_distribution.tail(ratio, df, against_df))
   }
 
-  (error_row, total_row) = (rows[@terms.size], rows[@terms.size + 1])
+  (error_row, total_row) = (rows[all.size], rows[all.size + 1])
   expect error_row.size == 6 and error_row[..2] == ["Error", "{@error_df}"]
   expect shows(error_row[2], error) and shows(error_row[3], 100.0 * error / total)
   expect shows(error_row[4], error) and shows(error_row[5], @error_variance)
@@ -195,8 +239,16 @@ fn Reference.check_variance(self, rows: [Words]) {
   expect column.sum().is_near(number(total_row[2]), 0.5001 * unit * F64(rows.size))
 }
 
-fn Reference.standard_error(self, weights: [F64]) -> F64 {
-  (@error_variance * plain.dot(weights, weights)).sqrt()
+// Returns the standard error of a weighted sum of the results, and its degrees of freedom.
+fn Reference.uncertainty(self, weights: [F64]) -> (F64, Int) {
+  squares = plain.dot(weights, weights)
+  plots = @plot_error else return ((@error_variance * squares).sqrt(), @error_df)
+  var by_plot = Map<Int, List<F64>>()
+  for index, run in @found.runs { by_plot.get_or_insert(run.plot, []).push(weights[index]) }
+  a = by_plot.values().map(own => own.sum().powi(2) / F64(own.size)).sum()
+  (u, v) = (a * plots.variance, (squares - a) * @error_variance)
+  df = (u + v).powi(2) / (u * u / F64(plots.df) + v * v / F64(@error_df))
+  ((u + v).sqrt(), (df + 0.5 + 1e-9).floor().to_int() else panic("df"))
 }
 
 fn Reference.check_means(self, factors: [Int], rows: [Words]) -> List<PlainMean> {
@@ -205,11 +257,11 @@ fn Reference.check_means(self, factors: [Int], rows: [Words]) -> List<PlainMean>
   var means = List<PlainMean>()
   for row in rows {
     levels = row[..factors.size].map(word => word.to_int() else panic("levels are numbered"))
-    weights = plain.weights_of_mean(@found, @terms, factors, levels)
+    weights = plain.weights_of_mean(@found, @terms, factors, levels, @plot_error?.columns else [])
     value = plain.dot(weights, @found.runs.map(run => run.response))
     run_count = @found.runs.count(run => factors.map(factor => run.levels[factor]) == levels)
     [runs, mean, error, code] = row[factors.size..] else panic("a row has four more cells")
-    expect runs == "{run_count}" and shows(mean, value) and shows(error, @standard_error(weights))
+    expect runs == "{run_count}" and shows(mean, value) and shows(error, @uncertainty(weights).0)
     expect means.all(higher => higher.value > value - 1e-6)
     means.push(PlainMean { name: row[..factors.size].join(":"), code, weights, value })
   }
@@ -222,17 +274,18 @@ fn Reference.check_means(self, factors: [Int], rows: [Words]) -> List<PlainMean>
 // Returns how many of the pairs differ.
 fn Reference.check_pairs(self, means: [PlainMean], rows: [Words]) -> Int {
   expect rows.size == means.size * (means.size - 1) / 2
-  var range = StudentizedRange(means.size, @error_df), next = 0
-  critical = range.critical_value(alpha, @error_df)
+  var range = StudentizedRange(means.size, @found.runs.size), criticals = Map<Int, F64>(), next = 0
   for index, higher in means {
     for lower in means[index + 1..] {
       difference = higher.value - lower.value
-      error = @standard_error(
+      (error, df) = @uncertainty(
         List.filled_by(higher.weights.size, run => higher.weights[run] - lower.weights[run])
       )
-      p = range.tail(F64(2).sqrt() * difference.abs() / error, @error_df)
-      row = rows[next]
+      p = range.tail(F64(2).sqrt() * difference.abs() / error, df)
+      critical = criticals.get_or_insert_by(df, () => range.critical_value(alpha, df))
+      var row = copy rows[next]
       next += 1
+      if @plot_error is not none { expect row.remove(4) == "{df}" }
       expect row.size == 7 and row[..2] == [higher.name, lower.name]
       expect shows(row[2], difference) and shows(row[3], error)
       expect shows(row[4], critical * error / F64(2).sqrt()) and shows(row[5], p)
@@ -241,7 +294,7 @@ fn Reference.check_pairs(self, means: [PlainMean], rows: [Words]) -> Int {
     }
   }
 
-  rows.count(row => row[6] == "yes")
+  rows.count(row => row.last() == "yes")
 }
 
 // Marks these runs as lost, and checks the whole report. Returns how many pairs differ in it.
@@ -277,16 +330,21 @@ fn check_numbers(planned: Experiment, lost: [Int], order: Int) -> Int {
 
   error_df = found.runs.size - rank_of(found, terms)
   reference = Reference { found, terms, error_df, error_variance: error / F64(error_df) }
-  reference.check_variance(section(ran.stdout, "Analysis of variance"))
+  reference.check_variance(sources_of(found, terms), section(ran.stdout, "Analysis of variance"))
+  reference.check_tables(ran.stdout)
+}
 
-  singles = terms.filter(factors => factors.size == 1 and not found.factors[factors[0]].is_block)
+// Checks each table of means and its comparisons. Returns how many pairs differ.
+fn Reference.check_tables(self, output: Str) -> Int {
+  singles =
+    @terms.filter(factors => factors.size == 1 and not @found.factors[factors[0]].is_block).sorted()
   tables = if singles.size == 1 { singles } else { singles + [singles.flat_map(each => each)] }
-  expect ran.stdout.count("Adjusted means") == tables.size
+  expect output.count("Adjusted means") == tables.size
   var differing = 0
   for factors in tables {
-    name = name_of(found, factors)
-    means = reference.check_means(factors, section(ran.stdout, "Adjusted means for {name}\n"))
-    differing += reference.check_pairs(means, section(ran.stdout, "Tukey comparisons for {name}\n"))
+    name = name_of(@found, factors)
+    means = @check_means(factors, section(output, "Adjusted means for {name}\n"))
+    differing += @check_pairs(means, section(output, "Tukey comparisons for {name}\n"))
   }
 
   differing
@@ -351,6 +409,152 @@ test "every number is right for a Latin square with runs lost" with scenarios {
 
   with_tool(() => {
     expect 0 < check_numbers(planned, lost: [1, 8, 9, 22], order: 1) < 10
+  })
+}
+
+// `whole` has the positions of the blocks and whole-plot factors, and `units` has each run's label.
+data Split { found: Experiment, whole: List<Int>, units: List<Int>, order: Int }
+
+// Has up to three plots for each whole-plot treatment in each block, and loses some plots and runs.
+fn drawn_split(shape: Shape, seed: u16) -> Split {
+  var found = samples.scattered(shape, []), rng = random.new(u64(seed))
+  var whole = List<Int>(), units = List<Int>(), sizes = Map<List<Int>, Int>()
+  for position, factor in found.factors {
+    if factor.is_block or rng.below(2) == 0 { whole.push(position) }
+  }
+
+  grid = plain.every_run(found)
+  is_subsampled = whole.size == found.factors.size
+  for run in grid {
+    // Each treatment keeps a run in one block, so that no combination is empty.
+    is_needed = shape.blocks.map(count => run.levels.sum() % count == 0) else true
+    size = sizes.get_or_insert(
+      whole.map(k => run.levels[k]),
+      rng.below(if grid.size > 18 { 3 } else { 4 }),
+    )
+    for unit in 0..max(size, if is_needed { 1 } else { 0 }) {
+      for _ in 0..if is_subsampled { 1 + rng.below(2) } else { 1 } {
+        if rng.below(6) == 0 and not (is_needed and unit == 0) { continue }
+        found.runs.push(Run {
+          ..run,
+          response: F64(9 * run.levels.sum() + 8 * unit + rng.below(30)),
+        })
+
+        units.push(unit)
+      }
+    }
+  }
+
+  Split { found, whole, units, order: 1 + rng.below(3) }
+}
+
+fn Split.rows(self) -> List<Text> { rows_of(@found, (index, value) => "{value},{@units[index]}") }
+
+fn Split.analyze(self, rows: [Text], options: Str = "") -> scenarios.CommandResult {
+  names = @found.factors.map(factor => factor.name)
+  whole = @whole.map(k => if @found.factors[k].is_block { "" } else { "-w {names[k]} " }).join("")
+  run_command(
+    "{whole}-u unit --order {@order} {options}",
+    input: "{names.join(",")},y,unit\n{rows.join("\n")}\n",
+  )
+}
+
+// Checks the whole report, or the refusal. Returns how many pairs differ.
+fn Split.check(self) -> Int {
+  ran = @analyze(@rows(), "--pairs --alpha {alpha}")
+  var found = copy @found, plots = Map<List<Int>, Int>()
+  for index, edit run in found.runs {
+    run.plot = plots.get_or_insert(@whole.map(k => run.levels[k]) + [@units[index]], plots.size)
+  }
+
+  for k, factor in found.factors {
+    if not @whole.has(k)
+        and Set.of(found.runs.map(run => (run.plot, run.levels[k]))).size == plots.size {
+      expect ran.exit_code == 1 and ran.stderr.ends_with("use --whole {factor.name}\n")
+      return 0
+    }
+  }
+
+  upper = terms_up_to(found, @order).filter(factors => factors.all(k => @whole.has(k)))
+  terms = upper + terms_up_to(found, @order).filter(factors => not upper.has(factors))
+  grid = Experiment { ..found, runs: plain.every_run(found) }
+  df = plots.size - rank_of(grid, upper)
+  error_df = found.runs.size - rank_of(grid, terms) - df
+  if df <= 0 or error_df < 0 {
+    expect ran.exit_code == 1
+    expect ran.stderr.contains(if df <= 0 { "aren't replicated" } else { "the runs have only" })
+    return 0
+  }
+
+  (position, columns) = (upper.size, plain.plot_error_columns(found, upper))
+  var all = sources_of(found, terms), needed = terms.map(factors => rank_of(grid, [factors]) - 1)
+  all.insert(position, PlainSource { name: "Plot_error", columns })
+  needed.insert(position, df)
+  for index, source in all {
+    if added_df(found, all, index) < needed[index] {
+      expect ran.exit_code == 1 and ran.stderr.starts_with("anova: {source.name} is confounded")
+      return 0
+    }
+  }
+
+  (error, squares) =
+    (plain.unexplained(found, design_of(found, all)), added_squares(found, all, position))
+  is_untested = min(error, squares) < 1e-9
+  expect ran.exit_code == 0 and ran.stdout.contains("Nothing is tested") == is_untested
+  expect ran.stdout.contains("\nPlots     {plots.size} whole plots (")
+  if is_untested { return 0 }
+
+  plot_error = PlainPlotError { position, columns, df, variance: squares / F64(df) }
+  reference = Reference {
+    found,
+    terms,
+    error_df,
+    error_variance: error / F64(error_df),
+    plot_error,
+  }
+
+  reference.check_variance(all, section(ran.stdout.replace("Plot error", "Plot_error"), "Analysis"))
+  reference.check_tables(ran.stdout)
+}
+
+test "with whole plots, every number is right, or the model is rightly refused" (
+  shape: Shape,
+  seed: u16,
+) with scenarios {
+  with_tool(() => { _ = drawn_split(shape, seed).check() })
+}
+
+test "that holds of whole plots in which some pairs differ" with scenarios {
+  shape = each(Shape { blocks: 3, a: 2, b: 3, c: none }, Shape { blocks: none, a: 3, b: 2, c: 2 })
+  with_tool(() => {
+    expect List.filled_by(8, seed => drawn_split(shape, u16(seed)).check()).count(n => n > 0) >= 5
+  })
+}
+
+// Each whole-plot term's name, degrees of freedom, and F and p if it's tested.
+fn whole_plot_tests(output: Str) -> List<Words> {
+  section(output.cut_text("\nPlot error").0, "Analysis").map(row => row[..2] + row[6..])
+}
+
+test "entering every run twice changes no whole-plot term's F or p" (shape: Shape, seed: u16)
+    with scenarios {
+  split = drawn_split(shape, seed)
+  with_tool(() => {
+    (once, twice) = (split.analyze(split.rows()), split.analyze(split.rows() + split.rows()))
+    expect twice.exit_code == once.exit_code
+    expect whole_plot_tests(twice.stdout) == whole_plot_tests(once.stdout)
+  })
+}
+
+test "the order of the rows changes nothing with whole plots" (shape: Shape, seed: u16)
+    with scenarios {
+  // Levels are so far apart that the report has more digits than the fit, and any rounding shows.
+  var split = drawn_split(shape, seed), rng = random.new(u64(seed))
+  for edit run in split.found.runs { run.response += 1e9 * F64(run.levels.sum()) }
+  var shuffled = split.rows()
+  rng.shuffle(edit shuffled)
+  with_tool(() => {
+    expect split.analyze(shuffled) == split.analyze(split.rows())
   })
 }
 
@@ -471,4 +675,20 @@ test "swapping two labels in a replicate changes no digit, and nor does the orde
   seed: u16,
 ) with scenarios {
   with_tool(() => check_swap(seed))
+}
+
+test "nor does swapping two blocks that differ only in their units" (seed: u8) with scenarios {
+  var rng = random.new(u64(seed))
+  var written = "rep,block,pen,a,y\n", swapped = copy written
+  results = List.filled_by(6, n => "{n % 2}00000000{rng.below(10)}.{n}")
+  for n in 0..24 {
+    rest = "{if n % 6 < 2 { 0 } else { rng.below(3) }},{n % 2},{results[n % 6]}\n"
+    written.add("{n / 12},{n / 6 % 2},{rest}")
+    swapped.add("{n / 12},{if n < 12 { 1 - n / 6 } else { n / 6 % 2 }},{rest}")
+  }
+
+  with_tool(() => {
+    expected = run_command("-u pen", input: written)
+    expect expected.exit_code == 0 and run_command("-u pen", input: swapped) == expected
+  })
 }
