@@ -113,3 +113,24 @@ awk 'BEGIN {
   }
 }' > wide
 expect_refusal wide 'has an empty combination'
+
+# A thousand whole plots, with runs lost. The arguments count the blocks, the whole-plot levels, the
+# plots of each in a block, and the levels within a plot.
+split_plots() {
+  awk -v blocks="$1" -v levels="$2" -v units="$3" -v size="$4" 'BEGIN {
+    srand(8); print "block,a,unit,b,y"
+    for (plot = 0; plot < blocks * levels * units; plot++) {
+      where = int(plot / levels / units) "," plot % levels "," int(plot / levels) % units
+      for (b = 0; b < size; b++) {
+        print where "," b "," (plot >= levels && b > 0 && rand() < 0.3 ? "NA" : b + rand())
+      }
+    }
+  }' > plots
+  timeout 60 "$PROGRAM" plots -w a -u unit > out || { echo "plots $* failed or took a minute"; exit 1; }
+  expect_line out '^Plots +1,000 whole plots'
+  expect_line out "^Plot error +$((1001 - $1 - $2)) .* 0\.0[789][0-9]+\$"
+}
+
+split_plots 500 2 1 4
+split_plots 1 2 500 50
+split_plots 20 50 1 10  # Its comparisons have hundreds of different degrees of freedom.
