@@ -156,7 +156,14 @@ fn Sheet.response_column(self, roles: Roles) -> Int {
   column
 }
 
-fn Sheet.unit_column(self, roles: Roles) -> Int? { @names.find(try roles.unit) }
+fn Sheet.unit_column(self, roles: Roles) -> Int? {
+  claim match result {
+    some(column) => roles.unit is some(unit) and @names.get(column) == unit
+    none => every name in @names { roles.unit != name }
+  }
+
+  @names.find(try roles.unit)
+}
 
 // This goes by the digits, since a number as small as 1e-400 is read as 0 too.
 fn is_written_as_zero(number: Str) -> Bool {
@@ -203,6 +210,7 @@ fn levels_in(rows: [Row], column: Int) -> List<Text> {
 
 fn positions_in<K: Key + Copy>(levels: [K], values: [K]) -> List<Int> {
   claim result.size == values.size
+  claim every i, at in result { 0 <= at < levels.size and levels[at] == values[i] }
   claim every i in 0..values.size {
     every j in 0..values.size { (result[i] == result[j]) == (values[i] == values[j]) }
   }
@@ -376,8 +384,39 @@ fn Sheet.find_factors(
   (columns, unused)
 }
 
-// The positions of the blocks, and of the factors that were applied to whole plots.
+// These are the positions of the blocks, and of the factors that were applied to whole plots.
+spec fn are_whole_positions(positions: [Int], factors: [Factor], whole: [Text]) -> Bool {
+  every k: Int {
+    positions.has(k)
+      == (factors.get(k) is some(factor) and (factor.is_block or whole.has(factor.name)))
+  }
+}
+
+// Two runs are in one whole plot exactly when they agree in these factors, and in any unit column.
+spec fn are_in_plots(runs: [Run], whole: [Int], rows: [Row], unit: Int?) -> Bool {
+  runs.size == rows.size and every i, one in runs {
+    every j, other in runs {
+      (one.plot == other.plot)
+        == ((every k in whole { one.levels.get(k) == other.levels.get(k) })
+          and if unit is some(column) {
+            rows[i].cells.get(column) == rows[j].cells.get(column)
+          } else {
+            true
+          })
+    }
+  }
+}
+
+// The plots that are counted are just those that have a run.
+spec fn has_plot_count(runs: [Run], count: Int) -> Bool {
+  (every run in runs { 0 <= run.plot < count }) and every plot in 0..count {
+    any run in runs { run.plot == plot }
+  }
+}
+
 fn whole_plot_factors(factors: [Factor], whole: [Text]) -> List<Int> {
+  claim if succeeds { are_whole_positions(result, factors, whole) }
+
   for name in whole {
     if not factors.any(factor => factor.name == name and not factor.is_block) {
       fail refuse("\"{name}\" isn't one of the factors, so --whole can't name it")
@@ -392,7 +431,28 @@ fn whole_plot_factors(factors: [Factor], whole: [Text]) -> List<Int> {
   positions
 }
 
-// The plots are numbered in sorted order, so that the order of the rows doesn't show.
+// A run's levels of the blocks and whole-plot factors, and its unit label.
+type PlotKey = (List<Int>, Text)
+
+// Returns each key's number, and how many different keys there are. They're numbered in sorted
+// order, so that the order of the rows doesn't show.
+fn numbered(keys: [PlotKey]) -> (List<Int>, Int) {
+  claim result.0.size == keys.size and every i in 0..keys.size {
+    every j in 0..keys.size { (result.0[i] == result.0[j]) == (keys[i] == keys[j]) }
+  }
+
+  claim every number in result.0 { 0 <= number < result.1 }
+  claim every number in 0..result.1 { result.0.has(number) }
+
+  different = Set.of(keys).keys().sorted()
+  prove every i in 0..different.size {
+    every j in 0..i { different[i] != different[j] }
+  }
+
+  prove every key in different { keys.has(key) }
+  (positions_in(different, keys), different.size)
+}
+
 fn Sheet.find_plots(
   self,
   roles: Roles,
@@ -400,6 +460,16 @@ fn Sheet.find_plots(
   factors: [Factor],
   edit runs: List<Run>,
 ) -> Plots {
+  proved require runs.size == completed.size
+  claim runs.size == old runs.size
+    and every index, run in runs { identical(run, Run { ..(old runs)[index], plot: run.plot }) }
+  claim if succeeds { are_whole_positions(result.factors, factors, roles.whole) }
+  claim if succeeds {
+    are_in_plots(runs, result.factors, completed, @unit_column(roles))
+  }
+
+  claim if succeeds { has_plot_count(runs, result.count) }
+
   whole = whole_plot_factors(factors, roles.whole)
   unit = @unit_column(roles)
   if unit is some(column)
@@ -407,16 +477,16 @@ fn Sheet.find_plots(
     fail refuse("line {row.line}: {@names[column]} is blank. Fill in its whole plot's label")
   }
 
-  keys: List<(List<Int>, Text)> = List.filled_by(runs.size, index => {
+  keys: List<PlotKey> = List.filled_by(runs.size, index => {
     label: Text = if unit is some(column) { completed[index].cells[column] } else { "" }
     (whole.map(factor => runs[index].levels[factor]), label)
   })
 
-  plots = Set.of(keys).keys().sorted()
-  positions = positions_in(plots, keys)
+  (positions, count) = numbered(keys)
   for index, edit run in runs { run.plot = positions[index] }
 
-  Plots { factors: whole, unit: roles.unit, count: plots.size }
+  prove every index, run in runs { run.plot == positions[index] }
+  Plots { factors: whole, unit: roles.unit, count }
 }
 
 pub fn read(input: [u8], roles: Roles = Roles {}) -> Experiment {
@@ -431,6 +501,19 @@ pub fn read(input: [u8], roles: Roles = Roles {}) -> Experiment {
       result.factors.get(k) == column.factor
         and every index, run in result.runs { run.levels.get(k) == column.positions.get(index) }
     }
+  }
+
+  // With either option, two runs are in one whole plot exactly when their blocks, whole-plot
+  // factors and unit label all agree.
+  claim if succeeds {
+    (result.plots is none) == (roles.whole.is_empty() and roles.unit is none)
+  }
+
+  claim if succeeds and result.plots is some(plots) {
+    last Sheet.find_factors(sheet, _, _, completed) returned _
+      and are_whole_positions(plots.factors, result.factors, roles.whole)
+      and are_in_plots(result.runs, plots.factors, completed, sheet.unit_column(roles))
+      and has_plot_count(result.runs, plots.count)
   }
 
   text = input.utf8() else fail refuse("the table isn't UTF-8 text")
@@ -467,10 +550,17 @@ pub fn read(input: [u8], roles: Roles = Roles {}) -> Experiment {
 
   for index, edit run in runs { run.levels = columns.map(column => column.positions[index]) }
 
+  prove every index, run in runs {
+    every k, column in columns { run.levels.get(k) == column.positions.get(index) }
+  }
+
   factors = columns.map(column => column.factor)
   var plots: Plots? = none
   if not roles.whole.is_empty() or roles.unit is not none {
     plots = sheet.find_plots(roles, completed, factors, edit runs)
+    prove every index, run in runs {
+      every k, column in columns { run.levels.get(k) == column.positions.get(index) }
+    }
   }
 
   Experiment { response, factors, runs, lost_lines, unused, plots }

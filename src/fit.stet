@@ -349,6 +349,10 @@ fn errors_of(model: Model, error_variance: F64?, plot_squares: TermSquares?) -> 
 }
 
 pub fn Fit.new(experiment: Experiment, model: Model) -> Fit {
+  claim if succeeds and result.errors is some(errors) {
+    errors.runs.df == model.error_df and errors.plots?.df == model.plot_df
+  }
+
   // Measuring from the lowest result keeps the digits that differ, when all share a large offset.
   results = experiment.runs.map(run => run.response)
   (some(lowest), some(highest)) = (results.min(), results.max()) else panic("there are runs")

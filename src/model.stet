@@ -180,13 +180,61 @@ fn crossed_terms(experiment: Experiment, scope: Scope) -> List<Term> {
   terms
 }
 
+// The degrees of freedom of the terms and of both errors add up to one less than the runs.
+pub spec fn adds_up(experiment: Experiment, model: Model) -> Bool {
+  model.terms.sum(term => term.df) + (model.plot_df else 0) + model.error_df
+    == experiment.runs.size - 1
+}
+
+// A factor that --whole doesn't name, though it varies within no whole plot.
+spec fn is_unnamed_whole(experiment: Experiment, factor: Int) -> Bool {
+  experiment.plots is some(plots)
+    and 0 <= factor < experiment.factors.size
+    and not plots.factors.has(factor)
+    and is_same_within_plots(experiment.runs, factor)
+}
+
+spec fn is_same_within_plots(runs: [Run], factor: Int) -> Bool {
+  every one in runs {
+    every other in runs {
+      if one.plot == other.plot { one.levels.get(factor) == other.levels.get(factor) }
+    }
+  }
+}
+
+spec fn is_whole_term(experiment: Experiment, term: Term) -> Bool {
+  experiment.plots is some(plots) and every factor in term.factors { plots.factors.has(factor) }
+}
+
+// The degrees of freedom that the whole-plot terms among these leave for Plot error.
+spec fn left_of_plots(experiment: Experiment, terms: [Term]) -> Int {
+  plots = experiment.plots else return 0
+  plots.count - 1 - terms.sum(term => if is_whole_term(experiment, term) { term.df } else { 0 })
+}
+
+// The whole-plot terms are just the first `count`.
+spec fn has_whole_first(experiment: Experiment, terms: [Term], count: Int) -> Bool {
+  0 <= count <= terms.size
+    and every index, term in terms { (index < count) == is_whole_term(experiment, term) }
+}
+
 fn is_whole(experiment: Experiment, term: Term) -> Bool {
   experiment.plots is some(plots) and term.factors.all(factor => plots.factors.has(factor))
 }
 
 fn varies_within_a_plot(runs: [Run], factor: Int) -> Bool {
+  claim result == not is_same_within_plots(runs, factor)
+
   var level_in = Map<Int, Int>()
-  for run in runs {
+  for index, run in runs {
+    invariant every earlier in runs[..index] {
+      level_in.has(earlier.plot) and level_in.get(earlier.plot) == earlier.levels.get(factor)
+    }
+
+    invariant every plot, seen in level_in {
+      any earlier in runs[..index] { earlier.plot == plot and earlier.levels.get(factor) == seen }
+    }
+
     level = run.levels[factor]
     if level_in.get_or_insert(run.plot, level) != level { return true }
   }
@@ -194,27 +242,41 @@ fn varies_within_a_plot(runs: [Run], factor: Int) -> Bool {
   false
 }
 
-fn checked_plot_df(experiment: Experiment, plots: Plots, whole_terms: [Term]) -> Int {
+fn checked_plot_df(experiment: Experiment, plots: Plots, terms: [Term]) -> Int {
+  proved require experiment.plots == plots
+  claim if succeeds { result == left_of_plots(experiment, terms) }
+  claim if fails :unreplicated_plots { left_of_plots(experiment, terms) <= 0 }
+
   for factor in 0..experiment.factors.size {
     if not plots.factors.has(factor) and not varies_within_a_plot(experiment.runs, factor) {
       fail Refusal.unnamed_whole(factor)
     }
   }
 
-  df = plots.count - 1 - whole_terms.sum(term => term.df)
+  df = plots.count - 1 - terms.sum(term => if is_whole(experiment, term) { term.df } else { 0 })
   if df <= 0 { fail Refusal.unreplicated_plots }
   df
 }
 
 pub fn Model.new(experiment: Experiment, scope: Scope = Scope {}) -> Model {
   claim if succeeds { are_the_terms(experiment, scope, result.terms) }
-  claim if succeeds {
-    result.terms.sum(term => term.df) + result.error_df == experiment.runs.size - 1
-  }
-
+  claim if succeeds { adds_up(experiment, result) }
   claim if succeeds { result.error_df >= 0 }
   claim if succeeds {
     every term in result.terms { is_complete(experiment, term.factors) }
+  }
+
+  // Plot error has what the whole-plot terms leave of the plots, however many runs those have.
+  claim if succeeds {
+    has_whole_first(experiment, result.terms, result.whole_count) and match result.plot_df {
+      some(df) => df > 0 and df == left_of_plots(experiment, result.terms)
+      none => experiment.plots is none
+    }
+  }
+
+  // No factor is tested within plots if it only varies between them.
+  claim if succeeds {
+    every factor: Int { not is_unnamed_whole(experiment, factor) }
   }
 
   // A wanted term with an empty combination is refused as that, and is never quietly left out.
@@ -224,15 +286,27 @@ pub fn Model.new(experiment: Experiment, scope: Scope = Scope {}) -> Model {
     }
   }
 
-  // It refuses for just these two reasons, and only when they're true.
-  claim succeeds or fails :empty_combination(_, _) or fails :too_few_runs(_)
+  // It refuses for just these reasons, and only when they're true.
+  claim succeeds
+    or fails :empty_combination(_, _)
+    or fails :unnamed_whole(_)
+    or fails :unreplicated_plots
+    or fails :too_few_runs(_)
   claim if fails :empty_combination(factors, levels) {
     is_wanted(experiment, scope, factors) and is_empty_combination(experiment, factors, levels)
   }
 
+  claim if fails :unnamed_whole(factor) { is_unnamed_whole(experiment, factor) }
+  claim if fails :unreplicated_plots {
+    experiment.plots is not none and any terms: [Term] {
+      are_the_terms(experiment, scope, terms) and left_of_plots(experiment, terms) <= 0
+    }
+  }
+
   claim if fails :too_few_runs(needed_df) {
     needed_df > experiment.runs.size - 1 and any terms: [Term] {
-      are_the_terms(experiment, scope, terms) and terms.sum(term => term.df) == needed_df
+      are_the_terms(experiment, scope, terms)
+        and terms.sum(term => term.df) + left_of_plots(experiment, terms) == needed_df
     }
   }
 
@@ -240,11 +314,11 @@ pub fn Model.new(experiment: Experiment, scope: Scope = Scope {}) -> Model {
   terms.sort_by(term => term.factors.size)
   terms.sort_by(term => not is_whole(experiment, term))
   whole_count = terms.find_where(term => not is_whole(experiment, term)) else terms.size
+  prove are_the_terms(experiment, scope, terms)
   var plot_df: Int? = none
-  if experiment.plots is some(plots) {
-    plot_df = checked_plot_df(experiment, plots, terms[..whole_count])
-  }
+  if experiment.plots is some(plots) { plot_df = checked_plot_df(experiment, plots, terms) }
 
+  prove (plot_df else 0) == left_of_plots(experiment, terms)
   needed_df = terms.sum(term => term.df) + (plot_df else 0)
   error_df = experiment.runs.size - 1 - needed_df
   if error_df < 0 { fail Refusal.too_few_runs(needed_df) }

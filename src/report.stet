@@ -7,7 +7,7 @@ import ./f_distribution
 import ./fit { Chance, Fit, TermSquares }
 import ./letters { codes_share_a_letter }
 import ./means { Means, Treatment }
-import ./model { Model }
+import ./model { Model, adds_up }
 import ./numbers { rounded }
 import ./tukey { Tukey, compares }
 
@@ -75,7 +75,24 @@ spec fn printed_df(row: [Text]) -> Int? { parsed_int(try row.get(1)) }
 // A term, or Plot error.
 data Source { name: Text, df: Int, squares: TermSquares, tested_against: Chance? }
 
+spec fn source_position(model: Model, term: Int) -> Int {
+  if model.plot_df is none or term < model.whole_count { term } else { term + 1 }
+}
+
 fn sources(experiment: Experiment, model: Model, fit: Fit) -> List<Source> {
+  claim result.size == model.terms.size + if model.plot_df is none { 0 } else { 1 }
+  claim result.sum(source => source.df) == model.terms.sum(term => term.df) + (model.plot_df else 0)
+  claim every index, term in model.terms {
+    source = result[source_position(model, index)]
+    source.name == combinations.name(experiment, term.factors) and source.df == term.df
+  }
+
+  claim if model.plot_df is some(df) {
+    result.get(model.whole_count) is some(source)
+      and source.name == "Plot error"
+      and source.df == df
+  }
+
   var all = List.filled_by(model.terms.size, index => Source {
     name: combinations.name(experiment, model.terms[index].factors),
     df: model.terms[index].df,
@@ -112,11 +129,16 @@ fn source_row(source: Source, fit: Fit, places: Int) -> List<Text> {
 
 // The header, a row for each source, and then the error's and the total's.
 fn variance_rows(experiment: Experiment, model: Model, fit: Fit) -> List<List<Text>> {
-  proved require model.terms.sum(term => term.df) + model.error_df == experiment.runs.size - 1
-  claim result.size == model.terms.size + 3
+  proved require adds_up(experiment, model)
+  claim result.size == model.terms.size + if model.plot_df is none { 3 } else { 4 }
   claim every index, term in model.terms {
-    result[index + 1].first() == combinations.name(experiment, term.factors)
-      and printed_df(result[index + 1]) == term.df
+    row = result[source_position(model, index) + 1]
+    row.first() == combinations.name(experiment, term.factors) and printed_df(row) == term.df
+  }
+
+  claim if model.plot_df is some(df) {
+    row = result[model.whole_count + 1]
+    row.first() == "Plot error" and printed_df(row) == df
   }
 
   // The printed degrees of freedom add up to the printed total, which is one less than the runs.
@@ -126,7 +148,17 @@ fn variance_rows(experiment: Experiment, model: Model, fit: Fit) -> List<List<Te
   places = numbers.places_for(fit.typical_variance(), 4)
   var rows: List<List<Text>> = [["Source", "DF", "Seq SS", "Share", "Adj SS", "Adj MS"]]
   if fit.errors is not none { rows[0].append(["F", "p"]) }
-  for source in sources(experiment, model, fit) { rows.push(source_row(source, fit, places)) }
+  all = sources(experiment, model, fit)
+  for index, source in all {
+    invariant rows.size == index + 1
+    invariant every done in 0..index {
+      rows[done + 1].first() == all[done].name and printed_df(rows[done + 1]) == all[done].df
+    }
+
+    invariant rows[1..].sum(row => printed_df(row) else 0) == all[..index].sum(each => each.df)
+
+    rows.push(source_row(source, fit, places))
+  }
 
   error = rounded(fit.error_squares, places)
   rows.push([
@@ -147,7 +179,7 @@ fn variance_rows(experiment: Experiment, model: Model, fit: Fit) -> List<List<Te
 }
 
 pub fn variance(experiment: Experiment, model: Model, fit: Fit) -> Text {
-  proved require model.terms.sum(term => term.df) + model.error_df == experiment.runs.size - 1
+  proved require adds_up(experiment, model)
 
   rows = variance_rows(experiment, model, fit)
   var text = "Analysis of variance\n" + aligned(rows, label_count: 1, number_count: 7)
