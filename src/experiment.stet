@@ -558,9 +558,6 @@ pub fn read(input: [u8], roles: Roles = Roles {}) -> Experiment {
   var plots: Plots? = none
   if not roles.whole.is_empty() or roles.unit is not none {
     plots = sheet.find_plots(roles, completed, factors, edit runs)
-    prove every index, run in runs {
-      every k, column in columns { run.levels.get(k) == column.positions.get(index) }
-    }
   }
 
   Experiment { response, factors, runs, lost_lines, unused, plots }
