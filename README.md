@@ -48,6 +48,8 @@ interaction of them is fitted. The report begins with what was decided, and opti
 | `-f`, `--factor COLUMN` | Names a factor. If any are named, no other column is one |
 | `-b`, `--block COLUMN` | Names a column of blocks. Use it twice for a Latin square |
 | `-i`, `--ignore COLUMN` | Leaves a column out, even if `--factor` or `--block` names it |
+| `-w`, `--whole FACTOR` | Marks a factor as applied to whole plots. It can be repeated |
+| `-u`, `--unit COLUMN` | Names a column of whole-plot labels, which then has no other role |
 | `--order N` | Pools interactions of more than N factors into the error |
 | `--drop A:B` | Pools that interaction, and those that contain it |
 | `-m`, `--means A:B` | Prints just these means. The default is each factor, then all together |
@@ -75,6 +77,53 @@ Columns of blocks with any other names are crossed. The table can't always show 
 cross `rep` and `block`, rename one and name it by `--block`. To nest columns with other names, give
 the blocks labels of their own.
 
+## Split plots and subsamples
+Here whole plots were watered, and three kinds of seed were sown in each.
+
+    $ tmp/anova split-plot.csv --whole water --means water --means seed
+    Response  yield
+    Block     block (3 levels: 1, 2, 3)
+    Factor    water (2 levels: dry, wet)
+    Factor    seed (3 levels: A, B, C)
+    Plots     6 whole plots (block, water)
+    Runs      16 with a result
+    Lost      2 (lines 6, 14)
+
+    Analysis of variance
+    Source      DF    Seq SS   Share    Adj SS    Adj MS       F        p
+    block        2   20.7900    6.3%    3.1806    1.5903    0.04   0.9645
+    water        1  148.3083   44.6%  203.4010  203.4010    4.71   0.1623
+    Plot error   2   64.9660   19.6%   86.4278   43.2139
+    seed         2   81.3748   24.5%   83.1527   41.5763  166.86  <0.0001
+    water:seed   2   15.2602    4.6%   15.2602    7.6301   30.62   0.0007
+    Error        6    1.4950    0.5%    1.4950    0.2492
+    Total       15  332.1944  100.0%
+
+    Adjusted means for water
+    water  Runs   Mean    SE  Letters
+    wet       8  42.96  2.37  a
+    dry       8  35.44  2.37  a
+
+    Adjusted means for seed
+    seed  Runs   Mean    SE  Letters
+    C        6  41.48  1.68  a
+    B        5  40.24  1.69  b
+    A        5  35.88  1.69  c
+
+    Means in a table that share a letter don't differ significantly (Tukey, alpha 0.05).
+
+With `--whole` or `--unit`, a whole plot is the runs that agree in every block, `--whole` factor and
+unit label. Use `--unit` to tell apart plots that were treated alike. For fish that were weighed one
+by one, in several tanks for each diet, that's `--whole diet --unit tank`.
+
+The blocks, and the terms made only of `--whole` factors, are tested against **Plot error**, which
+also takes any of their interactions that's dropped. The rest are tested against **Error**. Standard
+errors draw on both, so each comparison has its own **DF** (Satterthwaite's), which `--pairs` shows.
+Tests are approximate when plots are unequal, or when a comparison draws on both errors.
+
+A factor that varies within no whole plot is refused unless `--whole` names it. So are whole plots
+that aren't replicated. If Error has no DF, or either error is only rounding, nothing is tested.
+
 ## Reading the report
 - **Seq SS** is what a term adds to those above it. These add up to the total, and **Share** is each
   one's part of it.
@@ -96,6 +145,10 @@ A thousand treatments take a second or two, and four thousand take about a minut
 of blocks costs little, even with 100,000 of them. Each level of another costs about as much as a
 treatment, so put the column with the most blocks first.
 
+A thousand whole plots take under a second with a few treatments. Treatments cost more than they do
+without plots: a thousand of them take 5 to 10 seconds, and two thousand up to a minute. Blocks are
+no longer cheap either, and 2,000 take about 20 seconds.
+
 ## What's proved, and what's tested
 The proofs begin with the runs that were read, and end with the cells of the report's tables. They
 cover each use of the command that gives an answer or a refusal. They don't rule out a crash:
@@ -108,10 +161,11 @@ indexes and integer overflow are checked at run time.
   letters whenever the fit leaves some variation to chance. Judging that it does is only tested.
 - **Comparisons.** Each is of the two treatments in those rows. Its margin comes from the standard
   error of their difference, and from the critical value for the chosen alpha, the number of means
-  in the table and the error's degrees of freedom. Working out that standard error and that critical
-  value is only tested.
+  in the table and the comparison's degrees of freedom. Working out that standard error, those
+  degrees of freedom and that critical value is only tested.
 - **Terms.** The analysis has each block and factor, and each interaction of factors that `--order`
-  and `--drop` allow, once each, and no other term. Reading those options is only tested.
+  and `--drop` allow, once each, and no other term but Plot error. Reading those options is only
+  tested.
 - **Degrees of freedom.** A term has the product, over its factors, of one less than the number of
   levels, and the error's are never negative. The DF column adds up to its total, which is one less
   than the number of runs with a result. A refusal for too few runs is made only if the terms really
@@ -122,6 +176,12 @@ indexes and integer overflow are checked at run time.
 - **Blocks within replicates.** When blocks are relabelled, two runs get one block exactly when both
   their replicate and their label agree. Choosing the two columns, deciding to relabel them, naming
   the blocks, and leaving out a column that only groups others are only tested.
+- **Whole plots.** Two runs are in one whole plot exactly when they have the same level of each
+  block and whole-plot factor, and the same unit label. Just the plots that have a run are counted.
+  Plot error has the degrees of freedom that the whole-plot terms leave of those plots, however many
+  runs they have, and the DF column still adds up. The two refusals for whole plots are made only if
+  they're true, and there's no analysis if either is. Which error a term's F and p use is only
+  tested.
 - **Nothing left out.** The runs with a result and the lost ones add up to the number of rows that
   were read. A table of means has each treatment once, with its own count of runs. Splitting the
   file into rows, and writing a treatment's levels and numbers into its row, are only tested.
@@ -129,10 +189,11 @@ indexes and integer overflow are checked at run time.
 **Only tested**
 - All of the floating-point arithmetic: sums of squares, F, p, means and standard errors. Tests work
   out each printed number again by a separate, plain least squares, for fixed and generated
-  experiments with lost runs. That also checks that lost runs don't tilt a mean, that the sequential
-  sums of squares add up, and that a term is refused as confounded exactly when it is. The F and
-  studentized range distributions, which both versions use, are checked against published tables and
-  other integrations.
+  experiments with lost runs, with whole plots and without. That also checks that lost runs don't
+  tilt a mean, that the sequential sums of squares add up, and that a term is refused as confounded
+  exactly when it is. The F and studentized range distributions, which both versions use, are
+  checked against published tables and other integrations.
+- That entering every run twice changes no whole-plot term's F or p.
 - That the order of the rows changes nothing, that means go from highest to lowest, and that no
   letter could be spared.
 - That swapping two blocks' labels in a replicate changes no number or letter, and that blank lines
