@@ -1,15 +1,14 @@
 # Notes
 
 ## Open questions
-- Do the empty combinations that come before the whole-plot refusals include those of `--means`?
-  Taken as no. A table of means is still refused last, once the model has been fitted.
-- Does rule 12 cover a column in which no value repeats, such as a run's number? Taken as no.
-  Entering the runs twice makes it a factor, as it does without whole plots, and the table is then
-  refused until that column is ignored.
+- How should a long code that skips a letter be written? Unequal standard errors can give `abde`.
+  The ticket on ranges would make that `a-e`, which takes in `c`, and so hides a significant
+  difference, against rule 1. Taken as: it's written in full, as before. `a-d f-k` would be shorter
+  for a long one, but the ticket has no such form.
 
 ## Rules that must always hold
 1. Two treatments share a letter exactly when their comparison finds no significant difference, and
-   every treatment has a letter.
+   every treatment has a letter. A range counts as every letter from its first to its last.
 2. The degrees of freedom add up to one less than the number of runs. Lost runs don't count.
 3. An interaction with an empty combination is refused, and the combination that's named really is
    empty. That refuses the whole analysis, and the message says how to leave the interaction out.
@@ -27,6 +26,8 @@
     agree. Rules 1 and 2 hold with whole plots too.
 12. More measurements never pass for more plots: entering every run twice changes no whole-plot
     term's F or p, beyond rounding.
+13. Writing codes as ranges changes only the Letters column and the report's last line.
+14. The line that explains ranges is printed, once, exactly when a code in the report is a range.
 
 ## Other rules
 - A result of `N/A`, `NaN`, `.`, `*` or `-`, in either case, marks a lost run too. Anything else has
@@ -70,6 +71,8 @@
 - Means go from highest to lowest, and tied ones in the order of their levels. The highest has `a`.
 - After `z` come `A` to `Z`, and then `a1`, `b1` and so on, with spaces between the letters. No
   letter could be left out, but there may be a way to use fewer.
+- A code of four or more letters that skips none is written as a range, such as `x-A` or `Y-b1`. The
+  table's other codes have spaces if any of its letters has a number, even one that's in a range.
 - `--alpha` is at least 1e-9, and less than 1.
 - `--whole` may name a factor twice, but not one that's ignored. So the advice for a confounded
   whole-plot factor is to use `--ignore` in place of `--whole`.
@@ -80,6 +83,9 @@
   combination of each whole-plot term.
 - With whole plots, refusals come in this order: a term's empty combination, a factor that varies
   within no whole plot and lacks `--whole`, no DF for `Plot error`, too few runs, a confounded term.
+  An empty combination in `--means` is refused last, once the model has been fitted.
+- Rule 12 doesn't cover a column in which no value repeats, such as a run's number. Entering the
+  runs twice makes it a factor, and the table is then refused until that column is ignored.
 - With whole plots, a standard error is √(U+V). Of the weights that the results have in the mean or
   difference, A is the sum over plots of their total squared, divided by the plot's runs, and B is
   the sum of their squares, less A. U is A times the Adj MS of `Plot error`, and V is B times that
