@@ -3,6 +3,7 @@
 part proofs/letters
 
 const alphabet = "abcdefghijklmnopqrstuvwxyzABCDEFGHIJKLMNOPQRSTUVWXYZ"
+const shortest_range = 4
 
 // Says of each treatment whether it's a member.
 type Group = List<Bool>
@@ -239,9 +240,16 @@ fn symbol(letter: Int) -> Text {
   "{alphabet[position..position + 1]}{if round == 0 { "" } else { "{round}" }}"
 }
 
+// A range would give a code any letter that it skips, and so could hide a significant difference.
+fn suits_a_range(own: [Int]) -> Bool {
+  own.size >= shortest_range and own == List.filled_by(own.size, step => own[0] + step)
+}
+
 fn code_of(own: [Int], is_short: Bool) -> Text {
   proved require own.size > 0, every letter in own { letter >= 0 and (letter < 52 or not is_short) }
   claim symbols_in(result) == own.map(letter => spelled(letter))
+
+  if suits_a_range(own) { return "{symbol(own[0])}-{symbol(own[own.size - 1])}" }
 
   proof code_reads_back(own, is_short)
   own.map(letter => symbol(letter)).join(if is_short { "" } else { " " })

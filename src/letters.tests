@@ -1,3 +1,5 @@
+import ./printed_codes { letters_in, shared_letters }
+
 fn codes_for(size: Size, is_alike: fn(Int, Int) -> Bool) -> List<Text> {
   codes(assign(List.filled_by(size, a => List.filled_by(size, b => {
     a == b or is_alike(min(a, b), max(a, b))
@@ -22,6 +24,29 @@ test "letters don't run out" {
   expect Set.of(List.filled_by(20_000, letter => symbol(letter))).size == 20_000
 }
 
+test "four or more letters in a row are written as a range" {
+  expect codes([[0], [0, 1], [0, 1, 2], [0, 1, 2, 3]]) == ["a", "ab", "abc", "a-d"]
+  expect codes([[23, 24, 25, 26], List.filled_by(22, step => 5 + step)]) == ["x-A", "f-A"]
+  expect codes([[50, 51, 52, 53], [52, 53, 54]]) == ["Y-b1", "a1 b1 c1"]
+}
+
+test "a short code keeps its spaces if the only letters with numbers are in ranges" {
+  expect codes([[0, 1], [50, 51, 52, 53]]) == ["a b", "Y-b1"]
+}
+
+test "a code that skips a letter is written in full" {
+  expect codes([[0, 1, 3, 4], [0, 1, 2, 3, 5], [0, 2, 3, 4, 5]]) == ["abde", "abcdf", "acdef"]
+  expect codes([[50, 51, 53, 54], [0, 1, 2, 55]]) == ["Y Z b1 c1", "a b c d1"]
+}
+
+test "any code reads back as its letters" (first: u16, steps: u8, skip_after: u8?) {
+  own = List.filled_by(Int(steps) + 1, step => {
+    Int(first) + step + if skip_after is some(last) and step > last { 1 } else { 0 }
+  })
+
+  expect letters_in(codes([own])[0]) == own
+}
+
 test "for any comparisons, the codes are right and no letter could be spared" (pattern: u64) {
   size = 8
   alike = List.filled_by(size, a => List.filled_by(size, b => {
@@ -29,14 +54,14 @@ test "for any comparisons, the codes are right and no letter could be spared" (p
   }))
 
   written = codes(assign(alike))
-  var needed = Set<u8>()
+  var needed = Set<Int>()
   for a in 0..size {
     for b in 0..size {
-      common = written[a].bytes.filter(letter => written[b].has(letter))
+      common = shared_letters(written[a], written[b])
       expect not common.is_empty() == alike[a][b]
       if common is [only] { needed.add(only) }
     }
   }
 
-  expect written.all(code => code.bytes.all(letter => needed.has(letter)))
+  expect written.all(code => letters_in(code).all(letter => needed.has(letter)))
 }

@@ -4,6 +4,7 @@ import server/scenarios { run_command }
 import ./experiment { Factor, Run }
 import ./main
 import ./plain
+import ./printed_codes { shared_letters }
 import ./samples { Shape, Trial }
 import ./studentized_range { StudentizedRange }
 
@@ -62,7 +63,7 @@ fn check_report(shape: Shape, trials: [Trial], seed: u8) -> Set<Text> {
   expect comparisons.size == codes.size * (codes.size - 1) / 2
   for row in comparisons {
     (some(first), some(second)) = (codes.get(row[0]), codes.get(row[1])) else panic("no such mean")
-    is_shared = first.bytes.any(letter => second.has(letter))
+    is_shared = shared_letters(first, second).size > 0
     expect is_shared == (row[6] == "no")
     if row[5] != "0.6000" {
       expect is_shared == (row[5] != "<0.0001" and number(row[5]) > 0.6)
@@ -290,7 +291,7 @@ fn Reference.check_pairs(self, means: [PlainMean], rows: [Words]) -> Int {
       expect shows(row[2], difference) and shows(row[3], error)
       expect shows(row[4], critical * error / F64(2).sqrt()) and shows(row[5], p)
       expect row[6] == if p < alpha { "yes" } else { "no" }
-      expect higher.code.bytes.any(letter => lower.code.has(letter)) == (p >= alpha)
+      expect (shared_letters(higher.code, lower.code).size > 0) == (p >= alpha)
     }
   }
 
