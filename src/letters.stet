@@ -255,6 +255,8 @@ fn code_of(own: [Int], is_short: Bool) -> Text {
   own.map(letter => symbol(letter)).join(if is_short { "" } else { " " })
 }
 
+pub fn has_range(written: [Text]) -> Bool { written.any(code => code.has('-')) }
+
 // Writes each treatment's code. If any letter needs a number, spaces keep the letters apart.
 pub fn codes(letters: [List<Int>]) -> List<Text> {
   proved require every own in letters {

@@ -4,6 +4,7 @@ import io
 import system
 import ./experiment { BadTable, Experiment }
 import ./fit { Fit }
+import ./letters
 import ./means { Means }
 import ./model { Model }
 import ./report
@@ -79,16 +80,18 @@ fn full_report(found: Experiment, options: Options) -> Text {
 
   var sections: List<Text> = [report.layout(found), report.variance(found, chosen, fit)]
   tables = if asked.is_empty() { means.usual_tables(found, chosen) } else { asked }
+  var has_range = false
   for factors in tables {
     adjusted = Means(found, fit, factors)
     tested = fit.errors.map(errors => Tukey(adjusted.treatments, errors, options.alpha))
     sections.push(report.adjusted_means(found, fit, adjusted, tested))
+    if tested is some(shown) and letters.has_range(shown.codes) { has_range = true }
     if options.pairs and tested is some(comparisons) {
       sections.push(report.pairs(found, fit, adjusted, comparisons))
     }
   }
 
-  if fit.errors is not none { sections.push(report.legend(options.alpha)) }
+  if fit.errors is not none { sections.push(report.legend(options.alpha, has_range)) }
   sections.join("\n")
 }
 

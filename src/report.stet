@@ -315,6 +315,7 @@ pub fn pairs(experiment: Experiment, fit: Fit, means: Means, tukey: Tukey) -> Te
     + aligned(rows, label_count: 2, number_count: if shows_df { 5 } else { 4 })
 }
 
-pub fn legend(alpha: F64) -> Text {
+pub fn legend(alpha: F64, has_range: Bool) -> Text {
   "Means in a table that share a letter don't differ significantly (Tukey, alpha {alpha}).\n"
+    + if has_range { "A code such as a-d stands for every letter from a to d.\n" } else { "" }
 }
