@@ -216,9 +216,15 @@ fn letters_of(groups: [Group], treatment: Int) -> List<Int> {
   letters
 }
 
-// How a user reads a code. If it has a space or a digit, its letters are its words, and otherwise
-// each character is one.
+// How a user reads a code. A range stands for every letter from its first to its last.
 pub spec fn symbols_in(code: [u8]) -> [[u8]] {
+  ends = code.parts('-')
+  if ends.size != 2 { return symbols_listed_in(code) }
+  range_list(number_of(ends[0]), number_of(ends[1]) + 1).map(letter => spelled(letter))
+}
+
+// If a code has a space or a digit, its letters are its words, and otherwise each character is one.
+spec fn symbols_listed_in(code: [u8]) -> [[u8]] {
   if any c in code { c == ' ' or '0' <= c <= '9' } { code.parts(' ') } else { code.map(c => [c]) }
 }
 
@@ -232,12 +238,23 @@ spec fn spelled(letter: Int) -> [u8] {
     + if letter < 52 { [] } else { signed_decimal(letter / 52) }
 }
 
+// A written letter's place in the order of the letters.
+spec fn number_of(word: [u8]) -> Int {
+  first = word.first() else return 0
+  position = if first >= 'a' { first - 'a' } else { first - 'A' + 26 }
+  52 * (parsed_int(word[1..]) else 0) + position
+}
+
 // After a to z and A to Z come a1, b1 and so on.
 fn symbol(letter: Int) -> Text {
   claim if letter >= 0 { result.bytes == spelled(letter) }
 
   (round, position) = (letter / alphabet.size, letter % alphabet.size)
   "{alphabet[position..position + 1]}{if round == 0 { "" } else { "{round}" }}"
+}
+
+spec fn skips_none(own: [Int]) -> Bool {
+  every step in 0..own.size { own[step] == own[0] + step }
 }
 
 // A range would give a code any letter that it skips, and so could hide a significant difference.
@@ -248,8 +265,12 @@ fn suits_a_range(own: [Int]) -> Bool {
 fn code_of(own: [Int], is_short: Bool) -> Text {
   proved require own.size > 0, every letter in own { letter >= 0 and (letter < 52 or not is_short) }
   claim symbols_in(result) == own.map(letter => spelled(letter))
+  claim result.bytes.has('-') == (own.size >= 4 and skips_none(own))
 
-  if suits_a_range(own) { return "{symbol(own[0])}-{symbol(own[own.size - 1])}" }
+  if suits_a_range(own) {
+    proof range_reads_back(own)
+    return "{symbol(own[0])}-{symbol(own[own.size - 1])}"
+  }
 
   proof code_reads_back(own, is_short)
   own.map(letter => symbol(letter)).join(if is_short { "" } else { " " })

@@ -46,6 +46,12 @@ Options is cli.Cli {
   pairs as "-p --pairs"
 }
 
+spec fn any_code_is_a_range() -> Bool {
+  any Tukey.new(_, _, _) returned tested {
+    any code in tested.codes { code.bytes.has('-') }
+  }
+}
+
 fn full_report(found: Experiment, options: Options) -> Text {
   // No refusal is swallowed, and the model that's printed is the one that was chosen.
   claim if succeeds {
@@ -73,6 +79,11 @@ fn full_report(found: Experiment, options: Options) -> Text {
         == found.runs.size - 1
   }
 
+  // Ranges are explained exactly when one of the tables has a code that's a range.
+  claim before report.legend(_, explains_ranges) { explains_ranges == any_code_is_a_range() }
+  claim report.legend.calls.size <= 1
+  claim if succeeds { not any_code_is_a_range() or report.legend called }
+
   dropped = options.dropped.map(name => model.parse_interaction(found, name))
   asked = options.tables.map(name => model.parse_factors(found, name))
   chosen = Model(found, model.Scope { highest_order: options.order, dropped })
@@ -82,6 +93,9 @@ fn full_report(found: Experiment, options: Options) -> Text {
   tables = if asked.is_empty() { means.usual_tables(found, chosen) } else { asked }
   var has_range = false
   for factors in tables {
+    invariant has_range == any_code_is_a_range()
+    invariant if has_range { fit.errors is not none }
+
     adjusted = Means(found, fit, factors)
     tested = fit.errors.map(errors => Tukey(adjusted.treatments, errors, options.alpha))
     sections.push(report.adjusted_means(found, fit, adjusted, tested))

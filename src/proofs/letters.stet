@@ -11,6 +11,7 @@ proof fn spellings_differ(a: Int, b: Int) {
 proof fn spelling_is_a_word(letter: Int) {
   require letter >= 0
   claim not spelled(letter).has(' ') and not ('0' <= spelled(letter)[0] <= '9')
+  claim not spelled(letter).has('-')
   claim (spelled(letter).size == 1) == (letter < 52)
   claim if letter >= 52 { '0' <= spelled(letter)[1] <= '9' }
 }
@@ -25,14 +26,39 @@ proof fn code_reads_back(own: [Int], is_short: Bool) {
   claim symbols_in(own.map(letter => spelled(letter)).join(if is_short { "" } else { " " }))
     == own.map(letter => spelled(letter))
 
+  claim not own.map(letter => spelled(letter)).join(if is_short { "" } else { " " }).has('-')
+
   words = own.map(letter => spelled(letter))
   prove every letter in own {
     not spelled(letter).has(' ')
+      and not spelled(letter).has('-')
       and not ('0' <= spelled(letter)[0] <= '9')
       and (spelled(letter).size == 1) == (letter < 52)
   }
 
   if is_short { characters_split(words) } else { spelling_is_a_word(own[0]) }
+}
+
+proof fn spelling_reads_back(letter: Int) {
+  require letter >= 0
+  claim number_of(spelled(letter)) == letter
+
+  int_reads_back(letter / 52, 0)
+  prove spelled(letter)[1..] == if letter < 52 { [] } else { signed_decimal(letter / 52) }
+}
+
+proof fn range_reads_back(own: [Int]) {
+  require own.size > 0, own[0] >= 0, skips_none(own)
+  claim symbols_in(spelled(own[0]) + ['-'] + spelled(own[own.size - 1]))
+    == own.map(letter => spelled(letter))
+
+  (first, last) = (own[0], own[own.size - 1])
+  spelling_is_a_word(first)
+  spelling_is_a_word(last)
+  spelling_reads_back(first)
+  spelling_reads_back(last)
+  parts_join(spelled(first), '-', spelled(last))
+  prove own == range_list(first, last + 1)
 }
 
 proof fn sharing_survives_spelling(
