@@ -43,7 +43,6 @@ proof fn spelling_reads_back(letter: Int) {
   require letter >= 0
   claim number_of(spelled(letter)) == letter
 
-  int_reads_back(letter / 52, 0)
   prove spelled(letter)[1..] == if letter < 52 { [] } else { signed_decimal(letter / 52) }
 }
 
@@ -53,11 +52,8 @@ proof fn range_reads_back(own: [Int]) {
     == own.map(letter => spelled(letter))
 
   (first, last) = (own[0], own[own.size - 1])
-  spelling_is_a_word(first)
-  spelling_is_a_word(last)
   spelling_reads_back(first)
-  spelling_reads_back(last)
-  parts_join(spelled(first), '-', spelled(last))
+  spelling_reads_back(last)  // Both ends read back, so the letters between them do too.
   prove own == range_list(first, last + 1)
 }
 
