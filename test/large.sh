@@ -31,6 +31,9 @@ treatments 3 | "$PROGRAM" > out
 expect_line out '^a:b:c +729 '
 expect_line out '^Error +1898 '
 expect_line out '^Total +2899 '
+expect_line out '  [a-zA-Z][0-9]+-[a-zA-Z][0-9]+$'
+tail -1 out > last
+expect_line last '^A code such as a-d stands for every letter from a to d\.$'
 
 # The rounding errors of a fit that size aren't taken for chance.
 treatments 0 | "$PROGRAM" > out
