@@ -133,6 +133,13 @@ that aren't replicated. If Error has no DF, or either error is only rounding, no
   alike, so a lost run doesn't tilt it.
 - **Letters** come from Tukey-Kramer comparisons, in which each table of means is one family. With
   `--pairs`, a pair differs if its **Difference** is more than its **Margin**.
+- A **range** such as `a-d` stands for every letter from its first to its last, so it shares a
+  letter with `c` and with `b-f`. Letters run from `a` to `z`, `A` to `Z`, and then `a1`, `b1` and
+  so on, so `x-A` is `xyzA`, and `Y-b1` is `Y Z a1 b1`. If there's a range, the report's last line
+  explains it.
+- A code of four or more letters is written as a range, unless it skips a letter. So `abde` is
+  written in full, since it has no `c`. Such codes are common when a table crosses a whole-plot
+  factor with another, and lost runs can give them too.
 
 ## Limits
 Results that need more than about 13 digits, such as 1 and 1.1 beside 1e13, are accepted. But their
@@ -157,8 +164,12 @@ indexes and integer overflow are checked at run time.
 **Proved**
 - **Letters.** Two rows of a table of means share a letter exactly when their comparison finds no
   significant difference, and every row has a letter. That's proved of the codes as they're written,
-  past `Z` too. A comparison is significant if its difference is more than its margin. A table has
-  letters whenever the fit leaves some variation to chance. Judging that it does is only tested.
+  past `Z` and as ranges too. A comparison is significant if its difference is more than its margin.
+  A table has letters whenever the fit leaves some variation to chance. Judging that it does is only
+  tested.
+- **Ranges.** A range stands for just the letters that it replaces. The command chooses to explain
+  ranges, once, exactly when some table has one. Writing that line at the report's end is only
+  tested, and so is that every long code that skips no letter ends up as a range.
 - **Comparisons.** Each is of the two treatments in those rows. Its margin comes from the standard
   error of their difference, and from the critical value for the chosen alpha, the number of means
   in the table and the comparison's degrees of freedom. Working out that standard error, those
