@@ -157,9 +157,10 @@ without plots: a thousand of them take 5 to 10 seconds, and two thousand up to a
 no longer cheap either, and 2,000 take about 20 seconds.
 
 ## What's proved, and what's tested
-The proofs begin with the runs that were read, and end with the cells of the report's tables. They
-cover each use of the command that gives an answer or a refusal. They don't rule out a crash:
-indexes and integer overflow are checked at run time.
+The proofs begin with the runs and options that were read, and end with the cells of the report's
+tables. What comes before and after is only tested. They don't show that every good run table is
+accepted, since only the refusals named under **Proved** are proved to be right. Nor do they rule
+out a crash: indexes and integer overflow are checked at run time.
 
 **Proved**
 - **Letters.** Two rows of a table of means share a letter exactly when their comparison finds no
@@ -168,34 +169,32 @@ indexes and integer overflow are checked at run time.
   A table has letters whenever the fit leaves some variation to chance. Judging that it does is only
   tested.
 - **Ranges.** A range stands for just the letters that it replaces. The command chooses to explain
-  ranges, once, exactly when some table has one. Writing that line at the report's end is only
-  tested, and so is that every long code that skips no letter ends up as a range.
-- **Comparisons.** Each is of the two treatments in those rows. Its margin comes from the standard
-  error of their difference, and from the critical value for the chosen alpha, the number of means
-  in the table and the comparison's degrees of freedom. Working out that standard error, those
-  degrees of freedom and that critical value is only tested.
+  ranges, once, exactly when some table has one. It's only tested that the explanation is then
+  printed, and that every long code that skips no letter becomes a range.
+- **Comparisons.** Each pair of rows is judged by the difference of its own two means. The margin
+  comes from that difference's standard error, and from the critical value for the chosen alpha, the
+  number of means in the table and the comparison's degrees of freedom. Working out that standard
+  error, those degrees of freedom and that critical value is only tested.
 - **Terms.** The analysis has each block and factor, and each interaction of factors that `--order`
-  and `--drop` allow, once each, and no other term but Plot error. Reading those options is only
+  and `--drop` allow, once each, and no other term but Plot error.
+- **Degrees of freedom.** The DF column adds up to its total, which is one less than the number of
+  runs with a result. A block or factor has one less than its number of levels, an interaction has
+  the product of its factors' DF, and Error's DF is never negative. A refusal for too few runs is
+  made only if the terms really need more.
+- **Empty combinations.** If a term has an empty combination, the analysis is refused for that
+  reason. No table of means has one either. The combination that's refused really has no run with a
+  result.
+- **Blocks within replicates.** When blocks are taken to be within replicates, two runs are in one
+  block exactly when both their replicate and their label agree. Deciding that they are, choosing
+  the two columns, naming the blocks, and leaving out a column that only groups others are only
   tested.
-- **Degrees of freedom.** A term has the product, over its factors, of one less than the number of
-  levels, and the error's are never negative. The DF column adds up to its total, which is one less
-  than the number of runs with a result. A refusal for too few runs is made only if the terms really
-  need more. Finding that a term is confounded is only tested.
-- **Empty combinations.** If one of those terms has an empty combination, the analysis is refused
-  for that reason, and so is a table of means that has one. The combination that's refused really
-  has no run with a result. Putting it into words is only tested.
-- **Blocks within replicates.** When blocks are relabelled, two runs get one block exactly when both
-  their replicate and their label agree. Choosing the two columns, deciding to relabel them, naming
-  the blocks, and leaving out a column that only groups others are only tested.
 - **Whole plots.** Two runs are in one whole plot exactly when they have the same level of each
-  block and whole-plot factor, and the same unit label. Just the plots that have a run are counted.
-  Plot error has the degrees of freedom that the whole-plot terms leave of those plots, however many
-  runs they have, and the DF column still adds up. The two refusals for whole plots are made only if
-  they're true, and there's no analysis if either is. Which error a term's F and p use is only
-  tested.
-- **Nothing left out.** The runs with a result and the lost ones add up to the number of rows that
-  were read. A table of means has each treatment once, with its own count of runs. Splitting the
-  file into rows, and writing a treatment's levels and numbers into its row, are only tested.
+  block and whole-plot factor, and the same unit label. The DF of Plot error and of the rows above
+  it add up to one less than the number of plots with a result. There's no analysis if that leaves
+  Plot error none, or if a factor that `--whole` doesn't name varies within no plot, and neither
+  refusal is made wrongly. Which error a term's F and p use is only tested.
+- **Counts of runs.** The runs with a result and the lost ones add up to the number of rows that
+  were read. A table of means has each treatment once, with its own count of runs.
 
 **Only tested**
 - All of the floating-point arithmetic: sums of squares, F, p, means and standard errors. Tests work
@@ -209,5 +208,7 @@ indexes and integer overflow are checked at run time.
   letter could be spared.
 - That swapping two blocks' labels in a replicate changes no number or letter, and that blank lines
   change nothing but line numbers.
-- Reading the table and the options, working out the layout, choosing the default tables, the rows
-  that `--pairs` prints, lining up the columns, and the exit codes.
+- Reading the options and the table: splitting it into rows, working out the layout, telling which
+  runs are lost, and giving each run its own row's result and levels.
+- Writing the report: which tables it has, a treatment's levels and numbers in its row, the rows
+  that `--pairs` prints, and lining up the columns. Also each refusal's words, and the exit codes.
