@@ -1,5 +1,80 @@
 # Reviews
 
+## 2027-01-07, of commit 2f6808b
+This looked where the last review didn't. It found one bug about time, and a small one about the
+order of ties. No wrong number or letter was found. The code hasn't changed since the last review,
+so its slow split plot is still open too.
+
+### Bug: a trial of varieties at several sites takes minutes with `--order 1`
+It's like the slow split plot, but needs no whole plots, blocks or lost runs. Save this as sites.py.
+It writes one run of each variety at each site.
+
+    import random, sys
+    V, S = map(int, sys.argv[1:]); g = random.Random(1).gauss
+    sites = [g(0, 1) for _ in range(S)]
+    print("variety,site,yield")
+    for v in range(V):
+        variety = g(100, 1)
+        for s in range(S): print(f"v{v},s{s},{variety + sites[s] + g(0, 1):.2f}")
+
+**Input.** `python3 sites.py 400 5 > trial.csv`, and then `tmp/main trial.csv --order 1`. That's
+2,000 treatments and 2,000 runs. Such a table has no DF for Error without `--order` or `--drop`, so
+the report itself advises them.
+
+**Right answer.** The report within seconds. README.md says that without whole plots "a thousand
+treatments take a second or two, and four thousand take about a minute".
+
+**What it did.** It took 285 seconds, and printed 242 MB. Each of these was timed alone, with
+`--order 1`:
+
+| sites.py | Other options | Time | Report |
+|-|-|-|-|
+| `400 5` | | 285 s | 242 MB, with a line of 346,896 characters |
+| `200 10` | | 89 s | 46 MB |
+| `200 10` | `--means variety --means site` | under 1 s | 8 KB |
+| `200 5` | | 30 s | 29 MB, for just a thousand treatments |
+| `50 20` | | under 1 s | 738 KB |
+
+### Small bug: tied means can be out of the order of their levels
+**Input.** These five lines: `v,y`, `A,1000.03`, `A,1000.06`, `B,1000.09` and `B,1000.00`.
+
+**Right answer.** A and then B. Both means are 1000.045, and NOTES.md says that tied ones go in the
+order of their levels. With 1000 taken off each result, they do.
+
+**What it did.** It put B first, with the right means and letters. Of 200 random ties, that happened
+in none near 50.0, in 26 near 1000.00000, and in 57 near 10000000.000.
+
+### For the owner to decide
+1. **`--order` gives long codes that skip letters in small, balanced trials.** With `--order 1`,
+   `sites.py 20 5` has a line of 162 characters, and `30 6` has one of 467. README.md names only
+   whole plots and lost runs as causes. This bears on the open question in NOTES.md.
+2. **Many blocks aren't cheap when there are many treatments too.** README.md says that the first
+   column of blocks "costs little, even with 100,000 of them". With three random varieties in each
+   of 100,000 blocks, 100 varieties took 3 s, and 1,000 took 159 s and 1.6 GB. Few users could have
+   such a trial, so this isn't counted as a bug.
+3. **`--whole` doesn't keep the last column from being the response,** though `--factor` and
+   `--unit` do. Under the header `block,seed,yield,water`, with water as 0 and 50, `--whole water`
+   is refused with `"water" isn't one of the factors`. The ticket allows that, but the message
+   doesn't say that water was taken for the response, or that `--response yield` is the cure.
+
+### What was tried, and held
+- 600 random experiments with crossed columns of blocks, blocks within replicates, or both. They had
+  incomplete blocks, blocks that were lost whole, `--drop`, `--means` and shuffled columns, and about
+  half had whole plots. 486 were worked out again in exact fractions, and each term's DF, sums of
+  squares and F agreed, as did every mean, SE, difference and comparison's DF. Letters matched
+  `--pairs`. Swapping two labels in a replicate and reversing the rows changed no table. 97 were
+  refused, each with a model that can't be fitted or for its `--means`. Six rightly had no tests,
+  and 11 were passed over.
+- Tukey margins, against a separate integration: 36 cases, with 2 to 150 means, 1 to 200,000 DF, and
+  alpha from 1e-9 to 0.9.
+- Odd text, two kinds at once: ditto marks and blank lines with CR line ends, inch marks with blank
+  lines, and decimal commas under a header that has a comma too. Also R's row names, a Markdown
+  table, `sep=;`, levels that start with `#`, control characters and a last column of notes. Each
+  was read rightly or refused. A table with no header is accepted if its first result is blank, and
+  that lost run then names the columns.
+- Size: augmented designs, alpha lattices and very unequal runs took under two seconds with a
+  thousand varieties, and the first two about ten with two thousand.
+
 ## 2027-01-06, of commit 4ad7875
 One bug was found, and it's about time. No wrong number or letter was found.
 
