@@ -137,3 +137,35 @@ split_plots() {
 split_plots 500 2 1 4
 split_plots 1 2 500 50
 split_plots 20 50 1 10  # Its comparisons have hundreds of different degrees of freedom.
+
+# In these trials, two treatments that share a level are compared far more finely than others are.
+# The arguments are the table, the seconds that it may take, and the options.
+expect_small_report() {
+  table=$1 seconds=$2
+  shift 2
+  timeout "$seconds" "$PROGRAM" "$table" "$@" > out || { echo "$table failed or was slow"; exit 1; }
+  [ "$(wc -c < out)" -lt 1000000 ] || { echo "$table: the report has $(wc -c < out) bytes"; exit 1; }
+  [ "$(grep -c '  Letters$' out)" = 3 ] || { echo "$table: expected 3 tables of letters"; exit 1; }
+}
+
+normal='function normal() { return sqrt(-2 * log(1 - rand())) * cos(6.2831853 * rand()) }'
+
+awk "$normal"' BEGIN {
+  srand(9); print "variety,site,y"
+  for (s = 0; s < 5; s++) site[s] = normal()
+  for (v = 0; v < 200; v++) {
+    variety = 100 + normal()
+    for (s = 0; s < 5; s++) printf "v%d,s%d,%.2f\n", v, s, variety + site[s] + normal()
+  }
+}' > sites
+expect_small_report sites 10 --order 1
+
+awk "$normal"' BEGIN {
+  srand(10); print "block,water,seed,y"
+  for (s = 0; s < 10; s++) seed[s] = 5 * normal()
+  for (n = 0; n < 600; n++) {
+    plot = 100 + 5 * normal()
+    for (s = 0; s < 10; s++) printf "%d,w%d,s%d,%.2f\n", n / 200, n % 200, s, plot + seed[s] + normal()
+  }
+}' > waterings
+expect_small_report waterings 60 --whole water
