@@ -70,7 +70,8 @@
   interactions instead.
 - Means go from highest to lowest, and tied ones in the order of their levels. The highest has `a`.
 - After `z` come `A` to `Z`, and then `a1`, `b1` and so on, with spaces between the letters. No
-  letter could be left out, but there may be a way to use fewer.
+  letter could be left out, but there may be a way to use fewer. Each letter goes to every
+  treatment that's like all the others that have it.
 - A code of four or more letters that skips none is written as a range, such as `x-A` or `Y-b1`. The
   table's other codes have spaces if any of its letters has a number, even one that's in a range.
 - `--alpha` is at least 1e-9, and less than 1.

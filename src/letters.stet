@@ -51,31 +51,33 @@ spec fn covers(alike: [List<Bool>], shared: [List<Int>]) -> Bool {
   }
 }
 
-// Starts from all that are like both of the pair, and lets each member in turn put out the later
-// ones that differ from it.
-fn group_around(alike: [List<Bool>], first: Int, second: Int) -> Group {
-  proved require is_likeness(alike), 0 <= first < alike.size, 0 <= second < alike.size
-  proved require alike[first][second]
+// Grows a group from a pair, until no more can join. The next to join is the one that has yet to
+// share a letter with the most members. If they joined in a fixed order, the same treatments would
+// fill group after group, and a large table could need tens of thousands of letters.
+fn group_around(alike: [List<Bool>], shared: [List<Int>], first: Int, second: Int) -> Group {
+  proved require is_likeness(alike), is_square(shared, alike.size)
+  proved require 0 <= first < alike.size, 0 <= second < alike.size, alike[first][second]
   claim is_all_alike(alike, result) and result[first] and result[second]
 
-  var group = List.filled_by(alike.size, other => alike[first][other] and alike[second][other])
-  for member in 0..alike.size {
-    invariant group.size == alike.size and group[first] and group[second]
-    invariant every a in 0..alike.size {
-      if group[a] { alike[first][a] and alike[second][a] }
-    }
-
-    // Each member that has had its turn is like all that are left.
-    invariant every a in 0..member {
-      every b in 0..alike.size {
-        if group[a] and group[b] { alike[a][b] }
+  size = alike.size
+  var group = List.filled_by(size, other => other == first or other == second)
+  var new_pairs =
+    List.filled_by(size, other => Int(shared[first][other] == 0) + Int(shared[second][other] == 0))
+  var candidates = List.filled_by(size, other => other)
+  candidates.retain(other => not group[other] and alike[first][other] and alike[second][other])
+  while candidates.find_max_by(other => new_pairs[other]) is some(best) {
+    invariant is_all_alike(alike, group) and group[first] and group[second]
+    invariant every other in candidates {
+      0 <= other < size and every member in 0..size {
+        if group[member] { alike[member][other] }
       }
     }
 
-    if group[member] {
-      row = alike[member]
-      group = List.filled_by(alike.size, other => group[other] & row[other])
-    }
+    member = candidates.remove(best)
+    group[member] = true
+    (likes, counts) = (alike[member][..], shared[member][..])
+    candidates.retain(other => likes[other])
+    for other in candidates { new_pairs[other] += Int(counts[other] == 0) }
   }
 
   group
@@ -130,7 +132,7 @@ fn covering_groups(alike: [List<Bool>]) -> (List<Group>, List<List<Int>>) {
       }
 
       if alike[first][second] and shared[first][second] == 0 {
-        group = group_around(alike, first, second)
+        group = group_around(alike, shared, first, second)
         tally(edit shared, group, 1)
         groups.push(group)
       }
