@@ -646,6 +646,26 @@ test "a column that only groups blocks isn't named as crossed" with scenarios {
   })
 }
 
+test "the Crossed line follows two or more Block lines, and names just those" with scenarios {
+  // Blocks are within replicates, `half` only groups days, and `farm` has one value.
+  var input = "day,a,rep,half,block,farm,pen,y\n"
+  for n in 0..64 {
+    input.add("{n / 2 % 4},{n % 2},{n / 8 % 2},{n / 4 % 2},{n / 16 % 2},1,{n / 32},{n * n % 17}\n")
+  }
+
+  options = ["pen", "farm", "block", "half", "rep", "day"].map(name => "{each("-b", "-i")} {name}")
+  with_tool(() => {
+    ran = run_command(options.join(" "), input: input)
+    lines = ran.stdout.lines()
+    blocks = lines.filter_map(line => line.strip_prefix("Block     ")).map(rest => rest.cut(' ').0)
+    expect ran.exit_code == 0 and ran.stdout.count("Crossed") == Int(blocks.size >= 2)
+    if blocks.size >= 2 {
+      expect lines[blocks.size + 1]
+        == "Crossed   {blocks.join(", ")} (if blocks lie within replicates, give each its own label)"
+    }
+  })
+}
+
 test "a line of only spaces and tabs is passed over, but is counted" with scenarios {
   expected = """
     Response  y

@@ -29,7 +29,11 @@ fn aligned(rows: [List<Text>], label_count: Int, number_count: Int) -> Text {
   unicode.format_table(rows, alignments)
 }
 
-pub fn layout(experiment: Experiment) -> Text {
+fn layout_rows(experiment: Experiment) -> List<List<Text>> {
+  // The user is told, once, exactly when the analysis crosses columns of blocks.
+  claim result.count(row => row.first() == "Crossed")
+    == if experiment.factors.count(factor => factor.is_block) >= 2 { 1 } else { 0 }
+
   var rows: List<List<Text>> = [["Response", experiment.response]]
   for factor in experiment.factors {
     // Blocks within replicates aren't kept in the order of their names.
@@ -51,8 +55,10 @@ pub fn layout(experiment: Experiment) -> Text {
     rows.push(["Lost", "{lost.size.with_commas()} ({lines})"])
   }
 
-  unicode.format_table(rows, [])
+  rows
 }
+
+pub fn layout(experiment: Experiment) -> Text { unicode.format_table(layout_rows(experiment), []) }
 
 fn share_of_total(squares: F64, fit: Fit) -> Text {
   if fit.total_squares == 0.0 { "" } else { "{rounded(100.0 * squares / fit.total_squares, 1)}%" }
