@@ -77,6 +77,14 @@ Columns of blocks with any other names are crossed. The table can't always show 
 cross `rep` and `block`, rename one and name it by `--block`. To nest columns with other names, give
 the blocks labels of their own.
 
+Whenever the analysis has two or more columns of blocks, the report names them after the last one:
+
+    Crossed   rep, blk (if blocks lie within replicates, give each its own label)
+
+It means that `blk` 1 was taken to be the same block in every replicate, as a Latin square's column
+is in every row. If that's so, there's nothing to do. If each replicate has its own block 1, the
+tests and means are wrong for your trial: label the blocks `1-1`, `2-1` and so on, and run it again.
+
 ## Split plots and subsamples
 Here whole plots were watered, and three kinds of seed were sown in each.
 
@@ -188,6 +196,8 @@ out a crash: indexes and integer overflow are checked at run time.
   block exactly when both their replicate and their label agree. Deciding that they are, choosing
   the two columns, naming the blocks, and leaving out a column that only groups others are only
   tested.
+- **Crossed blocks.** The layout has one `Crossed` row if there are two or more columns of blocks,
+  and none otherwise. Its place, its words and that the layout is printed are only tested.
 - **Whole plots.** Two runs are in one whole plot exactly when they have the same level of each
   block and whole-plot factor, and the same unit label. The DF of Plot error and of the rows above
   it add up to one less than the number of plots with a result. There's no analysis if that leaves

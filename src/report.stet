@@ -2,7 +2,7 @@
 import printf
 import unicode
 import ./combinations
-import ./experiment { Experiment, sorted_levels }
+import ./experiment { Experiment, Factor, sorted_levels }
 import ./f_distribution
 import ./fit { Chance, Fit, TermSquares }
 import ./letters { codes_share_a_letter }
@@ -29,32 +29,61 @@ fn aligned(rows: [List<Text>], label_count: Int, number_count: Int) -> Text {
   unicode.format_table(rows, alignments)
 }
 
+fn described(factor: Factor) -> Text {
+  // Blocks within replicates aren't kept in the order of their names.
+  levels = listed(sorted_levels(factor.levels))
+  "{factor.name} ({factor.levels.size.with_noun("level")}: {levels})"
+}
+
+spec fn crossed_count(rows: [List<Text>]) -> Int { rows.count(row => row.first() == "Crossed") }
+
 fn layout_rows(experiment: Experiment) -> List<List<Text>> {
   // The user is told, once, exactly when the analysis crosses columns of blocks.
-  claim result.count(row => row.first() == "Crossed")
+  claim crossed_count(result)
     == if experiment.factors.count(factor => factor.is_block) >= 2 { 1 } else { 0 }
 
   var rows: List<List<Text>> = [["Response", experiment.response]]
-  for factor in experiment.factors {
-    // Blocks within replicates aren't kept in the order of their names.
-    levels = "{factor.levels.size.with_noun("level")}: {listed(sorted_levels(factor.levels))}"
-    rows.push([if factor.is_block { "Block" } else { "Factor" }, "{factor.name} ({levels})"])
+  blocks = experiment.factors.filter(factor => factor.is_block)
+  prove blocks.size == experiment.factors.count(factor => factor.is_block)
+  for block in blocks {
+    invariant crossed_count(rows) == 0
+
+    rows.push(["Block", described(block)])
   }
 
-  for (name, why) in experiment.unused { rows.push(["Not used", "{name} ({why.reason})"]) }
+  if blocks.size >= 2 {
+    names = blocks.map(block => block.name).join(", ")
+    rows.push(["Crossed", "{names} (if blocks lie within replicates, give each its own label)"])
+  }
+
+  for factor in experiment.factors {
+    invariant crossed_count(rows) == Int(blocks.size >= 2)
+
+    if not factor.is_block { rows.push(["Factor", described(factor)]) }
+  }
+
+  for (name, why) in experiment.unused {
+    invariant crossed_count(rows) == Int(blocks.size >= 2)
+
+    rows.push(["Not used", "{name} ({why.reason})"])
+  }
+
   if experiment.plots is some(plots) {
     var columns = plots.factors.map(factor => experiment.factors[factor].name)
     if plots.unit is some(unit) { columns.push(unit) }
     rows.push(["Plots", "{plots.count.with_commas()} whole plots ({columns.join(", ")})"])
   }
 
+  prove crossed_count(rows) == Int(blocks.size >= 2)
   rows.push(["Runs", "{experiment.runs.size.with_commas()} with a result"])
+  prove crossed_count(rows) == Int(blocks.size >= 2)
   lost = experiment.lost_lines
   if not lost.is_empty() {
     lines = "{if lost.size == 1 { "line" } else { "lines" }} {listed(lost.map(line => "{line}"))}"
     rows.push(["Lost", "{lost.size.with_commas()} ({lines})"])
   }
 
+  prove crossed_count(rows) == Int(blocks.size >= 2)
   rows
 }
 
