@@ -35,9 +35,15 @@ test "a short code keeps its spaces if the only letters with numbers are in rang
   expect codes([[0, 1], [50, 51, 52, 53]]) == ["a b", "Y-b1"]
 }
 
-test "a code that skips a letter is written in full" {
-  expect codes([[0, 1, 3, 4], [0, 1, 2, 3, 5], [0, 2, 3, 4, 5]]) == ["abde", "abcdf", "acdef"]
+test "a code with no four letters in a row is written in full" {
+  expect codes([[0, 1, 3, 4], [0, 1, 2, 4, 5, 6]]) == ["abde", "abcefg"]
   expect codes([[50, 51, 53, 54], [0, 1, 2, 55]]) == ["Y Z b1 c1", "a b c d1"]
+}
+
+test "each stretch of four or more is a range, with spaces around it" {
+  expect codes([[0, 1, 2, 3, 5], [0, 2, 3, 4, 5], [0, 1]]) == ["a-d f", "a c-f", "ab"]
+  expect codes([[0, 1, 2, 3, 6, 7, 8, 9], [3, 4, 6, 7, 8, 9]]) == ["a-d g-j", "d e g-j"]
+  expect codes([[49, 50, 51, 52, 54]]) == ["X-a1 c1"]
 }
 
 test "any code reads back as its letters" (first: u16, steps: u8, skip_after: u8?) {
