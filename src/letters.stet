@@ -259,6 +259,12 @@ spec fn skips_none(own: [Int]) -> Bool {
   every step in 0..own.size { own[step] == own[0] + step }
 }
 
+spec fn has_four_in_a_row(own: [Int]) -> Bool {
+  any at in 0..own.size - 3 {
+    own[at + 1] == own[at] + 1 and own[at + 2] == own[at] + 2 and own[at + 3] == own[at] + 3
+  }
+}
+
 // A range would give a code any letter that it skips, and so could hide a significant difference.
 fn suits_a_range(own: [Int]) -> Bool {
   own.size >= shortest_range and own == List.filled_by(own.size, step => own[0] + step)
@@ -267,7 +273,7 @@ fn suits_a_range(own: [Int]) -> Bool {
 fn code_of(own: [Int], is_short: Bool) -> Text {
   proved require own.size > 0, every letter in own { letter >= 0 and (letter < 52 or not is_short) }
   claim symbols_in(result) == own.map(letter => spelled(letter))
-  claim result.bytes.has('-') == (own.size >= 4 and skips_none(own))
+  claim result.bytes.has('-') == has_four_in_a_row(own)
 
   if suits_a_range(own) {
     proof range_reads_back(own)

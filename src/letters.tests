@@ -1,5 +1,5 @@
 import random
-import ./printed_codes { letters_in, shared_letters }
+import ./printed_codes { letters_in, shared_letters, spans_in }
 
 fn codes_for(size: Size, is_alike: fn(Int, Int) -> Bool) -> List<Text> {
   codes(assign(List.filled_by(size, a => List.filled_by(size, b => {
@@ -52,6 +52,30 @@ test "any code reads back as its letters" (first: u16, steps: u8, skip_after: u8
   })
 
   expect letters_in(codes([own])[0]) == own
+}
+
+test "in any code, the ranges are just its stretches of four or more" (
+  first: u8,
+  lengths: List<u8>,
+) {
+  var own = List<Int>(), expected = List<(Int, Int)>(), next = Int(first % 64)
+  for drawn in [first] + lengths {
+    stretch = List.filled_by(1 + Int(drawn % 7), step => next + step)
+    last = next + stretch.size - 1
+    if stretch.size >= 4 {
+      expected.push((next, last))
+    } else {
+      expected += stretch.map(n => (n, n))
+    }
+
+    own += stretch
+    next = last + 2 + Int(drawn % 2)
+  }
+
+  code = codes([own])[0]
+  expect spans_in(code) == expected
+  has_spaces = expected.size < own.size or own.any(letter => letter >= 52)
+  expect code.count(" ") == if has_spaces { expected.size - 1 } else { 0 }
 }
 
 test "for any comparisons, the codes are right and no letter could be spared" (pattern: u64) {

@@ -6,16 +6,22 @@ fn place_of(letter: Str) -> Int {
   52 * round + if letter[0] >= 'a' { Int(letter[0] - 'a') } else { 26 + Int(letter[0] - 'A') }
 }
 
-pub fn letters_in(code: Str) -> List<Int> {
-  if code.cut('-') is (first, some(last)) {
-    return List.filled_by(place_of(last) - place_of(first) + 1, step => place_of(first) + step)
+// The places of the first and last letters of each range in a code. A single letter is both.
+pub fn spans_in(code: Str) -> List<(Int, Int)> {
+  words: List<Str> = if code.bytes.all(c => c.is_letter()) {
+    List.filled_by(code.size, at => code[at..at + 1])
+  } else {
+    code.split(' ').list()
   }
 
-  if code.bytes.all(c => c.is_letter()) {
-    List.filled_by(code.size, at => place_of(code[at..at + 1]))
-  } else {
-    code.words().map(word => place_of(word))
-  }
+  words.map(word => {
+    (first, last) = word.cut('-')
+    (place_of(first), place_of(last else first))
+  })
+}
+
+pub fn letters_in(code: Str) -> List<Int> {
+  spans_in(code).flat_map(((first, last)) => List.filled_by(last - first + 1, step => first + step))
 }
 
 pub fn shared_letters(first: Str, second: Str) -> List<Int> {
