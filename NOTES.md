@@ -1,10 +1,7 @@
 # Notes
 
 ## Open questions
-- How should a long code that skips a letter be written? Unequal standard errors can give `abde`.
-  The ticket on ranges would make that `a-e`, which takes in `c`, and so hides a significant
-  difference, against rule 1. Taken as: it's written in full, as before. `a-d f-k` would be shorter
-  for a long one, but the ticket has no such form.
+None.
 
 ## Rules that must always hold
 1. Two treatments share a letter exactly when their comparison finds no significant difference, and
@@ -73,8 +70,8 @@
 - After `z` come `A` to `Z`, and then `a1`, `b1` and so on, with spaces between the letters. No
   letter could be left out, but there may be a way to use fewer. Each letter goes to every
   treatment that's like all the others that have it.
-- A code of four or more letters that skips none is written as a range, such as `x-A` or `Y-b1`. The
-  table's other codes have spaces if any of its letters has a number, even one that's in a range.
+- A code with no range has spaces if any of its table's letters has a number, even one that's in a
+  range.
 - `--alpha` is at least 1e-9, and less than 1.
 - `--whole` may name a factor twice, but not one that's ignored. So the advice for a confounded
   whole-plot factor is to use `--ignore` in place of `--whole`.

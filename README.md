@@ -145,9 +145,10 @@ that aren't replicated. If Error has no DF, or either error is only rounding, no
   letter with `c` and with `b-f`. Letters run from `a` to `z`, `A` to `Z`, and then `a1`, `b1` and
   so on, so `x-A` is `xyzA`, and `Y-b1` is `Y Z a1 b1`. If there's a range, the report's last line
   explains it.
-- A code of four or more letters is written as a range, unless it skips a letter. So `abde` is
-  written in full, since it has no `c`. Such codes are common when a table crosses a whole-plot
-  factor with another, and lost runs can give them too.
+- Each unbroken stretch of four or more letters is written as a range, and a code that has one is
+  spaced out. So `d e g-j` is `deghij`, and has no `f`. Codes often skip letters when treatments have
+  unequal runs, when an interaction is pooled, or when a table crosses a whole-plot factor with
+  another.
 
 ## Limits
 Results that need more than about 13 digits, such as 1 and 1.1 beside 1e13, are accepted. But their
@@ -178,7 +179,7 @@ out a crash: indexes and integer overflow are checked at run time.
   tested.
 - **Ranges.** A range stands for just the letters that it replaces. The command chooses to explain
   ranges, once, exactly when some table has one. It's only tested that the explanation is then
-  printed, and that every long code that skips no letter becomes a range.
+  printed, and that every stretch of four or more letters becomes one range.
 - **Comparisons.** Each pair of rows is judged by the difference of its own two means. The margin
   comes from that difference's standard error, and from the critical value for the chosen alpha, the
   number of means in the table and the comparison's degrees of freedom. Working out that standard

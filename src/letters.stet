@@ -218,16 +218,22 @@ fn letters_of(groups: [Group], treatment: Int) -> List<Int> {
   letters
 }
 
-// How a user reads a code. A range stands for every letter from its first to its last.
+// How a user reads a code. If it has a space, a dash or a digit, it's made of words, and otherwise
+// each character is a letter.
 pub spec fn symbols_in(code: [u8]) -> [[u8]] {
-  ends = code.parts('-')
-  if ends.size != 2 { return symbols_listed_in(code) }
-  range_list(number_of(ends[0]), number_of(ends[1]) + 1).map(letter => spelled(letter))
+  if not has_words(code) { return code.map(c => [c]) }
+  code.parts(' ').flat_map(word => symbols_in_word(word))
 }
 
-// If a code has a space or a digit, its letters are its words, and otherwise each character is one.
-spec fn symbols_listed_in(code: [u8]) -> [[u8]] {
-  if any c in code { c == ' ' or '0' <= c <= '9' } { code.parts(' ') } else { code.map(c => [c]) }
+spec fn has_words(code: [u8]) -> Bool {
+  any c in code { c == ' ' or c == '-' or '0' <= c <= '9' }
+}
+
+// A word is one letter, or a range, which stands for every letter from its first to its last.
+spec fn symbols_in_word(word: [u8]) -> [[u8]] {
+  ends = word.parts('-')
+  if ends.size != 2 { return [word] }
+  range_list(number_of(ends[0]), number_of(ends[1]) + 1).map(letter => spelled(letter))
 }
 
 pub spec fn codes_share_a_letter(first: [u8], second: [u8]) -> Bool {
@@ -255,19 +261,71 @@ fn symbol(letter: Int) -> Text {
   "{alphabet[position..position + 1]}{if round == 0 { "" } else { "{round}" }}"
 }
 
-spec fn skips_none(own: [Int]) -> Bool {
-  every step in 0..own.size { own[step] == own[0] + step }
+spec fn starts_four_in_a_row(own: [Int], at: Int) -> Bool {
+  0 <= at < own.size - 3
+    and own[at + 1] == own[at] + 1
+    and own[at + 2] == own[at] + 2
+    and own[at + 3] == own[at] + 3
 }
 
 spec fn has_four_in_a_row(own: [Int]) -> Bool {
-  any at in 0..own.size - 3 {
-    own[at + 1] == own[at] + 1 and own[at + 2] == own[at] + 2 and own[at + 3] == own[at] + 3
-  }
+  any at in 0..own.size { starts_four_in_a_row(own, at) }
 }
 
-// A range would give a code any letter that it skips, and so could hide a significant difference.
-fn suits_a_range(own: [Int]) -> Bool {
-  own.size >= shortest_range and own == List.filled_by(own.size, step => own[0] + step)
+// How many of the letters from `start` on go in one word. A range mustn't pass over a gap, since
+// it would take in the letters that were skipped, and so could hide a significant difference.
+fn word_length(own: [Int], start: Int) -> Int {
+  proved require 0 <= start < own.size
+  claim 1 <= result <= own.size - start
+  claim every at in start..start + result { own[at] == own[start] + at - start }
+  claim (result > 1) == starts_four_in_a_row(own, start)
+
+  var end = start + 1
+  while end < own.size and own[end] == own[end - 1] + 1 {
+    invariant start < end <= own.size
+    invariant every at in start..end { own[at] == own[start] + at - start }
+
+    end += 1
+  }
+
+  if end - start >= shortest_range { end - start } else { 1 }
+}
+
+// Writes a letter, or a range.
+fn word_of(first: Int, last: Int) -> Text {
+  proved require 0 <= first <= last
+  claim symbols_in_word(result) == range_list(first, last + 1).map(letter => spelled(letter))
+  claim result.bytes.has('-') == (first < last) and not result.bytes.has(' ')
+  claim if first == last and last < 52 { is_plain(result) } else { has_words(result) }
+
+  proof word_reads_back(first, last)
+  if first == last { symbol(first) } else { "{symbol(first)}-{symbol(last)}" }
+}
+
+fn words_of(own: [Int]) -> List<Text> {
+  proved require every letter in own { letter >= 0 }
+  claim result.flat_map(word => symbols_in_word(word)) == own.map(letter => spelled(letter))
+  claim (any word in result { word.bytes.has('-') }) == has_four_in_a_row(own)
+  claim every word in result { is_word_of(word, own) }
+  claim if own.size > 0 { result.size > 0 }
+
+  var words = List<Text>(), start = 0
+  while start < own.size {
+    invariant 0 <= start <= own.size and (start == 0 or words.size > 0)
+    invariant words.flat_map(word => symbols_in_word(word))
+      == own[..start].map(letter => spelled(letter))
+    invariant (any word in words { word.bytes.has('-') })
+      == any at in 0..start { starts_four_in_a_row(own, at) }
+    invariant every word in words { is_word_of(word, own) }
+
+    end = start + word_length(own, start)
+    prove own[start..end] == range_list(own[start], own[end - 1] + 1)
+    prove own[..end] == own[..start] + own[start..end]
+    words.push(word_of(own[start], own[end - 1]))
+    start = end
+  }
+
+  words
 }
 
 fn code_of(own: [Int], is_short: Bool) -> Text {
@@ -275,13 +333,10 @@ fn code_of(own: [Int], is_short: Bool) -> Text {
   claim symbols_in(result) == own.map(letter => spelled(letter))
   claim result.bytes.has('-') == has_four_in_a_row(own)
 
-  if suits_a_range(own) {
-    proof range_reads_back(own)
-    return "{symbol(own[0])}-{symbol(own[own.size - 1])}"
-  }
-
-  proof code_reads_back(own, is_short)
-  own.map(letter => symbol(letter)).join(if is_short { "" } else { " " })
+  words = words_of(own)
+  is_spaced = has_range(words) or not is_short
+  proof code_reads_back(words.map(word => word.bytes), is_spaced)
+  words.join(if is_spaced { " " } else { "" })
 }
 
 pub fn has_range(written: [Text]) -> Bool { written.any(code => code.has('-')) }

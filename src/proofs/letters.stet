@@ -21,22 +21,38 @@ proof fn characters_split(words: [[u8]]) {
   claim words.join("") == words.map(word => word[0])
 }
 
-proof fn code_reads_back(own: [Int], is_short: Bool) {
-  require own.size > 0, every letter in own { letter >= 0 and (letter < 52 or not is_short) }
-  claim symbols_in(own.map(letter => spelled(letter)).join(if is_short { "" } else { " " }))
-    == own.map(letter => spelled(letter))
+// A single letter with no number, which needs no space beside it.
+spec fn is_plain(word: [u8]) -> Bool { word.size == 1 and not has_words(word) }
 
-  claim not own.map(letter => spelled(letter)).join(if is_short { "" } else { " " }).has('-')
+// A word is plain unless it's a range, or the code has a letter with a number.
+spec fn is_word_of(word: [u8], own: [Int]) -> Bool {
+  not word.has(' ')
+    and (is_plain(word) or word.has('-') or has_words(word) and any letter in own { letter >= 52 })
+}
 
-  words = own.map(letter => spelled(letter))
-  prove every letter in own {
-    not spelled(letter).has(' ')
-      and not spelled(letter).has('-')
-      and not ('0' <= spelled(letter)[0] <= '9')
-      and (spelled(letter).size == 1) == (letter < 52)
+proof fn joining_keeps_dashes(words: [[u8]], separator: [u8]) {
+  require not separator.has('-')
+  claim words.join(separator).has('-') == any word in words { word.has('-') }
+
+  if words.size > 1 {
+    joining_keeps_dashes(words[..words.size - 1], separator)
+    prove words.join(separator)
+      == words[..words.size - 1].join(separator) + separator + words[words.size - 1]
   }
+}
 
-  if is_short { characters_split(words) } else { spelling_is_a_word(own[0]) }
+proof fn code_reads_back(words: [[u8]], is_spaced: Bool) {
+  require words.size > 0,
+    every word in words {
+      is_plain(word) or is_spaced and has_words(word) and not word.has(' ')
+    }
+
+  claim symbols_in(words.join(if is_spaced { " " } else { "" }))
+    == words.flat_map(word => symbols_in_word(word))
+  claim words.join(if is_spaced { " " } else { "" }).has('-') == any word in words { word.has('-') }
+
+  joining_keeps_dashes(words, if is_spaced { " " } else { "" })
+  if not is_spaced { characters_split(words) }
 }
 
 proof fn spelling_reads_back(letter: Int) {
@@ -46,15 +62,25 @@ proof fn spelling_reads_back(letter: Int) {
   prove spelled(letter)[1..] == if letter < 52 { [] } else { signed_decimal(letter / 52) }
 }
 
-proof fn range_reads_back(own: [Int]) {
-  require own.size > 0, own[0] >= 0, skips_none(own)
-  claim symbols_in(spelled(own[0]) + ['-'] + spelled(own[own.size - 1]))
-    == own.map(letter => spelled(letter))
+spec fn word_for(first: Int, last: Int) -> [u8] {
+  if first == last { spelled(first) } else { spelled(first) + ['-'] + spelled(last) }
+}
 
-  (first, last) = (own[0], own[own.size - 1])
+proof fn word_reads_back(first: Int, last: Int) {
+  require 0 <= first <= last
+  claim symbols_in_word(word_for(first, last))
+    == range_list(first, last + 1).map(letter => spelled(letter))
+  claim word_for(first, last).has('-') == (first < last) and not word_for(first, last).has(' ')
+  claim if first == last and last < 52 {
+    is_plain(word_for(first, last))
+  } else {
+    has_words(word_for(first, last))
+  }
+
+  spelling_is_a_word(first)
+  spelling_is_a_word(last)
   spelling_reads_back(first)
   spelling_reads_back(last)  // Both ends read back, so the letters between them do too.
-  prove own == range_list(first, last + 1)
 }
 
 proof fn sharing_survives_spelling(
