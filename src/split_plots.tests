@@ -278,6 +278,49 @@ test "a dropped whole-plot interaction goes into Plot error, and a lost plot is 
   })
 }
 
+test "--whole can name the last column" with scenarios {
+  rows = """
+    block,seed,yield,water
+    1,A,10.1,0  1,B,12.2,0  1,A,15.3,50  1,B,18.0,50
+    2,A,11.5,0  2,B,12.9,0  2,A,14.4,50  2,B,17.6,50
+    3,A,9.8,0  3,B,12.4,0  3,A,16.7,50  3,B,19.1,50
+    """
+  expected = """
+    Response  yield
+    Block     block (3 levels: 1, 2, 3)
+    Factor    seed (2 levels: A, B)
+    Factor    water (2 levels: 0, 50)
+    Plots     6 whole plots (block, water)
+    Runs      12 with a result
+
+    Analysis of variance
+    Source      DF    Seq SS   Share   Adj SS   Adj MS       F       p
+    block        2    0.7467    0.7%   0.7467   0.3733    0.16  0.8584
+    water        1   86.4033   78.6%  86.4033  86.4033   38.18  0.0252
+    Plot error   2    4.5267    4.1%   4.5267   2.2633
+    seed         1   17.2800   15.7%  17.2800  17.2800  131.24  0.0003
+    seed:water   1    0.4033    0.4%   0.4033   0.4033    3.06  0.1550
+    Error        4    0.5267    0.5%   0.5267   0.1317
+    Total       11  109.8867  100.0%
+
+    Adjusted means for seed
+    seed  Runs    Mean     SE  Letters
+    B        6  15.367  0.447  a
+    A        6  12.967  0.447  b
+
+    Adjusted means for water
+    water  Runs    Mean     SE  Letters
+    50        6  16.850  0.614  a
+    0         6  11.483  0.614  b
+
+    Means in a table that share a letter don't differ significantly (Tukey, alpha 0.05).
+    """
+  with_tool(() => {
+    expect run("--whole water -m seed -m water", rows) == CommandResult { stdout: "{expected}\n" }
+    expect refusal("--whole water --response water", rows).contains("isn't one of the factors")
+  })
+}
+
 test "whole plots that can't be analyzed are refused, with advice" with scenarios {
   with_tool(() => {
     expect refusal("--whole diet --ignore tank", tanks).contains("--unit")
