@@ -420,6 +420,27 @@ test "only a factor can be applied to whole plots" {
     == "\"{name}\" isn't one of the factors, so --whole can't name it"
 }
 
+test "the response is the last column that no option gives a role" {
+  var roles = Roles {}, response: Text = "y"
+  for name in ["p", "q", "r"] {
+    match each("none", "factor", "block", "ignore", "whole", "unit") {
+      "factor" => roles.factors.push(name)
+      "block" => roles.blocks.push(name)
+      "ignore" => roles.ignored.push(name)
+      "whole" => roles.whole.push(name)
+      "unit" if roles.unit is none => roles.unit = name
+      else => response = name
+    }
+  }
+
+  var text = "a,y,p,q,r,block\n"
+  for n in 0..32 {
+    text.add("{n % 2},{n},{n / 2 % 2},{n / 4 % 2},{n / 8 % 2},{n / 16}\n")
+  }
+
+  expect outcome(text, roles) == outcome(text, Roles { ..roles, response })
+}
+
 test "a blank unit label is refused, unless the run was lost" {
   roles = Roles { unit: "tank" }
   expect problem("{tanks}q,2,u,6, \n", roles)
