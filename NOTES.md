@@ -32,8 +32,9 @@ None.
   to be a number with no decimal comma, and be 0 or from 1e-100 to 1e100 in size.
 - A quoted cell may have line breaks, unless its row's cells also hold a whole row's separators.
   That's refused, since stray quotes may have joined two runs.
-- If options give the last column another role, the response is the last one that has none. A column
-  that's called `block` or the like is the response only if `--response` names it.
+- If options give the last column another role, as `--whole` does too, the response is the last one
+  that has none. A column that's called `block` or the like is the response only if `--response`
+  names it.
 - A response whose name is a number is refused as a missing header, unless `--response` names it.
 - Cells are trimmed, and then levels are compared exactly, so `1` and `1.0` are two levels. A number
   is only a name: no trend is fitted. `NA` can be a level, but a blank level is refused.
@@ -73,8 +74,9 @@ None.
 - A code with no range has spaces if any of its table's letters has a number, even one that's in a
   range.
 - `--alpha` is at least 1e-9, and less than 1.
-- `--whole` may name a factor twice, but not one that's ignored. So the advice for a confounded
-  whole-plot factor is to use `--ignore` in place of `--whole`.
+- `--whole` may name a factor twice, but not one that's ignored, or the column that `--response`
+  names. So the advice for a confounded whole-plot factor is to use `--ignore` in place of
+  `--whole`.
 - The `--unit` column is used even if it has one value, or none that repeats. To ignore it is to
   give it another role, which is refused. `NA` can be a label, and only a lost run's may be blank.
 - Only runs with a result count in finding the whole plots, and whether a factor varies within one.

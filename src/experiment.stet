@@ -141,7 +141,7 @@ fn is_block_name(name: Str) -> Bool { (block_names + replicate_names).has(name.l
 fn Sheet.response_column(self, roles: Roles) -> Int {
   if roles.response is some(name) { return @names.find(name) else panic("names were checked") }
 
-  others = roles.factors + roles.blocks + roles.ignored
+  others = roles.factors + roles.blocks + roles.ignored + roles.whole
   column = @names.find_last_where(name => {
     not others.has(name) and roles.unit != name and not is_block_name(name)
   }) else fail refuse("no column is left to be the response")

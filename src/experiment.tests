@@ -413,7 +413,8 @@ test "giving the unit another role is refused" {
 
 test "only a factor can be applied to whole plots" {
   (text, roles, name) = each(
-    (trial, Roles {}, each("id", "Block", "site", "y", "nothing")),
+    (trial, Roles {}, each("id", "Block", "site", "nothing")),
+    (trial, Roles { response: "y" }, "y"),
     (tanks[..], Roles { unit: "tank", ignored: ["salt"] }, each("tank", "salt")),
   )
   expect problem(text, Roles { ..roles, whole: [name] })
