@@ -698,3 +698,50 @@ test "nor does swapping two blocks that differ only in their units" (seed: u8) w
     expect expected.exit_code == 0 and run_command("-u pen", input: swapped) == expected
   })
 }
+
+// The results come in pairs around 0 or 1, so many means are tied. They're written in thousandths,
+// with an offset that gives them up to 13 digits. The true means come from the results without it.
+test "means go from highest to lowest, and ties by their levels, however large the results" (
+  shape: Shape,
+  trials: List<Trial>,
+  seed: u8,
+  power: u8,
+) with scenarios {
+  var found = samples.covered(shape, trials, seed), rng = random.new(u64(seed))
+  found.runs = found.runs.flat_map(run => {
+    (middle, spread) = (F64(rng.below(2)), F64(rng.below(50)))
+    pair: List<Run> = [
+      Run { ..run, response: middle + spread },
+      Run { ..run, response: middle - spread },
+    ]
+    pair
+  })
+
+  (offset, sign) = (9 * 10.pow(Int(power % 10)), if power % 3 == 0 { -1.0 } else { 1.0 })
+  rows = rows_of(found, (_, value) => (sign * F64(offset) + value / 1000.0).to_fixed(3))
+  order = 1 + Int(seed % 3)
+  with_tool(() => {
+    ran = run_command("--order {order} --means a:b", input: table_of(found, rows))
+    if ran.exit_code == 1 {
+      expect ran.stderr.contains("is confounded") or ran.stderr.contains("the runs have only")
+      return
+    }
+
+    first = Int(shape.blocks is not none)
+    means = section(ran.stdout, "Adjusted means").map(row => {
+      levels = row[..2].map(word => word.to_int() else panic("levels are numbered"))
+      weights = plain.weights_of_mean(found, terms_up_to(found, order), [first, first + 1], levels)
+      (levels, number(row[3]), plain.dot(weights, found.runs.map(run => run.response)) / 1000.0)
+    })
+
+    expect means.size == shape.a * shape.b
+    for index, (levels, printed, mean) in means {
+      for (later_levels, later_printed, later_mean) in means[index + 1..] {
+        expect printed >= later_printed and mean > later_mean - 1e-13 * F64(offset) - 1e-12
+        if printed == later_printed and mean.is_near(later_mean, 1e-12) {
+          expect levels < later_levels
+        }
+      }
+    }
+  })
+}
