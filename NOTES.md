@@ -1,7 +1,10 @@
 # Notes
 
 ## Open questions
-None.
+- Which comes first when two tied means print differently? A's results are 10000000 plus .016, .066,
+  .074 and .099, and B's plus .050, .062, .065 and .078. Both means end in .06375, but rounding
+  prints A's as .0637 and B's as .0638. Printing them alike would change a number that was given
+  before. Taken as: they go from highest to lowest as printed, so B is first.
 
 ## Rules that must always hold
 1. Two treatments share a letter exactly when their comparison finds no significant difference, and
@@ -68,6 +71,8 @@ None.
   If all the factors together have one, the default tables end with the model's highest
   interactions instead.
 - Means go from highest to lowest, and tied ones in the order of their levels. The highest has `a`.
+  Two are tied if they print alike, and differ by no more than rounding could cause. Others that
+  print alike keep their true order.
 - After `z` come `A` to `Z`, and then `a1`, `b1` and so on, with spaces between the letters. No
   letter could be left out, but there may be a way to use fewer. Each letter goes to every
   treatment that's like all the others that have it.

@@ -215,8 +215,10 @@ out a crash: indexes and integer overflow are checked at run time.
   exactly when it is. The F and studentized range distributions, which both versions use, are
   checked against published tables and other integrations.
 - That entering every run twice changes no whole-plot term's F or p.
-- That the order of the rows changes nothing, that means go from highest to lowest, and that no
-  letter could be spared.
+- That the order of the rows changes nothing, and that means go from highest to lowest, with ties in
+  the order of their levels.
+- That no letter could be spared, and that large tables get a modest number of letters. It may not
+  be the fewest possible.
 - That swapping two blocks' labels in a replicate changes no number or letter, and that blank lines
   change nothing but line numbers.
 - Reading the options and the table: splitting it into rows, working out the layout, telling which

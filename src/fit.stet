@@ -424,6 +424,11 @@ pub fn Fit.estimate(self, experiment: Experiment, factors: [Int], levels: [Int])
 
 pub fn Estimate.value(self) -> F64 { @origin + @above_origin }
 
+// The sum of the squares of the weights that the results have in this mean.
+pub fn Estimate.squared_weights(self) -> F64 {
+  math.dot(@plot_loadings, @plot_loadings) + math.dot(@loadings, @loadings)
+}
+
 pub fn Errors.total_df(self) -> Int { @runs.df + (@plots?.df else 0) }
 
 // For a weighted sum of the results, whose squared weights come to this much between whole plots

@@ -753,3 +753,16 @@ test "means that print differently aren't tied, even beside a huge one in an exa
     expect output.words().list().join(" ").ends_with("r 2 0.320 p 2 0.300")
   })
 }
+
+// Both means end in .06375, and rounding leaves them on either side of it.
+test "tied means that print differently go from highest to lowest" with scenarios {
+  var input = "v,y\n"
+  for n, digits in [16, 66, 74, 99, 50, 62, 65, 78] {
+    input.add("{["A", "B"][n / 4]},10000000.0{digits}\n")
+  }
+
+  with_tool(() => {
+    expect run_command("", input: input).stdout
+      .contains("B     4  10000000.0638  0.0130  a\nA     4  10000000.0637  0.0130  a\n")
+  })
+}

@@ -3,18 +3,13 @@ import ./combinations { levels_at }
 import ./experiment { Experiment, Run }
 import ./fit { Estimate, Fit }
 import ./model { Model, Refusal }
-
-// Means that agree to this fraction of the results' spread are tied, whatever their rounding.
-const tie_precision = 1e-10
-
-// But they also have to agree to this fraction of the least standard error that a mean could have,
-// which is finer than the last digit that's printed.
-const unprinted_fraction = 1e-4
+import ./numbers { rounded }
 
 pub data Treatment { levels: List<Int>, run_count: Int, estimate: Estimate }
 
 // The treatments are in order from the highest mean to the lowest, and tied ones by their levels.
-pub data Means { factors: List<Int>, treatments: List<Treatment> }
+// The means are printed to `places` decimal places.
+pub data Means { factors: List<Int>, treatments: List<Treatment>, places: Int }
 
 // The tables to print if the user names none: each factor, and then all of them together. If that
 // has an empty combination, the model's highest interactions stand in for it.
@@ -35,13 +30,54 @@ fn is_inside_another(factors: [Int], terms: [List<Int>]) -> Bool {
   terms.any(other => other.size > factors.size and factors.all(factor => other.has(factor)))
 }
 
-// The step to which means are rounded before they're put in order.
-fn tie_grain(fit: Fit, run_count: Int) -> F64 {
-  if fit.total_squares == 0.0 { return 1.0 }
-  grain = tie_precision * fit.total_squares.sqrt()
-  errors = fit.errors else return grain
-  least_variance = min(errors.runs.variance, (errors.plots else errors.runs).variance)
-  min(grain, unprinted_fraction * (least_variance / F64(run_count)).sqrt())
+// With no error to go by, shows three digits of the variation, and of each mean that has as many
+// above the fit's rounding.
+fn places_of_untested(treatments: [Treatment], fit: Fit) -> Int {
+  var places = numbers.places_for(fit.typical_variance().sqrt(), 3)
+  for treatment in treatments {
+    size = treatment.estimate.value().abs()
+    if size > 1000.0 * fit.rounding { places = max(places, numbers.places_for(size, 3)) }
+  }
+
+  places
+}
+
+// Shows three digits of the smallest standard error, as more would be noise.
+fn places_of_means(treatments: [Treatment], fit: Fit) -> Int {
+  errors = fit.errors else return places_of_untested(treatments, fit)
+  standard_errors = treatments.map(treatment => treatment.estimate.standard_error(errors))
+  numbers.places_for(standard_errors.min() else panic("a factor has levels"), 3)
+}
+
+// How far apart rounding can leave two equal means. A mean is a weighted sum of the results, which
+// were rounded as they were read. The sizes of its weights add up to no more than the root of their
+// number times the sum of their squares.
+fn tie_tolerance(treatments: [Treatment], fit: Fit, run_count: Int) -> F64 {
+  squares = treatments.map(treatment => treatment.estimate.squared_weights())
+  fit.rounding * (F64(run_count) * (squares.max() else panic("a factor has levels"))).sqrt()
+}
+
+// Sorts from the highest mean down, and tied ones by their levels. A mean is tied with the one
+// above it if they print alike, and rounding could account for their difference.
+fn put_in_order(edit treatments: List<Treatment>, tolerance: F64, places: Int) {
+  claim is_permutation(treatments, old treatments)
+
+  treatments.sort_by(treatment => -treatment.estimate.above_origin)
+  var ranks = Map<List<Int>, Int>(), rank = 0
+  for index, treatment in treatments {
+    if index > 0 {
+      (higher, lower) = (treatments[index - 1].estimate, treatment.estimate)
+      is_tied = higher.above_origin - lower.above_origin <= tolerance
+        and rounded(higher.value(), places) == rounded(lower.value(), places)
+      if not is_tied { rank += 1 }
+    }
+
+    ranks[treatment.levels] = rank
+  }
+
+  treatments.sort_by(treatment => {
+    (ranks.get(treatment.levels) else panic("each has a rank"), treatment.levels[..])
+  })
 }
 
 spec fn runs_at(runs: [Run], factors: [Int], levels: [Int]) -> Int {
@@ -97,8 +133,7 @@ pub fn Means.new(experiment: Experiment, fit: Fit, factors: [Int]) -> Means {
     treatments.push(Treatment { levels, run_count, estimate })
   }
 
-  grain = tie_grain(fit, experiment.runs.size)
-  treatments.sort_by(treatment => treatment.levels)
-  treatments.sort_by(treatment => 0.0 - (treatment.estimate.above_origin / grain).round())
-  Means { factors, treatments }
+  places = places_of_means(treatments, fit)
+  put_in_order(edit treatments, tie_tolerance(treatments, fit, experiment.runs.size), places)
+  Means { factors, treatments, places }
 }

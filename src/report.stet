@@ -222,25 +222,6 @@ pub fn variance(experiment: Experiment, model: Model, fit: Fit) -> Text {
   text
 }
 
-// With no error to go by, shows three digits of the variation, and of each mean that has as many
-// above the fit's rounding.
-fn places_of_untested(means: Means, fit: Fit) -> Int {
-  var places = numbers.places_for(fit.typical_variance().sqrt(), 3)
-  for treatment in means.treatments {
-    size = treatment.estimate.value().abs()
-    if size > 1000.0 * fit.rounding { places = max(places, numbers.places_for(size, 3)) }
-  }
-
-  places
-}
-
-// Shows three digits of the smallest standard error, as more would be noise.
-fn places_of_means(means: Means, fit: Fit) -> Int {
-  errors = fit.errors else return places_of_untested(means, fit)
-  standard_errors = means.treatments.map(treatment => treatment.estimate.standard_error(errors))
-  numbers.places_for(standard_errors.min() else panic("a factor has levels"), 3)
-}
-
 fn title(experiment: Experiment, means: Means) -> Text {
   printf.replace_control_chars(combinations.name(experiment, means.factors))
 }
@@ -275,7 +256,7 @@ fn mean_rows(experiment: Experiment, fit: Fit, means: Means, tukey: Tukey?) -> L
   // Each row has one treatment's levels and numbers, and then that treatment's code.
   claim every index, treatment in means.treatments {
     result[index + 1]
-      == treatment_cells(experiment, fit, means.factors, treatment, places_of_means(means, fit))
+      == treatment_cells(experiment, fit, means.factors, treatment, means.places)
         + if tukey is some(tested) { [tested.codes[index]] } else { [] }
   }
 
@@ -291,13 +272,12 @@ fn mean_rows(experiment: Experiment, fit: Fit, means: Means, tukey: Tukey?) -> L
     }
   }
 
-  places = places_of_means(means, fit)
   var header = means.factors.map(factor => experiment.factors[factor].name) + ["Runs", "Mean"]
   if fit.errors is not none { header.push("SE") }
   if tukey is not none { header.push("Letters") }
   var rows: List<List<Text>> = [header]
   for index, treatment in means.treatments {
-    var row = treatment_cells(experiment, fit, means.factors, treatment, places)
+    var row = treatment_cells(experiment, fit, means.factors, treatment, means.places)
     if tukey is some(tested) { row.push(tested.codes[index]) }
     rows.push(row)
   }
@@ -317,7 +297,7 @@ pub fn adjusted_means(experiment: Experiment, fit: Fit, means: Means, tukey: Tuk
 pub fn pairs(experiment: Experiment, fit: Fit, means: Means, tukey: Tukey) -> Text {
   proved require is_test_of(tukey, means, fit)
 
-  places = places_of_means(means, fit)
+  places = means.places
   names = means.treatments.map(treatment => {
     combinations.level_names(experiment, means.factors, treatment.levels).join(":")
   })
