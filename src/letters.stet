@@ -66,6 +66,7 @@ fn group_around(alike: [List<Bool>], shared: [List<Int>], first: Int, second: In
   var candidates = List.filled_by(size, other => other)
   candidates.retain(other => not group[other] and alike[first][other] and alike[second][other])
   while candidates.find_max_by(other => new_pairs[other]) is some(best) {
+    // The members are all alike, and each candidate is like every one of them.
     invariant is_all_alike(alike, group) and group[first] and group[second]
     invariant every other in candidates {
       0 <= other < size and every member in 0..size {
@@ -281,12 +282,7 @@ fn word_length(own: [Int], start: Int) -> Int {
   claim (result > 1) == starts_four_in_a_row(own, start)
 
   var end = start + 1
-  while end < own.size and own[end] == own[end - 1] + 1 {
-    invariant start < end <= own.size
-    invariant every at in start..end { own[at] == own[start] + at - start }
-
-    end += 1
-  }
+  while end < own.size and own[end] == own[end - 1] + 1 { end += 1 }
 
   if end - start >= shortest_range { end - start } else { 1 }
 }
@@ -311,16 +307,13 @@ fn words_of(own: [Int]) -> List<Text> {
 
   var words = List<Text>(), start = 0
   while start < own.size {
-    invariant 0 <= start <= own.size and (start == 0 or words.size > 0)
     invariant words.flat_map(word => symbols_in_word(word))
       == own[..start].map(letter => spelled(letter))
     invariant (any word in words { word.bytes.has('-') })
       == any at in 0..start { starts_four_in_a_row(own, at) }
-    invariant every word in words { is_word_of(word, own) }
 
     end = start + word_length(own, start)
     prove own[start..end] == range_list(own[start], own[end - 1] + 1)
-    prove own[..end] == own[..start] + own[start..end]
     words.push(word_of(own[start], own[end - 1]))
     start = end
   }

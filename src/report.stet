@@ -57,8 +57,6 @@ fn layout_rows(experiment: Experiment) -> List<List<Text>> {
   }
 
   for factor in experiment.factors {
-    invariant crossed_count(rows) == Int(blocks.size >= 2)
-
     if not factor.is_block { rows.push(["Factor", described(factor)]) }
   }
 

@@ -34,11 +34,7 @@ proof fn joining_keeps_dashes(words: [[u8]], separator: [u8]) {
   require not separator.has('-')
   claim words.join(separator).has('-') == any word in words { word.has('-') }
 
-  if words.size > 1 {
-    joining_keeps_dashes(words[..words.size - 1], separator)
-    prove words.join(separator)
-      == words[..words.size - 1].join(separator) + separator + words[words.size - 1]
-  }
+  if words.size > 1 { joining_keeps_dashes(words[..words.size - 1], separator) }
 }
 
 proof fn code_reads_back(words: [[u8]], is_spaced: Bool) {
@@ -58,8 +54,6 @@ proof fn code_reads_back(words: [[u8]], is_spaced: Bool) {
 proof fn spelling_reads_back(letter: Int) {
   require letter >= 0
   claim number_of(spelled(letter)) == letter
-
-  prove spelled(letter)[1..] == if letter < 52 { [] } else { signed_decimal(letter / 52) }
 }
 
 spec fn word_for(first: Int, last: Int) -> [u8] {
