@@ -28,7 +28,8 @@
     term's F or p, beyond rounding.
 13. Writing codes as ranges changes only the Letters column and the report's last line.
 14. The line that explains ranges is printed, once, exactly when a code in the report is a range.
-15. The `Crossed` line is printed, once, exactly when the analysis has two or more columns of blocks.
+15. The `Crossed` line is printed, once, exactly when the analysis has two or more columns of
+    blocks.
 
 ## Other rules
 - A result of `N/A`, `NaN`, `.`, `*` or `-`, in either case, marks a lost run too. Anything else has

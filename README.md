@@ -38,9 +38,10 @@ It's a CSV file, or standard input, with a header and a row for each run. Commas
 and bars all work. For a lost run, leave the result blank, write `NA`, or leave the row out.
 Outside a quoted cell, a line of only spaces and tabs is passed over, but counts in line numbers.
 
-Columns called `block`, `rep` or `replicate` are blocks. The last of the others is the response. A
-column that has one value, or in which no value repeats, isn't used. The rest are factors, and every
-interaction of them is fitted. The report begins with what was decided, and options override it.
+Columns called `block`, `rep` or `replicate` are blocks. The last of the others that no option gives
+a role is the response. A column that has one value, or in which no value repeats, isn't used. The
+rest are factors, and every interaction of them is fitted. The report begins with what was decided,
+and options override it.
 
 | Option | What it does |
 |-|-|
@@ -146,8 +147,8 @@ that aren't replicated. If Error has no DF, or either error is only rounding, no
   so on, so `x-A` is `xyzA`, and `Y-b1` is `Y Z a1 b1`. If there's a range, the report's last line
   explains it.
 - Each unbroken stretch of four or more letters is written as a range, and a code that has one is
-  spaced out. So `d e g-j` is `deghij`, and has no `f`. Codes often skip letters when treatments have
-  unequal runs, when an interaction is pooled, or when a table crosses a whole-plot factor with
+  spaced out. So `d e g-j` is `deghij`, and has no `f`. Codes often skip letters when treatments
+  have unequal runs, when an interaction is pooled, or when a table crosses a whole-plot factor with
   another.
 
 ## Limits
