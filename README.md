@@ -140,6 +140,8 @@ that aren't replicated. If Error has no DF, or either error is only rounding, no
   it. If no run is missing from a balanced layout, the two kinds are equal.
 - A **Mean** is a least squares mean. It weighs all blocks, and all levels of the other factors,
   alike, so a lost run doesn't tilt it.
+- If Error has no DF, or the model fits every run to within rounding, a note says that nothing is
+  tested. The sums of squares and the means are still printed, with no tests or letters.
 - **Letters** come from Tukey-Kramer comparisons, in which each table of means is one family. With
   `--pairs`, a pair differs if its **Difference** is more than its **Margin**.
 - A **range** such as `a-d` stands for every letter from its first to its last, so it shares a
