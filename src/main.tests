@@ -766,3 +766,193 @@ test "tied means that print differently go from highest to lowest" with scenario
       .contains("B     4  10000000.0638  0.0130  a\nA     4  10000000.0637  0.0130  a\n")
   })
 }
+
+test "a spreadsheet's file is read, whose response isn't its last column" with scenarios {
+  lines = """
+    \u{feff}plot;site;yield;dose;note;Rep;
+    1;North;31.4;0;;I;
+    2;North; 35.9 ;40;wet;I;
+    3;North;41.2;120;;I;
+    4;North;29.8;0;;II;
+    5;North;n/a;40;eaten;II;
+    6;North;38.7;120;;II;
+    7;North;33.0;0;wet;III;
+    8;North;38.1;40;;III;
+    9;North;41.9;120;;III;
+    """
+  expected = """
+    Response  yield
+    Block     Rep (3 levels: I, II, III)
+    Factor    dose (3 levels: 0, 40, 120)
+    Not used  plot (no value repeats)
+    Not used  site (it has one value)
+    Not used  note (as asked)
+    Runs      8 with a result
+    Lost      1 (line 6)
+
+    Analysis of variance
+    Source  DF    Seq SS   Share    Adj SS   Adj MS       F       p
+    Rep      2   14.0417    9.9%   12.5625   6.2813   29.56  0.0106
+    dose     2  126.9808   89.6%  126.9808  63.4904  298.78  0.0004
+    Error    3    0.6375    0.5%    0.6375   0.2125
+    Total    7  141.6600  100.0%
+
+    Adjusted means for dose
+    dose  Runs    Mean     SE  Letters
+    120      3  40.600  0.266  a
+    40       2  36.125  0.352  b
+    0        3  31.400  0.266  c
+
+    Means in a table that share a letter don't differ significantly (Tukey, alpha 0.05).
+    """
+  with_tool(() => {
+    scenarios.write_file("trial.csv", "{lines}\n".replace("\n", "\r\n"))
+    expect run_command("trial.csv -r yield -i note") == CommandResult { stdout: "{expected}\n" }
+  })
+}
+
+test "with one run of each treatment, --pairs prints no comparisons" with scenarios {
+  rows = """
+    heat,time,strength
+    150,10,41  150,20,47  180,10,52  180,20,61  210,10,55  210,20,54
+    """
+  expected = """
+    Response  strength
+    Factor    heat (3 levels: 150, 180, 210)
+    Factor    time (2 levels: 10, 20)
+    Runs      6 with a result
+
+    Analysis of variance
+    Source     DF   Seq SS   Share   Adj SS  Adj MS
+    heat        2  180.333   75.3%  180.333  90.167
+    time        1   32.667   13.6%   32.667  32.667
+    heat:time   2   26.333   11.0%   26.333  13.167
+    Error       0    0.000    0.0%    0.000
+    Total       5  239.333  100.0%
+
+    Nothing is tested, since no degrees of freedom are left to measure chance.
+    To free some, pool the highest interactions into the error with --order or --drop.
+
+    Adjusted means for heat
+    heat  Runs   Mean
+    180      2  56.50
+    210      2  54.50
+    150      2  44.00
+
+    Adjusted means for time
+    time  Runs   Mean
+    20       3  54.00
+    10       3  49.33
+
+    Adjusted means for heat:time
+    heat  time  Runs   Mean
+    180   20       1  61.00
+    210   10       1  55.00
+    210   20       1  54.00
+    180   10       1  52.00
+    150   20       1  47.00
+    150   10       1  41.00
+    """
+  with_tool(() => {
+    expect run_command("--pairs", input: as_table(rows)) == CommandResult { stdout: "{expected}\n" }
+  })
+}
+
+test "a fit that's exact with a run lost isn't tested, and its means are still adjusted"
+    with scenarios {
+  rows = """
+    block,feed,gain
+    1,hay,10  1,oats,13  2,hay,12  2,oats,15  3,hay,17  3,oats,NA
+    """
+  expected = """
+    Response  gain
+    Block     block (3 levels: 1, 2, 3)
+    Factor    feed (2 levels: hay, oats)
+    Runs      5 with a result
+    Lost      1 (line 7)
+
+    Analysis of variance
+    Source  DF   Seq SS   Share   Adj SS   Adj MS
+    block    2  20.2000   69.2%  28.0000  14.0000
+    feed     1   9.0000   30.8%   9.0000   9.0000
+    Error    1   0.0000    0.0%   0.0000
+    Total    4  29.2000  100.0%
+
+    Nothing is tested, since the model fits every run exactly, or to within rounding.
+
+    Adjusted means for feed
+    feed  Runs    Mean
+    oats     2  16.000
+    hay      3  13.000
+    """
+  with_tool(() => {
+    expect run_command("", input: as_table(rows)) == CommandResult { stdout: "{expected}\n" }
+  })
+}
+
+// Both runs of N=1, P=1, K=1 were lost.
+const fertilizers = """
+  N,P,K,yield
+  0,0,0,20.1  0,0,0,21.3  1,0,0,27.4  1,0,0,26.2
+  0,1,0,23.5  0,1,0,22.4  1,1,0,33.0  1,1,0,34.6
+  0,0,1,21.9  0,0,1,20.6  1,0,1,28.8  1,0,1,27.5
+  0,1,1,24.9  0,1,1,23.3  1,1,1,NA  1,1,1,NA
+  """
+
+test "if a treatment was lost whole, the last table is the highest interaction that's left"
+    with scenarios {
+  expected = """
+    Response  yield
+    Factor    N (2 levels: 0, 1)
+    Factor    P (2 levels: 0, 1)
+    Factor    K (2 levels: 0, 1)
+    Runs      14 with a result
+    Lost      2 (lines 16, 17)
+
+    Analysis of variance
+    Source  DF    Seq SS   Share    Adj SS    Adj MS       F        p
+    N        1  184.3810   70.8%  224.0352  224.0352  303.59  <0.0001
+    P        1   54.9453   21.1%   66.0352   66.0352   89.48  <0.0001
+    K        1    0.7411    0.3%    3.1008    3.1008    4.20   0.0706
+    N:P      1   13.7602    5.3%   13.7602   13.7602   18.65   0.0019
+    Error    9    6.6417    2.5%    6.6417    0.7380
+    Total   13  260.4693  100.0%
+
+    Adjusted means for N
+    N  Runs    Mean     SE  Letters
+    1     6  30.892  0.392  a
+    0     8  22.250  0.304  b
+
+    Adjusted means for P
+    P  Runs    Mean     SE  Letters
+    1     6  28.917  0.392  a
+    0     8  24.225  0.304  b
+
+    Adjusted means for K
+    K  Runs    Mean     SE  Letters
+    1     6  27.079  0.392  a
+    0     8  26.063  0.304  a
+
+    Adjusted means for N:P
+    N  P  Runs    Mean     SE  Letters
+    1  1     2  34.308  0.656  a
+    1  0     4  27.475  0.430  b
+    0  1     4  23.525  0.430  c
+    0  0     4  20.975  0.430  d
+
+    Means in a table that share a letter don't differ significantly (Tukey, alpha 0.05).
+    """
+  with_tool(() => {
+    expect run_command("--drop N:K --drop K:P", input: as_table(fertilizers))
+      == CommandResult { stdout: "{expected}\n" }
+  })
+}
+
+test "--means is refused for a treatment that was lost whole, though --order pools its term"
+    with scenarios {
+  with_tool(() => {
+    expect run_command("--order 2 --means K:N:P", input: as_table(fertilizers)) == refusal(
+      "the means of N:P:K have an empty combination: there's no result for N=1, P=1, K=1"
+    )
+  })
+}

@@ -369,3 +369,90 @@ test "nothing is tested if Error is lacking, even though the plots vary" with sc
     expect not ran.stdout.contains("Tukey")
   })
 }
+
+test "whole plots can lie in blocks within replicates" with scenarios {
+  rows = """
+    rep,block,water,seed,yield
+    1,1,dry,A,26.8  1,1,dry,B,27.8  1,1,wet,A,32.4  1,1,wet,B,36.5
+    1,2,dry,A,31.5  1,2,dry,B,34.5  1,2,wet,A,NA  1,2,wet,B,38.7
+    2,1,dry,A,27.5  2,1,dry,B,29.7  2,1,wet,A,34.2  2,1,wet,B,35.6
+    2,2,dry,A,28.7  2,2,dry,B,31.3  2,2,wet,A,35.5  2,2,wet,B,37.0
+    """
+  expected = """
+    Response  yield
+    Block     block (4 levels: 1-1, 1-2, 2-1, 2-2)
+    Factor    water (2 levels: dry, wet)
+    Factor    seed (2 levels: A, B)
+    Not used  rep (it only groups other blocks)
+    Plots     8 whole plots (block, water)
+    Runs      15 with a result
+    Lost      1 (line 8)
+
+    Analysis of variance
+    Source      DF    Seq SS   Share    Adj SS    Adj MS       F       p
+    block        3   31.6523   15.5%   32.7367   10.9122   12.69  0.0328
+    water        1  150.6136   73.7%  125.8402  125.8402  146.39  0.0012
+    Plot error   3    0.9214    0.5%    2.5789    0.8596
+    seed         1   17.8314    8.7%   17.6152   17.6152   25.43  0.0040
+    water:seed   1    0.0152    0.0%    0.0152    0.0152    0.02  0.8879
+    Error        5    3.4633    1.7%    3.4633    0.6927
+    Total       14  204.4973  100.0%
+
+    Adjusted means for water
+    water  Runs    Mean     SE  Letters
+    wet       7  35.783  0.376  a
+    dry       8  29.725  0.328  b
+
+    Adjusted means for seed
+    seed  Runs    Mean     SE  Letters
+    B        8  33.888  0.314  a
+    A        7  31.621  0.357  b
+
+    Means in a table that share a letter don't differ significantly (Tukey, alpha 0.05).
+    """
+  with_tool(() => {
+    expect run("-w water -m water -m seed", rows) == CommandResult { stdout: "{expected}\n" }
+  })
+}
+
+test "nothing is tested if the tanks of each diet have the same mean" with scenarios {
+  rows = """
+    diet,tank,weight
+    meal,T1,20  meal,T1,22  meal,T2,19  meal,T2,23
+    krill,T3,25  krill,T3,27  krill,T4,24  krill,T4,28
+    """
+  expected = """
+    Response  weight
+    Factor    diet (2 levels: krill, meal)
+    Plots     4 whole plots (diet, tank)
+    Runs      8 with a result
+
+    Analysis of variance
+    Source      DF  Seq SS   Share  Adj SS  Adj MS
+    diet         1  50.000   71.4%  50.000  50.000
+    Plot error   2   0.000    0.0%   0.000   0.000
+    Error        4  20.000   28.6%  20.000   5.000
+    Total        7  70.000  100.0%
+
+    Nothing is tested, since Plot error is only rounding: the terms fit every whole plot exactly.
+
+    Adjusted means for diet
+    diet   Runs   Mean
+    krill     4  26.00
+    meal      4  21.00
+    """
+  with_tool(() => {
+    expect run("-w diet -u tank", rows) == CommandResult { stdout: "{expected}\n" }
+  })
+}
+
+test "a whole-plot factor that only changes between blocks is refused" with scenarios {
+  rows = """
+    block,water,pen,seed,yield
+    1,dry,1,A,31  1,dry,1,B,34  1,dry,2,A,30  1,dry,2,B,35
+    2,wet,1,A,40  2,wet,1,B,44  2,wet,2,A,42  2,wet,2,B,45
+    """
+  with_tool(() => {
+    expect refusal("-w water -u pen", rows).contains("--ignore water in place of --whole water")
+  })
+}
