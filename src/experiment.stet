@@ -1,12 +1,6 @@
 // Works out an experiment's layout from its run table.
-import csv
-import unicode
+import ./sheet { Row, Sheet, is_lost_mark, read_result, refuse }
 
-// Within these limits, sums of squares can neither overflow nor vanish.
-const smallest_result = 1e-100
-const largest_result = 1e100
-
-const lost_marks: List<Text> = ["", "na", "n/a", "nan", ".", "*", "-"]
 const block_names: List<Text> = ["block", "blocks"]
 const replicate_names: List<Text> = ["rep", "replicate"]
 
@@ -50,86 +44,20 @@ pub data Experiment {
   plots: Plots? = none,
 }
 
-pub data BadTable { message: Text }
-
-data Row { line: Int, cells: List<Text> }
-data Sheet { names: List<Text>, rows: List<Row> }
 type Role = factor | block | unit | unused(Unused)
 
 // A column that's used. `positions` has one in `factor.levels` for each run that has a result.
 data Column { index: Int, factor: Factor, positions: List<Int> }
 
-fn refuse(message: Str) -> BadTable { BadTable { message } }
-
-// Two stray quotes, such as ditto marks, make one cell of all that's between them. If that joins
-// rows, the cells hold a line break and a whole row's separators.
-fn hides_a_row(cells: [Text], separator: csv.Separator) -> Bool {
-  cells.any(cell => cell.has('\n'))
-    and cells.sum(cell => cell.bytes.count(byte => byte == separator)) >= cells.size - 1
-}
-
-const spaces_and_tabs = ascii_set(" \t")
-
-// Empties each line of only spaces and tabs that's outside quotes, so that the reader counts it and
-// passes over it.
-fn empty_blank_lines(text: Str) -> Text {
-  var lines = List<Str>(), is_in_quotes = false
-  for line in text.trim_prefix("\u{feff}").split('\n') {
-    trimmed = line.trim_chars(spaces_and_tabs)
-    lines.push(if is_blank_line(line) and not is_in_quotes { trimmed } else { line })
-    if line.count("\"") % 2 == 1 { is_in_quotes = not is_in_quotes }
-  }
-
-  lines.join("\n")
-}
-
-fn is_blank_line(line: Str) -> Bool {
-  line.trim_suffix("\r").trim_chars(spaces_and_tabs).is_empty()
-}
-
-fn read_sheet(written: Str) -> Sheet {
-  text = empty_blank_lines(written)
-
-  // The guess goes by the start of the text, which blank lines mustn't use up.
-  separator =
-    csv.guess_separator(text.split('\n').filter(line => not is_blank_line(line)).join("\n"))
-  var reader = csv.named_reader(text, separator)
-  reader.rename_columns(name => unicode.trim(name))
-  var rows = List<Row>()
-  while reader.next() {
-    if hides_a_row(reader.row, separator) {
-      fail refuse(
-        "line {reader.line}: a quote joins this row to the next. Take out the quote, or the line "
-          + "break that's inside the cell"
-      )
-    }
-
-    cells: List<Text> = reader.row.map(cell => copy unicode.trim(cell))
-    if cells.any(cell => not cell.is_empty()) { rows.push(Row { line: reader.line, cells }) }
-  }
-
-  // Spreadsheets leave blank columns at the right, which mustn't be taken for the response.
-  var names = copy reader.names
-  while names.last() == "" and rows.all(row => row.cells[names.size - 1].is_empty()) {
-    _ = names.pop()
-  }
-
-  for column, edit name in names {
-    if name.is_empty() { name = "column {column + 1}" }
-  }
-
-  Sheet { names, rows }
-}
-
-fn Sheet.check_names(self, roles: Roles) {
+fn check_names(sheet: Sheet, roles: Roles) {
   // --ignore overrides --factor and --block, so that it can be added when a refusal suggests it.
   in_layout = roles.factors + roles.blocks
   var named = in_layout + roles.ignored.filter(name => not in_layout.has(name))
   if roles.response is some(response) { named.push(response) }
   if roles.unit is some(unit) { named.push(unit) }
   for name in named {
-    if not @names.has(name) {
-      fail refuse("there's no column \"{name}\": the table has {@names.join(", ")}")
+    if not sheet.names.has(name) {
+      fail refuse("there's no column \"{name}\": the table has {sheet.names.join(", ")}")
     }
 
     if named.count(other => other == name) > 1 { fail refuse("the options name {name} twice") }
@@ -138,55 +66,33 @@ fn Sheet.check_names(self, roles: Roles) {
 
 fn is_block_name(name: Str) -> Bool { (block_names + replicate_names).has(name.lower_ascii()) }
 
-fn Sheet.response_column(self, roles: Roles) -> Int {
-  if roles.response is some(name) { return @names.find(name) else panic("names were checked") }
+fn response_column(sheet: Sheet, roles: Roles) -> Int {
+  if roles.response is some(name) {
+    return sheet.names.find(name) else panic("names were checked")
+  }
 
   others = roles.factors + roles.blocks + roles.ignored + roles.whole
-  column = @names.find_last_where(name => {
+  column = sheet.names.find_last_where(name => {
     not others.has(name) and roles.unit != name and not is_block_name(name)
   }) else fail refuse("no column is left to be the response")
 
-  if @names[column].to_float() is not none {
+  if sheet.names[column].to_float() is not none {
     fail refuse(
       "the first row looks like a run, and the table needs a header. If that row is the header, "
-        + "use --response {@names[column]}"
+        + "use --response {sheet.names[column]}"
     )
   }
 
   column
 }
 
-fn Sheet.unit_column(self, roles: Roles) -> Int? {
+fn unit_column(sheet: Sheet, roles: Roles) -> Int? {
   claim match result {
-    some(column) => roles.unit is some(unit) and @names.get(column) == unit
-    none => every name in @names { roles.unit != name }
+    some(column) => roles.unit is some(unit) and sheet.names.get(column) == unit
+    none => every name in sheet.names { roles.unit != name }
   }
 
-  @names.find(try roles.unit)
-}
-
-// This goes by the digits, since a number as small as 1e-400 is read as 0 too.
-fn is_written_as_zero(number: Str) -> Bool {
-  digits = number.cut('e').0.cut('E').0
-  not digits.bytes.any(digit => digit is '1'..='9')
-}
-
-fn is_lost_mark(cell: Str) -> Bool { lost_marks.has(cell.lower_ascii()) }
-
-// Returns none if the run was lost.
-fn read_result(row: Row, column: Int, name: Str) -> F64? {
-  cell = row.cells[column]
-  if is_lost_mark(cell) { return none }
-
-  value = cell.to_float()
-    else fail refuse("line {row.line}: the response, {name}, is \"{cell}\", which isn't a number")
-  if not is_written_as_zero(cell) and not (smallest_result <= value.abs() <= largest_result) {
-    fail refuse(
-      "line {row.line}: {cell} is out of range: a result is 0, or 1e-100 to 1e100 in size"
-    )
-  }
-
-  value
+  sheet.names.find(try roles.unit)
 }
 
 fn intended_role(name: Text, roles: Roles) -> Role {
@@ -236,8 +142,8 @@ fn is_nested(inner: Column, outer: Column) -> Bool {
 }
 
 // Finds the leftmost column of blocks that has one of these names. It's none if that isn't used.
-fn Sheet.find_blocks(self, names: [Text], roles: Roles, columns: [Column]) -> Int? {
-  index = try @names.find_where(name => {
+fn find_blocks(sheet: Sheet, names: [Text], roles: Roles, columns: [Column]) -> Int? {
+  index = try sheet.names.find_where(name => {
     names.has(name.lower_ascii())
       and roles.response != name
       and intended_role(name, roles) is :block
@@ -276,12 +182,12 @@ fn Column.relabel(edit self, blocks: [Block], order: [Block]) {
 
 // Lost runs count here, or blocks that are each down to one run would pass for labels. But a mark
 // that only lost runs have isn't a value, since such a run lacks its other measurements too.
-fn Sheet.repeats_any(self, column: Int, levels: [Text], completed: [Row]) -> Bool {
+fn repeats_any(sheet: Sheet, column: Int, levels: [Text], completed: [Row]) -> Bool {
   values = Set.of(levels.filter(level => {
     not is_lost_mark(level) or completed.any(row => row.cells[column] == level)
   }))
 
-  @rows.count(row => values.has(row.cells[column])) > values.size
+  sheet.rows.count(row => values.has(row.cells[column])) > values.size
 }
 
 // Two runs have one position exactly when they agree in both of these columns.
@@ -296,8 +202,8 @@ spec fn groups_by_both(positions: [Int], rows: [Row], first: Int, second: Int) -
 }
 
 // Sorts the columns other than the response into factors and unused ones.
-fn Sheet.find_factors(
-  self,
+fn find_factors(
+  sheet: Sheet,
   roles: Roles,
   response: Int,
   completed: [Row],
@@ -317,7 +223,7 @@ fn Sheet.find_factors(
   }
 
   var columns = List<Column>(), unused = List<(Text, Unused)>()
-  for column, name in @names {
+  for column, name in sheet.names {
     invariant every earlier in columns {
       earlier.index < column and earlier.positions.size == completed.size
     }
@@ -335,12 +241,12 @@ fn Sheet.find_factors(
 
     // Nothing needs to be known about a block that was lost whole, but a lost level must be named.
     is_block = role is :block
-    rows: [Row] = if is_block { completed } else { @rows }
+    rows: [Row] = if is_block { completed } else { sheet.rows }
     levels = levels_in(rows, column)
     is_named = roles.factors.has(name) or roles.blocks.has(name)
     if levels.size == 1 {
       unused.push((name, :constant))
-    } else if not is_named and not @repeats_any(column, levels, completed) {
+    } else if not is_named and not repeats_any(sheet, column, levels, completed) {
       unused.push((name, :label))
     } else if rows.first_where(row => row.cells[column].is_empty()) is some(row) {
       fail refuse("line {row.line}: {name} is blank. Fill it in, or use --ignore")
@@ -351,11 +257,11 @@ fn Sheet.find_factors(
     }
   }
 
-  if @find_blocks(replicate_names, roles, columns) is some(replicate)
-      and @find_blocks(block_names, roles, columns) is some(label)
+  if find_blocks(sheet, replicate_names, roles, columns) is some(replicate)
+      and find_blocks(sheet, block_names, roles, columns) is some(label)
       and nested_blocks(columns[replicate], columns[label], completed) is some(blocks) {
     var others = columns.map(column => column.index).filter(index => index != columns[label].index)
-    if @unit_column(roles) is some(unit) { others.push(unit) }
+    if unit_column(sheet, roles) is some(unit) { others.push(unit) }
     columns[label].relabel(blocks, sorted_by_runs(blocks, completed, others + [response]))
     prove every column in columns {
       if column.index == columns[label].index {
@@ -453,8 +359,8 @@ fn numbered(keys: [PlotKey]) -> (List<Int>, Int) {
   (positions_in(different, keys), different.size)
 }
 
-fn Sheet.find_plots(
-  self,
+fn find_plots(
+  sheet: Sheet,
   roles: Roles,
   completed: [Row],
   factors: [Factor],
@@ -465,16 +371,16 @@ fn Sheet.find_plots(
     and every index, run in runs { identical(run, Run { ..(old runs)[index], plot: run.plot }) }
   claim if succeeds { are_whole_positions(result.factors, factors, roles.whole) }
   claim if succeeds {
-    are_in_plots(runs, result.factors, completed, @unit_column(roles))
+    are_in_plots(runs, result.factors, completed, unit_column(sheet, roles))
   }
 
   claim if succeeds { has_plot_count(runs, result.count) }
 
   whole = whole_plot_factors(factors, roles.whole)
-  unit = @unit_column(roles)
+  unit = unit_column(sheet, roles)
   if unit is some(column)
       and completed.first_where(row => row.cells[column].is_empty()) is some(row) {
-    fail refuse("line {row.line}: {@names[column]} is blank. Fill in its whole plot's label")
+    fail refuse("line {row.line}: {sheet.names[column]} is blank. Fill in its whole plot's label")
   }
 
   keys: List<PlotKey> = List.filled_by(runs.size, index => {
@@ -492,12 +398,12 @@ fn Sheet.find_plots(
 pub fn read(input: [u8], roles: Roles = Roles {}) -> Experiment {
   // Every row is either analyzed or listed as lost.
   claim if succeeds {
-    last read_sheet returned sheet and result.runs.size + result.lost_lines.size == sheet.rows.size
+    last Sheet.new returned sheet and result.runs.size + result.lost_lines.size == sheet.rows.size
   }
 
   // The runs are grouped just as their columns were.
   claim if succeeds {
-    last Sheet.find_factors returned found and every k, column in found.0 {
+    last find_factors returned found and every k, column in found.0 {
       result.factors.get(k) == column.factor
         and every index, run in result.runs { run.levels.get(k) == column.positions.get(index) }
     }
@@ -510,28 +416,20 @@ pub fn read(input: [u8], roles: Roles = Roles {}) -> Experiment {
   }
 
   claim if succeeds and result.plots is some(plots) {
-    last Sheet.find_factors(sheet, _, _, completed) returned _
+    last find_factors(given, _, _, completed) returned _
       and are_whole_positions(plots.factors, result.factors, roles.whole)
-      and are_in_plots(result.runs, plots.factors, completed, sheet.unit_column(roles))
+      and are_in_plots(result.runs, plots.factors, completed, unit_column(given, roles))
       and has_plot_count(result.runs, plots.count)
   }
 
-  text = input.utf8() else fail refuse("the table isn't UTF-8 text")
-  sheet = read_sheet(text) catch csv.ParseError(e) {
-    fail refuse("line {e.line}: {e.kind.message()}")
-  }
-
-  if sheet.rows.is_empty() {
-    fail refuse("the table needs a header, and then a row for each run")
-  }
-
-  sheet.check_names(roles)
-  response_column = sheet.response_column(roles)
-  response = sheet.names[response_column]
+  sheet = Sheet(input)
+  check_names(sheet, roles)
+  response_at = response_column(sheet, roles)
+  response = sheet.names[response_at]
 
   var completed = List<Row>(), runs = List<Run>(), lost_lines = List<Int>()
   for row in sheet.rows {
-    if read_result(row, response_column, response) is some(value) {
+    if read_result(row, response_at, response) is some(value) {
       completed.push(row)
       runs.push(Run { levels: [], response: value })
     } else {
@@ -543,7 +441,7 @@ pub fn read(input: [u8], roles: Roles = Roles {}) -> Experiment {
     fail refuse("no run has a result for the response, {response}")
   }
 
-  (columns, unused) = sheet.find_factors(roles, response_column, completed)
+  (columns, unused) = find_factors(sheet, roles, response_at, completed)
   if columns.all(column => column.factor.is_block) {
     fail refuse("no column is a factor, which needs two or more levels that repeat")
   }
@@ -557,7 +455,7 @@ pub fn read(input: [u8], roles: Roles = Roles {}) -> Experiment {
   factors = columns.map(column => column.factor)
   var plots: Plots? = none
   if not roles.whole.is_empty() or roles.unit is not none {
-    plots = sheet.find_plots(roles, completed, factors, edit runs)
+    plots = find_plots(sheet, roles, completed, factors, edit runs)
   }
 
   Experiment { response, factors, runs, lost_lines, unused, plots }

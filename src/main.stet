@@ -2,12 +2,13 @@
 import cli
 import io
 import system
-import ./experiment { BadTable, Experiment }
+import ./experiment { Experiment }
 import ./fit { Fit }
 import ./letters
 import ./means { Means }
 import ./model { Model }
 import ./report
+import ./sheet { BadTable }
 import ./tukey { Alpha, Tukey }
 
 type Order = Int where it >= 1

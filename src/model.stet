@@ -1,7 +1,8 @@
 // Chooses the terms that the variation is split among, and shares out the degrees of freedom (df).
 import shlex
 import ./combinations { is_complete, is_empty_combination }
-import ./experiment { BadTable, Experiment, Plots, Run }
+import ./experiment { Experiment, Plots, Run }
+import ./sheet { BadTable }
 
 // A block, a factor or an interaction. `factors` has rising positions in `Experiment.factors`.
 pub data Term { factors: List<Int>, df: Int }
