@@ -1,18 +1,6 @@
 // Works out an experiment's layout from its run table.
+import ./roles { Roles }
 import ./sheet { Row, Sheet, is_lost_mark, read_result, refuse }
-
-const block_names: List<Text> = ["block", "blocks"]
-const replicate_names: List<Text> = ["rep", "replicate"]
-
-// What the user said about the columns. The rest is worked out from the table.
-pub data Roles {
-  response: Text? = none,
-  factors: List<Text> = [],
-  blocks: List<Text> = [],
-  ignored: List<Text> = [],
-  whole: List<Text> = [],  // These factors were applied to whole plots.
-  unit: Text? = none,      // This column has labels of whole plots.
-}
 
 // A block is a factor that takes part in no interaction, and whose levels aren't compared.
 pub data Factor { name: Text, levels: List<Text>, is_block: Bool }
@@ -44,64 +32,8 @@ pub data Experiment {
   plots: Plots? = none,
 }
 
-type Role = factor | block | unit | unused(Unused)
-
 // A column that's used. `positions` has one in `factor.levels` for each run that has a result.
 data Column { index: Int, factor: Factor, positions: List<Int> }
-
-fn check_names(sheet: Sheet, roles: Roles) {
-  // --ignore overrides --factor and --block, so that it can be added when a refusal suggests it.
-  in_layout = roles.factors + roles.blocks
-  var named = in_layout + roles.ignored.filter(name => not in_layout.has(name))
-  if roles.response is some(response) { named.push(response) }
-  if roles.unit is some(unit) { named.push(unit) }
-  for name in named {
-    if not sheet.names.has(name) {
-      fail refuse("there's no column \"{name}\": the table has {sheet.names.join(", ")}")
-    }
-
-    if named.count(other => other == name) > 1 { fail refuse("the options name {name} twice") }
-  }
-}
-
-fn is_block_name(name: Str) -> Bool { (block_names + replicate_names).has(name.lower_ascii()) }
-
-fn response_column(sheet: Sheet, roles: Roles) -> Int {
-  if roles.response is some(name) {
-    return sheet.names.find(name) else panic("names were checked")
-  }
-
-  others = roles.factors + roles.blocks + roles.ignored + roles.whole
-  column = sheet.names.find_last_where(name => {
-    not others.has(name) and roles.unit != name and not is_block_name(name)
-  }) else fail refuse("no column is left to be the response")
-
-  if sheet.names[column].to_float() is not none {
-    fail refuse(
-      "the first row looks like a run, and the table needs a header. If that row is the header, "
-        + "use --response {sheet.names[column]}"
-    )
-  }
-
-  column
-}
-
-fn unit_column(sheet: Sheet, roles: Roles) -> Int? {
-  claim match result {
-    some(column) => roles.unit is some(unit) and sheet.names.get(column) == unit
-    none => every name in sheet.names { roles.unit != name }
-  }
-
-  sheet.names.find(try roles.unit)
-}
-
-fn intended_role(name: Text, roles: Roles) -> Role {
-  if roles.unit == name { return :unit }
-  if roles.ignored.has(name) { return :unused(:ignored) }
-  if roles.factors.has(name) { return :factor }
-  if roles.blocks.has(name) or is_block_name(name) { return :block }
-  if roles.factors.is_empty() { :factor } else { :unused(:ignored) }
-}
 
 // Levels are sorted, as numbers if they all are, so that the order of the rows doesn't show.
 pub fn sorted_levels(levels: [Text]) -> List<Text> {
@@ -139,17 +71,6 @@ fn is_nested(inner: Column, outer: Column) -> Bool {
   }
 
   true
-}
-
-// Finds the leftmost column of blocks that has one of these names. It's none if that isn't used.
-fn find_blocks(sheet: Sheet, names: [Text], roles: Roles, columns: [Column]) -> Int? {
-  index = try sheet.names.find_where(name => {
-    names.has(name.lower_ascii())
-      and roles.response != name
-      and intended_role(name, roles) is :block
-  })
-
-  columns.find_where(column => column.index == index)
 }
 
 // A replicate and a label. Their joined name won't do, since 1-1 and 1 read like 1 and 1-1.
@@ -232,10 +153,10 @@ fn find_factors(
       every j in 0..i { columns[j].index < columns[i].index }
     }
 
-    role = intended_role(name, roles)
+    role = roles.intended_role(name)
     if column == response or role is :unit { continue }
-    if role is :unused(why) {
-      unused.push((name, why))
+    if role is :ignored {
+      unused.push((name, :ignored))
       continue
     }
 
@@ -243,10 +164,9 @@ fn find_factors(
     is_block = role is :block
     rows: [Row] = if is_block { completed } else { sheet.rows }
     levels = levels_in(rows, column)
-    is_named = roles.factors.has(name) or roles.blocks.has(name)
     if levels.size == 1 {
       unused.push((name, :constant))
-    } else if not is_named and not repeats_any(sheet, column, levels, completed) {
+    } else if not roles.asks_for(name) and not repeats_any(sheet, column, levels, completed) {
       unused.push((name, :label))
     } else if rows.first_where(row => row.cells[column].is_empty()) is some(row) {
       fail refuse("line {row.line}: {name} is blank. Fill it in, or use --ignore")
@@ -257,11 +177,12 @@ fn find_factors(
     }
   }
 
-  if find_blocks(sheet, replicate_names, roles, columns) is some(replicate)
-      and find_blocks(sheet, block_names, roles, columns) is some(label)
+  if roles.replicate_and_label(sheet.names) is some((replicate_index, label_index))
+      and columns.find_where(column => column.index == replicate_index) is some(replicate)
+      and columns.find_where(column => column.index == label_index) is some(label)
       and nested_blocks(columns[replicate], columns[label], completed) is some(blocks) {
     var others = columns.map(column => column.index).filter(index => index != columns[label].index)
-    if unit_column(sheet, roles) is some(unit) { others.push(unit) }
+    if roles.unit_column(sheet.names) is some(unit) { others.push(unit) }
     columns[label].relabel(blocks, sorted_by_runs(blocks, completed, others + [response]))
     prove every column in columns {
       if column.index == columns[label].index {
@@ -371,13 +292,13 @@ fn find_plots(
     and every index, run in runs { identical(run, Run { ..(old runs)[index], plot: run.plot }) }
   claim if succeeds { are_whole_positions(result.factors, factors, roles.whole) }
   claim if succeeds {
-    are_in_plots(runs, result.factors, completed, unit_column(sheet, roles))
+    are_in_plots(runs, result.factors, completed, roles.unit_column(sheet.names))
   }
 
   claim if succeeds { has_plot_count(runs, result.count) }
 
   whole = whole_plot_factors(factors, roles.whole)
-  unit = unit_column(sheet, roles)
+  unit = roles.unit_column(sheet.names)
   if unit is some(column)
       and completed.first_where(row => row.cells[column].is_empty()) is some(row) {
     fail refuse("line {row.line}: {sheet.names[column]} is blank. Fill in its whole plot's label")
@@ -418,18 +339,18 @@ pub fn read(input: [u8], roles: Roles = Roles {}) -> Experiment {
   claim if succeeds and result.plots is some(plots) {
     last find_factors(given, _, _, completed) returned _
       and are_whole_positions(plots.factors, result.factors, roles.whole)
-      and are_in_plots(result.runs, plots.factors, completed, unit_column(given, roles))
+      and are_in_plots(result.runs, plots.factors, completed, roles.unit_column(given.names))
       and has_plot_count(result.runs, plots.count)
   }
 
   sheet = Sheet(input)
-  check_names(sheet, roles)
-  response_at = response_column(sheet, roles)
-  response = sheet.names[response_at]
+  roles.check_names(sheet.names)
+  response_column = roles.response_column(sheet.names)
+  response = sheet.names[response_column]
 
   var completed = List<Row>(), runs = List<Run>(), lost_lines = List<Int>()
   for row in sheet.rows {
-    if read_result(row, response_at, response) is some(value) {
+    if read_result(row, response_column, response) is some(value) {
       completed.push(row)
       runs.push(Run { levels: [], response: value })
     } else {
@@ -441,7 +362,7 @@ pub fn read(input: [u8], roles: Roles = Roles {}) -> Experiment {
     fail refuse("no run has a result for the response, {response}")
   }
 
-  (columns, unused) = find_factors(sheet, roles, response_at, completed)
+  (columns, unused) = find_factors(sheet, roles, response_column, completed)
   if columns.all(column => column.factor.is_block) {
     fail refuse("no column is a factor, which needs two or more levels that repeat")
   }

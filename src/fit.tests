@@ -2,6 +2,7 @@ import random
 import ./experiment { Run }
 import ./model { Scope }
 import ./plain
+import ./roles { Roles }
 import ./samples { Count, Shape, Trial }
 
 fn fitted(text: Str, scope: Scope = Scope {}) -> Fit {
@@ -90,7 +91,7 @@ test "agrees with plain projections" (shape: Shape, trials: List<Trial>, seed: u
 }
 
 fn fitted_in_plots(text: Str, whole: [Text], unit: Text? = none) -> Fit {
-  found = experiment.read(text, experiment.Roles { whole, unit })
+  found = experiment.read(text, Roles { whole, unit })
   Fit(found, Model(found))
 }
 

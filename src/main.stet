@@ -8,6 +8,7 @@ import ./letters
 import ./means { Means }
 import ./model { Model }
 import ./report
+import ./roles { Roles }
 import ./sheet { BadTable }
 import ./tukey { Alpha, Tukey }
 
@@ -118,7 +119,7 @@ fn analyze(input: [u8], options: Options) -> Text {
 
   claim if succeeds { full_report never failed and full_report returned result }
 
-  roles = experiment.Roles {
+  roles = Roles {
     response: options.response,
     factors: options.factors,
     blocks: options.blocks,

@@ -1,6 +1,7 @@
 import ./fit { Chance, Errors }
 import ./model { Scope }
 import ./plain
+import ./roles { Roles }
 import ./samples { Shape, Trial }
 
 fn summary(text: Str, factors: [Int]) -> Text {
@@ -65,8 +66,7 @@ test "whole plots don't change the usual tables, or their order" {
     text.add("{n % 2},{n / 16},{n / 8 % 2},{n / 4 % 2},{n / 2 % 2},{n}\n")
   }
 
-  (flat, split) =
-    (experiment.read(text), experiment.read(text, experiment.Roles { whole: ["b", "d"] }))
+  (flat, split) = (experiment.read(text), experiment.read(text, Roles { whole: ["b", "d"] }))
   scope = Scope { highest_order: 2 }
   expect usual_tables(split, Model(split, scope)) == usual_tables(flat, Model(flat, scope))
 }

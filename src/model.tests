@@ -1,3 +1,4 @@
+import ./roles { Roles }
 import ./samples { Shape, Trial }
 
 // Two blocks of a 2 x 3 x 2 experiment, without the rows that end in `lost`.
@@ -8,7 +9,7 @@ fn trial(lost: Str = "none") -> Experiment {
     if not row.ends_with(lost) { text.add("{row}\n") }
   }
 
-  experiment.read(text, experiment.Roles { response: "y" })
+  experiment.read(text, Roles { response: "y" })
 }
 
 fn outline(found: Experiment, scope: Scope = Scope {}) -> Text {
@@ -77,7 +78,7 @@ test "an empty combination is refused exactly when a treatment has no run" (
 }
 
 fn split(whole: [Text], unit: Text?, rows: Str) -> Experiment {
-  experiment.read(rows.words().list().join("\n"), experiment.Roles { whole, unit })
+  experiment.read(rows.words().list().join("\n"), Roles { whole, unit })
 }
 
 // The trial above, with these factors on whole plots.

@@ -1,5 +1,6 @@
 // Separators, quotes, blank lines, and what counts as a result.
-import ./experiment { Experiment, Factor, Roles, Run, problem, read }
+import ./experiment { Experiment, Factor, Run, problem, read }
+import ./roles { Roles }
 
 test "a spreadsheet's separators, spaces, blank rows and blank columns make no difference" {
   plain = read("a,y\np,1\np,2\nq,3\n")

@@ -1,6 +1,7 @@
 import ./experiment
 import ./fit { Fit }
 import ./model { Model }
+import ./roles { Roles }
 import ./samples
 
 // Compares the levels of a table's only factor.
@@ -46,7 +47,7 @@ test "a treatment with one run left can be like two that differ" {
 }
 
 test "in a split plot, a comparison's error depends on whether it's within the whole plots" {
-  found = experiment.read(samples.oats(), experiment.Roles { whole: ["variety"] })
+  found = experiment.read(samples.oats(), Roles { whole: ["variety"] })
   fit = Fit(found, Model(found))
   errors = fit.errors else panic("the results vary")
   treatments = means.Means(found, fit, [1, 2]).treatments
