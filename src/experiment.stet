@@ -1,5 +1,5 @@
 // Works out an experiment's layout from its run table.
-part plots
+part blocks, columns, plots
 
 import ./roles { Roles }
 import ./sheet { Row, Sheet, is_lost_mark, read_result, refuse }
@@ -34,98 +34,8 @@ pub data Experiment {
   plots: Plots? = none,
 }
 
-// A column that's used. `positions` has one in `factor.levels` for each run that has a result.
-data Column { index: Int, factor: Factor, positions: List<Int> }
-
-// Levels are sorted, as numbers if they all are, so that the order of the rows doesn't show.
-pub fn sorted_levels(levels: [Text]) -> List<Text> {
-  sorted = levels.sorted()
-  if sorted.any(level => level.to_float() is none) { return sorted }
-  sorted.sorted_by(level => level.to_float() else panic("every level is a number"))
-}
-
-fn levels_in(rows: [Row], column: Int) -> List<Text> {
-  sorted_levels(Set.of(rows.map(row => row.cells[column])).keys())
-}
-
-fn positions_in<K: Key + Copy>(levels: [K], values: [K]) -> List<Int> {
-  claim result.size == values.size
-  claim every i, at in result { 0 <= at < levels.size and levels[at] == values[i] }
-  claim every i in 0..values.size {
-    every j in 0..values.size { (result[i] == result[j]) == (values[i] == values[j]) }
-  }
-
-  var positions = Map<K, Int>()
-  for position, level in levels {
-    invariant every seen, at in positions { 0 <= at < levels.size and levels[at] == seen }
-
-    positions[level] = position
-  }
-
-  values.map(value => positions.get(value) else panic("a level is listed"))
-}
-
-// Whether each level of the inner column occurs with just one level of the outer one.
-fn is_nested(inner: Column, outer: Column) -> Bool {
-  var outer_of = Map<Int, Int>()
-  for run, level in outer.positions {
-    if outer_of.get_or_insert(inner.positions[run], level) != level { return false }
-  }
-
-  true
-}
-
-// A replicate and a label. Their joined name won't do, since 1-1 and 1 read like 1 and 1-1.
-type Block = (Text, Text)
-
-// Lists the block of each run that has a result. It's none if the labels stand as they're written.
-fn nested_blocks(replicate: Column, label: Column, completed: [Row]) -> List<Block>? {
-  if is_nested(label, replicate) or is_nested(replicate, label) { return none }
-
-  blocks: List<Block> = completed.map(row => (row.cells[replicate.index], row.cells[label.index]))
-  is_like_latin_square = Set.of(blocks).size == blocks.size
-  if is_like_latin_square { none } else { blocks }
-}
-
-// The order of the blocks decides how the fit rounds. So that their labels can't change one digit,
-// it goes by what their runs have in these other columns.
-fn sorted_by_runs(blocks: [Block], completed: [Row], others: [Int]) -> List<Block> {
-  var runs = Map<Block, List<List<Text>>>()
-  for index, row in completed {
-    runs.get_or_insert(blocks[index], []).push(others.map(column => row.cells[column]))
-  }
-
-  runs.entry_list().sorted_by(entry => (entry.value.sorted(), entry.key)).map(entry => entry.key)
-}
-
-fn Column.relabel(edit self, blocks: [Block], order: [Block]) {
-  @factor.levels = order.map(((replicate, label)) => "{replicate}-{label}")
-  @positions = positions_in(order, blocks)
-}
-
-// Lost runs count here, or blocks that are each down to one run would pass for labels. But a mark
-// that only lost runs have isn't a value, since such a run lacks its other measurements too.
-fn repeats_any(sheet: Sheet, column: Int, levels: [Text], completed: [Row]) -> Bool {
-  values = Set.of(levels.filter(level => {
-    not is_lost_mark(level) or completed.any(row => row.cells[column] == level)
-  }))
-
-  sheet.rows.count(row => values.has(row.cells[column])) > values.size
-}
-
-// Two runs have one position exactly when they agree in both of these columns.
-spec fn groups_by_both(positions: [Int], rows: [Row], first: Int, second: Int) -> Bool {
-  positions.size == rows.size and every i, one in rows {
-    every j, other in rows {
-      (positions[i] == positions[j])
-        == (one.cells.get(first) == other.cells.get(first)
-          and one.cells.get(second) == other.cells.get(second))
-    }
-  }
-}
-
-// Sorts the columns other than the response into factors and unused ones.
-fn find_factors(
+// Returns the blocks and then the factors, as the analysis takes them, and the columns left out.
+fn layout_columns(
   sheet: Sheet,
   roles: Roles,
   response: Int,
@@ -145,71 +55,15 @@ fn find_factors(
     }
   }
 
-  var columns = List<Column>(), unused = List<(Text, Unused)>()
-  for column, name in sheet.names {
-    invariant every earlier in columns {
-      earlier.index < column and earlier.positions.size == completed.size
-    }
+  var (columns, unused) = classify_columns(sheet, roles, response, completed)
+  nest_blocks(edit columns, sheet.names, roles, response, completed)
 
-    invariant every i in 0..columns.size {
-      every j in 0..i { columns[j].index < columns[i].index }
-    }
-
-    role = roles.intended_role(name)
-    if column == response or role is :unit { continue }
-    if role is :ignored {
-      unused.push((name, :ignored))
-      continue
-    }
-
-    // Nothing needs to be known about a block that was lost whole, but a lost level must be named.
-    is_block = role is :block
-    rows: [Row] = if is_block { completed } else { sheet.rows }
-    levels = levels_in(rows, column)
-    if levels.size == 1 {
-      unused.push((name, :constant))
-    } else if not roles.asks_for(name) and not repeats_any(sheet, column, levels, completed) {
-      unused.push((name, :label))
-    } else if rows.first_where(row => row.cells[column].is_empty()) is some(row) {
-      fail refuse("line {row.line}: {name} is blank. Fill it in, or use --ignore")
-    } else {
-      cells: List<Str> = completed.map(row => row.cells[column][..])
-      positions = positions_in(levels.map(level => level[..]), cells)
-      columns.push(Column { index: column, factor: Factor { name, levels, is_block }, positions })
-    }
-  }
-
-  if roles.replicate_and_label(sheet.names) is some((replicate_index, label_index))
-      and columns.find_where(column => column.index == replicate_index) is some(replicate)
-      and columns.find_where(column => column.index == label_index) is some(label)
-      and nested_blocks(columns[replicate], columns[label], completed) is some(blocks) {
-    var others = columns.map(column => column.index).filter(index => index != columns[label].index)
-    if roles.unit_column(sheet.names) is some(unit) { others.push(unit) }
-    columns[label].relabel(blocks, sorted_by_runs(blocks, completed, others + [response]))
-    prove every column in columns {
-      if column.index == columns[label].index {
-        groups_by_both(column.positions, completed, columns[replicate].index, columns[label].index)
-      }
-    }
-  }
-
-  // Replicates that are made of whole blocks explain nothing that those blocks don't.
-  spec before = columns
-  for index in reverse 0..columns.size {
-    outer = columns[index]
-    is_outer = outer.factor.is_block and columns.any(inner => {
-      inner.factor.is_block and inner.index != outer.index and is_nested(inner, outer)
-    })
-
-    if is_outer {
-      unused.push((columns.remove(index).factor.name, :outer_block))
-    }
-  }
-
+  spec nested = columns
+  for name in remove_outer_blocks(edit columns) { unused.push((name, :outer_block)) }
   columns.sort_by(column => not column.factor.is_block)
 
   // No column was changed by leaving others out, or by the sort.
-  prove every column in columns { before.has(column) }
+  prove every column in columns { nested.has(column) }
   (columns, unused)
 }
 
@@ -221,7 +75,7 @@ pub fn read(input: [u8], roles: Roles = Roles {}) -> Experiment {
 
   // The runs are grouped just as their columns were.
   claim if succeeds {
-    last find_factors returned found and every k, column in found.0 {
+    last layout_columns returned found and every k, column in found.0 {
       result.factors.get(k) == column.factor
         and every index, run in result.runs { run.levels.get(k) == column.positions.get(index) }
     }
@@ -234,7 +88,7 @@ pub fn read(input: [u8], roles: Roles = Roles {}) -> Experiment {
   }
 
   claim if succeeds and result.plots is some(plots) {
-    last find_factors(given, _, _, completed) returned _
+    last layout_columns(given, _, _, completed) returned _
       and are_whole_positions(plots.factors, result.factors, roles.whole)
       and are_in_plots(result.runs, plots.factors, completed, roles.unit_column(given.names))
       and has_plot_count(result.runs, plots.count)
@@ -259,7 +113,7 @@ pub fn read(input: [u8], roles: Roles = Roles {}) -> Experiment {
     fail refuse("no run has a result for the response, {response}")
   }
 
-  (columns, unused) = find_factors(sheet, roles, response_column, completed)
+  (columns, unused) = layout_columns(sheet, roles, response_column, completed)
   if columns.all(column => column.factor.is_block) {
     fail refuse("no column is a factor, which needs two or more levels that repeat")
   }
