@@ -1,19 +1,9 @@
 // Fits the model by least squares.
-//
-// The design matrix X has a column of ones and zeros for each level of the first term. That's the
-// blocks, if there are any, and it makes their part of XᵀX diagonal, so there can be very many.
-//
-// Then X has a column for each degree of freedom of each other term. That coding is sum-to-zero: a
-// factor's last level is minus the sum of the others. That's what makes the adjusted sums of
-// squares Type III, and what makes leaving a factor out of a row the same as averaging over its
-// levels.
-//
-// With whole plots, X's first columns are one for each plot. Together those stand for the
-// whole-plot terms and Plot error, which whole_plots.stet then tells apart.
 part whole_plots
 
 import math
 import ./cholesky { Cholesky }
+import ./design { Cell, Design, Entry, apply, cells_of, mean_of, squares_about_mean, written_out }
 import ./experiment { Experiment }
 import ./model { Model, Refusal, Term }
 
@@ -25,18 +15,6 @@ const confounded_fraction = 1e-9
 
 // Degrees of freedom that end in a half are rounded up, even if they fall short by this much.
 const df_precision = 1e-9
-
-// An entry of a row of X that isn't zero.
-data Entry { column: Int, value: F64 }
-
-// What X's first columns are for. `overall` is a single column of ones.
-type Leading = factor(Int) | plots | overall
-
-// The columns of X. Those of `terms` follow the leading ones.
-data Design { leading: Leading, leading_width: Int, terms: List<Term> }
-
-// The runs that have the same level of every factor and block, and are in one whole plot.
-data Cell { row: List<Entry>, count: F64, mean: F64, squares_within: F64 }
 
 // The coefficients that fit some cells best. `products` is XᵀX.
 data Solution { design: Design, products: Cholesky, coefficients: List<F64> }
@@ -82,116 +60,9 @@ pub type Estimate {
 
 pub data Uncertainty { standard_error: F64, df: Int }
 
-// Returns the term's part of a row, with columns that count from the term's first. Averaged over
-// any one of its factors, that part is all zeros.
-fn term_entries(experiment: Experiment, term: Term, levels: [Int?]) -> List<Entry> {
-  var entries: List<Entry> = [Entry { column: 0, value: 1.0 }]
-  for factor in term.factors {
-    level = levels[factor] else return []
-    last = experiment.factors[factor].levels.size - 1
-    var crossed = List<Entry>()
-    for entry in entries {
-      if level < last {
-        crossed.push(Entry { column: entry.column * last + level, value: entry.value })
-      } else {
-        for other in 0..last {
-          crossed.push(Entry { column: entry.column * last + other, value: -entry.value })
-        }
-      }
-    }
-
-    entries = crossed
-  }
-
-  entries
-}
-
-fn Design.new(terms: [Term]) -> Design {
-  first = terms.first() else return Design { leading: :overall, leading_width: 1, terms: [] }
-  Design { leading: :factor(first.factors[0]), leading_width: first.df + 1, terms: terms[1..] }
-}
-
 fn full_design(experiment: Experiment, model: Model) -> Design {
   plots = experiment.plots else return Design(model.terms)
   Design { leading: :plots, leading_width: plots.count, terms: model.terms[model.whole_count..] }
-}
-
-fn Design.width(self) -> Int { @leading_width + @terms.sum(term => term.df) }
-
-// The row is averaged over each factor whose level is none. Its entries are in order of column.
-fn Design.row(self, experiment: Experiment, levels: [Int?], plot: Int? = none) -> List<Entry> {
-  leading_level: Int? = match @leading {
-    :factor(factor) => levels[factor]
-    :plots => plot
-    :overall => 0
-  }
-
-  count = @leading_width
-  var row: List<Entry> = match leading_level {
-    some(level) => [Entry { column: level, value: 1.0 }]
-    none => List.filled_by(count, level => Entry { column: level, value: 1.0 / F64(count) })
-  }
-
-  var first_column = count
-  for term in @terms {
-    for entry in term_entries(experiment, term, levels) {
-      row.push(Entry { ..entry, column: first_column + entry.column })
-    }
-
-    first_column += term.df
-  }
-
-  row
-}
-
-// These contrasts of the coefficients are all 0 if the leading term has no effect.
-fn Design.leading_contrasts(self) -> List<List<Entry>> {
-  List.filled_by(@leading_width - 1, column => {
-    [Entry { column, value: 1.0 }, Entry { column: column + 1, value: -1.0 }]
-  })
-}
-
-// The same, for each of the other terms.
-fn Design.term_contrasts(self) -> List<List<List<Entry>>> {
-  var contrasts = List<List<List<Entry>>>(), first = @leading_width
-  for term in @terms {
-    contrasts.push(List.filled_by(term.df, k => [Entry { column: first + k, value: 1.0 }]))
-    first += term.df
-  }
-
-  contrasts
-}
-
-fn apply(row: [Entry], coefficients: [F64]) -> F64 {
-  math.sum_of(row, entry => entry.value * coefficients[entry.column])
-}
-
-fn written_out(row: [Entry], width: Int) -> List<F64> {
-  var values = List.filled(width, 0.0)
-  for entry in row { values[entry.column] = entry.value }
-  values
-}
-
-fn mean_of(values: [F64]) -> F64 { math.exact_sum(values) / F64(values.size) }
-
-fn squares_about_mean(values: [F64]) -> F64 {
-  mean = mean_of(values)
-  math.exact_sum(values.map(value => (value - mean).powi(2)))
-}
-
-// The cells are sorted and their sums exact, so that the order of the runs can't change one bit.
-fn cells_of(experiment: Experiment, design: Design, origin: F64) -> List<Cell> {
-  var results = Map<(Int, [Int]), List<F64>>()
-  for run in experiment.runs {
-    results.get_or_insert((run.plot, run.levels[..]), []).push(run.response - origin)
-  }
-
-  results.entry_list().sorted_by(cell => cell.key).map(cell => Cell {
-    row: design.row(experiment, cell.key.1.map(level => some(level)), plot: cell.key.0),
-    count: F64(cell.value.size),
-    mean: mean_of(cell.value),
-    squares_within: squares_about_mean(cell.value),
-  })
 }
 
 // Factors XᵀX. Its entries are whole numbers, so they're exact. Each cell's row has a single 1 in
@@ -213,16 +84,6 @@ fn factor_design(design: Design, cells: [Cell]) -> Cholesky {
   Cholesky(products, confounded_fraction, diagonal: counts) catch dependent {
     fail Refusal.confounded(design.term_of_column(dependent.row).factors)
   }
-}
-
-fn Design.term_of_column(self, column: Int) -> Term {
-  var end = @leading_width
-  for term in @terms {
-    end += term.df
-    if column < end { return term }
-  }
-
-  panic("every column belongs to a term")
 }
 
 // Returns Xᵀr, where r is what these coefficients leave unexplained.
