@@ -1,6 +1,6 @@
 import random
 import ./experiment { Run }
-import ./model { Scope }
+import ./model { Refusal, Scope }
 import ./plain
 import ./roles { Roles }
 import ./samples { Count, Shape, Trial }

@@ -4,11 +4,12 @@ import unicode
 import ./combinations
 import ./experiment { Experiment, Factor, sorted_levels }
 import ./f_distribution
-import ./fit { Chance, Fit, TermSquares }
+import ./fit { Chance, Fit }
 import ./letters { codes_share_a_letter }
 import ./means { Means, Treatment }
 import ./model { Model, adds_up }
 import ./numbers { rounded }
+import ./solution { TermSquares }
 import ./tukey { Tukey, compares }
 
 const most_listed = 12

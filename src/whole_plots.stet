@@ -6,8 +6,8 @@
 part of fit
 
 data WholePlots {
-  cells: List<Cell>,  // One for each plot, with its plain mean and its row of whole-plot terms.
-  by_runs: Solution,  // The whole-plot terms alone, fitted to the runs.
+  // The whole-plot terms alone, fitted to the runs. It has a cell for each plot.
+  by_runs: Solution,
   equally: Cholesky,  // Their XᵀX, when each plot counts once.
 }
 
@@ -30,7 +30,6 @@ fn WholePlots.new(experiment: Experiment, count: Int, terms: [Term], origin: F64
   })
 
   WholePlots {
-    cells,
     by_runs: Solution(design, cells),
     equally: factor_design(design, cells.map(cell => Cell { ..cell, count: 1.0 })),
   }
@@ -39,9 +38,9 @@ fn WholePlots.new(experiment: Experiment, count: Int, terms: [Term], origin: F64
 // Turns a weighted sum of the whole-plot terms' coefficients into the same sum of the plots'.
 fn WholePlots.over_plots(self, row: [Entry]) -> List<Entry> {
   solved = @equally.solve(written_out(row, @by_runs.design.width()))
-  List.filled_by(@cells.size, plot => Entry {
+  List.filled_by(@by_runs.cells.size, plot => Entry {
     column: plot,
-    value: apply(@cells[plot].row, solved),
+    value: apply(@by_runs.cells[plot].row, solved),
   })
 }
 
@@ -54,8 +53,8 @@ fn WholePlots.term_squares(self, full: Solution) -> List<TermSquares> {
     full.contrast_squares(contrasts.map(contrast => @over_plots(contrast)))
   })
 
-  paired(@by_runs.sequential_squares(@cells), adjusted)
+  paired(@by_runs.sequential_squares(), adjusted)
 }
 
 // The variation between plots that the whole-plot terms leave, which Plot error adds to them.
-fn WholePlots.unexplained(self) -> F64 { @by_runs.unexplained(@cells) }
+fn WholePlots.unexplained(self) -> F64 { @by_runs.unexplained() }
