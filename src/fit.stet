@@ -1,24 +1,16 @@
 // Fits the model by least squares.
 part whole_plots
 
-import math
+import ./chance { Chance, Errors }
 import ./cholesky { Cholesky }
 import ./design { Cell, Design, Entry, apply, cells_of, mean_of, squares_about_mean, written_out }
+import ./estimate { Estimate }
 import ./experiment { Experiment }
 import ./model { Model, Term }
 import ./solution { Solution, TermSquares, factor_design, paired }
 
 // Residuals within this fraction of the results' range may be no more than the fit's rounding.
 const fit_precision = 1e-13
-
-// Degrees of freedom that end in a half are rounded up, even if they fall short by this much.
-const df_precision = 1e-9
-
-// A measure of chance variation.
-pub data Chance { variance: F64, df: Int }
-
-// What tests are made against: Error, and Plot error if there are whole plots.
-pub data Errors { runs: Chance, plots: Chance? = none }
 
 pub type Fit {
   pub readonly term_squares: List<TermSquares>,
@@ -37,18 +29,6 @@ pub type Fit {
   solution: Solution,
   whole_plots: WholePlots?,
 }
-
-// An adjusted mean. Its covariance with another is Error's variance times the dot product of their
-// `loadings`, plus Plot error's times that of their `plot_loadings`. Each of those is the total
-// weight of a whole plot's runs, over the root of their number.
-pub type Estimate {
-  origin: F64,
-  pub readonly above_origin: F64,
-  plot_loadings: List<F64>,
-  loadings: List<F64>,
-}
-
-pub data Uncertainty { standard_error: F64, df: Int }
 
 fn full_design(experiment: Experiment, model: Model) -> Design {
   plots = experiment.plots else return Design(model.terms)
@@ -128,51 +108,5 @@ pub fn Fit.estimate(self, experiment: Experiment, factors: [Int], levels: [Int])
     row = whole.over_plots(whole.by_runs.design.row(experiment, point)) + row[plot_count..]
   }
 
-  loadings = @solution.loadings(row)
-  Estimate {
-    origin: @origin,
-    above_origin: @solution.value(row),
-    plot_loadings: loadings[..plot_count],
-    loadings: loadings[plot_count..],
-  }
-}
-
-pub fn Estimate.value(self) -> F64 { @origin + @above_origin }
-
-// The sum of the squares of the weights that the results have in this mean.
-pub fn Estimate.squared_weights(self) -> F64 {
-  math.dot(@plot_loadings, @plot_loadings) + math.dot(@loadings, @loadings)
-}
-
-pub fn Errors.total_df(self) -> Int { @runs.df + (@plots?.df else 0) }
-
-// For a weighted sum of the results, whose squared weights come to this much between whole plots
-// and within them. The degrees of freedom are Satterthwaite's.
-fn Errors.uncertainty(self, between: F64, within: F64) -> Uncertainty {
-  of_runs = @runs.variance * within
-  plots = @plots else return Uncertainty { standard_error: of_runs.sqrt(), df: @runs.df }
-  of_plots = plots.variance * between
-  variance = of_plots + of_runs
-
-  // It goes by shares, since the square of a variance could overflow or vanish.
-  df = 1.0
-    / ((of_plots / variance).powi(2) / F64(plots.df) + (of_runs / variance).powi(2) / F64(@runs.df))
-  Uncertainty {
-    standard_error: variance.sqrt(),
-    df: (df + df_precision).round().to_int() else panic("the variance isn't zero"),
-  }
-}
-
-pub fn Estimate.standard_error(self, errors: Errors) -> F64 {
-  between = math.dot(@plot_loadings, @plot_loadings)
-  errors.uncertainty(between, math.dot(@loadings, @loadings)).standard_error
-}
-
-fn squared_distance(first: [F64], second: [F64]) -> F64 {
-  math.sum_of_pairs(first, second, (a, b) => (a - b) * (a - b))
-}
-
-pub fn Estimate.error_of_difference(self, other: Estimate, errors: Errors) -> Uncertainty {
-  between = squared_distance(@plot_loadings, other.plot_loadings)
-  errors.uncertainty(between, squared_distance(@loadings, other.loadings))
+  Estimate(@origin, @solution.value(row), @solution.loadings(row), plot_count)
 }

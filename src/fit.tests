@@ -1,3 +1,4 @@
+import math
 import random
 import ./experiment { Run }
 import ./model { Refusal, Scope }
@@ -119,15 +120,4 @@ test "a term that's confounded with the blocks or the plots is named" {
   between_blocks = "block,a,pen,y\n1,p,1,1\n1,p,1,3\n1,p,2,2\n2,q,1,4\n2,q,2,7\n"
   expect fitted_in_plots(between_blocks, ["a"], "pen") fails Refusal.confounded([1])
   expect fitted_in_plots(samples.peas(), [], "block") fails Refusal.confounded([0, 1, 2])
-}
-
-test "a comparison has the degrees of freedom of the errors that it draws on, in any units" {
-  variance = each(1.0, 1e-200, 1e200)
-  errors = Errors { runs: Chance { variance, df: 30 }, plots: Chance { variance, df: 2 } }
-  expect errors.uncertainty(1.0, 0.0).df == 2 and errors.uncertainty(0.0, 1.0).df == 30
-  expect errors.uncertainty(1.0, 15.0).df == 32
-  expect (errors.uncertainty(1.0, 15.0).standard_error / variance.sqrt()).is_near(4.0, 1e-12)
-
-  // Equal shares give 7.5.
-  expect errors.uncertainty(0.1 + 0.2, 0.3).df == 8 and errors.uncertainty(1.0001, 1.0).df == 7
 }

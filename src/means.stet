@@ -1,7 +1,8 @@
 // Adjusted (least squares) means, for each combination of the levels of some factors.
 import ./combinations { levels_at }
+import ./estimate { Estimate }
 import ./experiment { Experiment, Run }
-import ./fit { Estimate, Fit }
+import ./fit { Fit }
 import ./model { Model, Refusal }
 import ./numbers { rounded }
 

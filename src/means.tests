@@ -1,4 +1,4 @@
-import ./fit { Chance, Errors }
+import ./chance { Chance, Errors }
 import ./model { Scope }
 import ./plain
 import ./roles { Roles }

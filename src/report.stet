@@ -1,10 +1,11 @@
 // Turns the results into text.
 import printf
 import unicode
+import ./chance { Chance }
 import ./combinations
 import ./experiment { Experiment, Factor, sorted_levels }
 import ./f_distribution
-import ./fit { Chance, Fit }
+import ./fit { Fit }
 import ./letters { codes_share_a_letter }
 import ./means { Means, Treatment }
 import ./model { Model, adds_up }

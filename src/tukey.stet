@@ -1,5 +1,5 @@
 // Tukey-Kramer comparisons of every pair in one table of means.
-import ./fit { Errors, Uncertainty }
+import ./chance { Errors, Uncertainty }
 import ./letters { codes_share_a_letter, symbols_in }
 import ./means { Treatment }
 import ./studentized_range { StudentizedRange }
