@@ -9,7 +9,7 @@
 // levels.
 //
 // With whole plots, X's first columns are one for each plot. Together those stand for the
-// whole-plot terms and Plot error, which whole_plots.stet then tells apart.
+// whole-plot terms and Plot error, which plot_fit.stet then tells apart.
 import math
 import ./experiment { Experiment }
 import ./model { Term }
@@ -17,7 +17,7 @@ import ./model { Term }
 // An entry of a row of X that isn't zero.
 pub data Entry { column: Int, value: F64 }
 
-// What X's first columns are for. `overall` is a single column of ones.
+// What X's first columns are for. `overall` is a single column of ones. Only a factor is a term.
 pub type Leading = factor(Int) | plots | overall
 
 // The columns of X. Those of `terms` follow the leading ones.
@@ -93,16 +93,15 @@ pub fn Design.row(self, experiment: Experiment, levels: [Int?], plot: Int? = non
   row
 }
 
-// These contrasts of the coefficients are all 0 if the leading term has no effect.
-pub fn Design.leading_contrasts(self) -> List<List<Entry>> {
-  List.filled_by(@leading_width - 1, column => {
-    [Entry { column, value: 1.0 }, Entry { column: column + 1, value: -1.0 }]
-  })
-}
-
-// The same, for each of the other terms.
-pub fn Design.term_contrasts(self) -> List<List<List<Entry>>> {
+// For each term, the contrasts of the coefficients that are all 0 if it has no effect.
+pub fn Design.contrasts(self) -> List<List<List<Entry>>> {
   var contrasts = List<List<List<Entry>>>(), first = @leading_width
+  if @leading is :factor(_) {
+    contrasts.push(List.filled_by(@leading_width - 1, column => {
+      [Entry { column, value: 1.0 }, Entry { column: column + 1, value: -1.0 }]
+    }))
+  }
+
   for term in @terms {
     contrasts.push(List.filled_by(term.df, k => [Entry { column: first + k, value: 1.0 }]))
     first += term.df

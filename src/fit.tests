@@ -107,7 +107,7 @@ test "a whole-plot term's adjusted squares weigh its plots alike, however many r
   // The plots' means are 1, 5, 10 and 12. So the levels differ by 8, with a variance of 5/6.
   fit = fitted_in_plots("a,pen,y\np,1,0\np,1,1\np,1,2\np,2,5\nq,1,10\nq,2,12\n", ["a"], "pen")
   expect fit.term_squares[0].adjusted.is_near(64.0 * 6.0 / 5.0, 1e-12)
-  expect (fit.plot_squares else panic("there are plots")).adjusted.is_near(14.0, 1e-12)
+  expect (fit.plot_error else panic("there are plots")).squares.adjusted.is_near(14.0, 1e-12)
 }
 
 test "rounding isn't mistaken for Plot error, nor a little Plot error for rounding" {

@@ -5,7 +5,7 @@ import ./chance { Chance }
 import ./combinations
 import ./experiment { Experiment, Factor, sorted_levels }
 import ./f_distribution
-import ./fit { Fit }
+import ./fit { Fit, PlotError, is_fit_of }
 import ./letters { codes_share_a_letter }
 import ./means { Means, Treatment }
 import ./model { Model, adds_up }
@@ -115,6 +115,7 @@ spec fn source_position(model: Model, term: Int) -> Int {
 }
 
 fn sources(experiment: Experiment, model: Model, fit: Fit) -> List<Source> {
+  proved require is_fit_of(fit, model)
   claim result.size == model.terms.size + if model.plot_df is none { 0 } else { 1 }
   claim result.sum(source => source.df) == model.terms.sum(term => term.df) + (model.plot_df else 0)
   claim every index, term in model.terms {
@@ -135,8 +136,7 @@ fn sources(experiment: Experiment, model: Model, fit: Fit) -> List<Source> {
     tested_against: if index < model.whole_count { fit.errors?.plots } else { fit.errors?.runs },
   })
 
-  if model.plot_df is some(df) {
-    squares = fit.plot_squares else panic("the model has Plot error")
+  if fit.plot_error is some(PlotError { df, squares }) {
     all.insert(model.whole_count, Source { name: "Plot error", df, squares, tested_against: none })
   }
 
@@ -164,7 +164,7 @@ fn source_row(source: Source, fit: Fit, places: Int) -> List<Text> {
 
 // The header, a row for each source, and then the error's and the total's.
 fn variance_rows(experiment: Experiment, model: Model, fit: Fit) -> List<List<Text>> {
-  proved require adds_up(experiment, model)
+  proved require adds_up(experiment, model), is_fit_of(fit, model)
   claim result.size == model.terms.size + if model.plot_df is none { 3 } else { 4 }
   claim every index, term in model.terms {
     row = result[source_position(model, index) + 1]
@@ -214,7 +214,7 @@ fn variance_rows(experiment: Experiment, model: Model, fit: Fit) -> List<List<Te
 }
 
 pub fn variance(experiment: Experiment, model: Model, fit: Fit) -> Text {
-  proved require adds_up(experiment, model)
+  proved require adds_up(experiment, model), is_fit_of(fit, model)
 
   rows = variance_rows(experiment, model, fit)
   var text = "Analysis of variance\n" + aligned(rows, label_count: 1, number_count: 7)

@@ -1,7 +1,9 @@
 // Solves a design by least squares, and finds its terms' sums of squares.
 import math
 import ./cholesky { Cholesky }
-import ./design { Cell, Design, Entry, apply, written_out }
+import ./design { Cell, Design, Entry, apply, cells_of, written_out }
+import ./estimate { Estimate }
+import ./experiment { Experiment }
 import ./model { Refusal }
 
 // A column is confounded if earlier ones explain all but this fraction of its sum of squares.
@@ -66,6 +68,11 @@ pub fn Solution.new(take design: Design, take cells: List<Cell>) -> Solution {
   Solution { design, cells, products, coefficients }
 }
 
+// Fits the experiment's results, as they're measured from `origin`.
+pub fn Solution.of_runs(experiment: Experiment, design: Design, origin: F64) -> Solution {
+  Solution(design, cells_of(experiment, design, origin))
+}
+
 pub fn Solution.value(self, row: [Entry]) -> F64 { apply(row, @coefficients) }
 
 pub fn Solution.loadings(self, row: [Entry]) -> List<F64> {
@@ -115,10 +122,11 @@ fn first_sequential(design: Design, cells: [Cell]) -> F64 {
   math.sum_of(levels, ((count, total)) => count * (total / count - mean).powi(2))
 }
 
-// Each term's sequential sum of squares, beginning with the leading one's.
+// Each term's sequential sum of squares.
 pub fn Solution.sequential_squares(self) -> List<F64> {
   scores = @products.whiten(residual_totals(@cells, List.filled(@coefficients.size, 0.0)))
-  var squares: List<F64> = [first_sequential(@design, @cells)], first = @design.leading_width
+  var squares = List<F64>(), first = @design.leading_width
+  if @design.leading is :factor(_) { squares.push(first_sequential(@design, @cells)) }
   for term in @design.terms {
     end = first + term.df
     squares.push(math.dot(scores[first..end], scores[first..end]))
@@ -128,23 +136,30 @@ pub fn Solution.sequential_squares(self) -> List<F64> {
   squares
 }
 
-// Contrasts cost the cube of their number. So if the first term has most of the columns, this fits
-// the model again with one column of ones in their place, and sees how far the fit moves.
-pub fn Solution.first_adjusted(self) -> F64 {
+// Fits the model again with one column of ones in place of the leading ones, and sees how far the
+// fit moves.
+fn Solution.squares_beyond_overall(self) -> F64 {
   df = @design.leading_width - 1
-  if df < @coefficients.size - df { return @contrast_squares(@design.leading_contrasts()) }
-
   pooled = @cells.map(cell => Cell {
     ..cell,
     row: cell.row.map(entry => Entry { ..entry, column: max(entry.column - df, 0) }),
   })
 
-  @squares_beyond(Solution(Design { ..@design, leading_width: 1 }, pooled))
+  @squares_beyond(Solution(Design { ..@design, leading: :overall, leading_width: 1 }, pooled))
 }
 
-// The adjusted sum of squares of each term after the leading one.
-pub fn Solution.later_adjusted(self) -> List<F64> {
-  @design.term_contrasts().map(contrasts => @contrast_squares(contrasts))
+// Each term's adjusted sum of squares. Contrasts cost the cube of their number, so a leading term
+// that has most of the columns is left out and the model fitted again instead.
+fn Solution.adjusted_squares(self) -> List<F64> {
+  contrasts = @design.contrasts()
+  List.filled_by(contrasts.size, term => {
+    is_leading = term == 0 and @design.leading is :factor(_)
+    if is_leading and 2 * contrasts[term].size >= @coefficients.size {
+      @squares_beyond_overall()
+    } else {
+      @contrast_squares(contrasts[term])
+    }
+  })
 }
 
 pub fn paired(sequential: [F64], adjusted: [F64]) -> List<TermSquares> {
@@ -152,4 +167,14 @@ pub fn paired(sequential: [F64], adjusted: [F64]) -> List<TermSquares> {
     sequential: sequential[k],
     adjusted: adjusted[k],
   })
+}
+
+pub fn Solution.term_squares(self) -> List<TermSquares> {
+  paired(@sequential_squares(), @adjusted_squares())
+}
+
+// The fitted value at these levels, averaged over each factor whose level is none.
+pub fn Solution.estimate(self, experiment: Experiment, point: [Int?], origin: F64) -> Estimate {
+  row = @design.row(experiment, point)
+  Estimate(origin, @value(row), @loadings(row), plot_count: 0)
 }
