@@ -1,5 +1,5 @@
-// Fits the model by least squares.
-import ./chance { Chance, Errors }
+// Fits the model by least squares, and tells chance variation from the fit's own rounding.
+import ./chance { Errors, Residual, Testing }
 import ./design { Design, squares_about_mean }
 import ./estimate { Estimate }
 import ./experiment { Experiment }
@@ -13,19 +13,16 @@ const fit_precision = 1e-13
 // The least squares, in the form that the model calls for.
 type Solved = without_plots(Solution) | with_plots(PlotFit)
 
-pub data PlotError { df: Int, squares: TermSquares }
+// The residual is what Plot error adds to all the terms, and `sequential` what it adds to the
+// whole-plot ones.
+pub data PlotError { residual: Residual, sequential: F64 }
 
 pub type Fit {
   pub readonly term_squares: List<TermSquares>,
   pub readonly plot_error: PlotError?,
-  pub readonly error_squares: F64,
+  pub readonly error: Residual,
   pub readonly total_squares: F64,
-
-  // This is none if there's no chance variation to measure, since the model fits every run.
-  pub readonly error_variance: F64?,
-
-  // This is none if either error has no such variation, and then nothing is tested.
-  pub readonly errors: Errors?,
+  pub readonly testing: Testing,
   pub readonly rounding: F64,  // A fitted value may be off by this much.
 
   origin: F64,  // The coefficients measure the results from here.
@@ -55,23 +52,20 @@ fn Solved.unexplained(self) -> F64 {
 
 fn Solved.plot_error(self, rounding_squares: F64) -> PlotError? {
   :with_plots(plots) = self else return none
-  adjusted = if plots.squares.adjusted <= rounding_squares { 0.0 } else { plots.squares.adjusted }
-  PlotError { df: plots.df, squares: TermSquares { ..plots.squares, adjusted } }
-}
-
-fn errors_of(model: Model, error_variance: F64?, plot_error: PlotError?) -> Errors? {
-  runs = Chance { variance: try error_variance, df: model.error_df }
-  PlotError { df, squares } = plot_error else return Errors { runs }
-  if squares.adjusted == 0.0 { return none }
-  Errors { runs, plots: Chance { variance: squares.adjusted / F64(df), df } }
+  PlotError {
+    residual: Residual(plots.squares.adjusted, plots.df, rounding_squares),
+    sequential: plots.squares.sequential,
+  }
 }
 
 // The fit has Plot error exactly when the model does, with the same degrees of freedom.
-pub spec fn is_fit_of(fit: Fit, model: Model) -> Bool { fit.plot_error?.df == model.plot_df }
+pub spec fn is_fit_of(fit: Fit, model: Model) -> Bool {
+  fit.plot_error?.residual.df == model.plot_df
+}
 
 pub fn Fit.new(experiment: Experiment, model: Model) -> Fit {
   claim if succeeds { is_fit_of(result, model) }
-  claim if succeeds and result.errors is some(errors) {
+  claim if succeeds and result.testing is :against(errors) {
     errors.runs.df == model.error_df and errors.plots?.df == model.plot_df
   }
 
@@ -83,24 +77,26 @@ pub fn Fit.new(experiment: Experiment, model: Model) -> Fit {
 
   solved = Solved(experiment, model, lowest)
   plot_error = solved.plot_error(rounding_squares)
-  error_squares = solved.unexplained()
-  is_exact = model.error_df == 0 or error_squares <= rounding_squares
-  error_variance: F64? = if is_exact { none } else { error_squares / F64(model.error_df) }
+  error = Residual(solved.unexplained(), model.error_df, rounding_squares)
   Fit {
     term_squares: solved.term_squares(),
     plot_error,
-    error_squares: if is_exact { 0.0 } else { error_squares },
+    error,
     total_squares: squares_about_mean(results.map(value => value - lowest)),
-    error_variance,
-    errors: errors_of(model, error_variance, plot_error),
+    testing: Testing(error, plot_error?.residual),
     rounding,
     origin: lowest,
     solved,
   }
 }
 
+// This is none if nothing can be tested.
+pub fn Fit.errors(self) -> Errors? {
+  if @testing is :against(errors) { errors } else { none }
+}
+
 // A size for the variation, by which to choose how many digits to show.
-pub fn Fit.typical_variance(self) -> F64 { @error_variance else @total_squares / 100.0 }
+pub fn Fit.typical_variance(self) -> F64 { @error.variance else @total_squares / 100.0 }
 
 // The fitted value at these levels, averaged over the blocks and over every other factor's levels.
 pub fn Fit.estimate(self, experiment: Experiment, factors: [Int], levels: [Int]) -> Estimate {

@@ -12,7 +12,7 @@ fn fitted(text: Str, scope: Scope = Scope {}) -> Fit {
 }
 
 fn printed(fit: Fit) -> Text {
-  squares = fit.term_squares.map(term => term.sequential) + [fit.error_squares, fit.total_squares]
+  squares = fit.term_squares.map(term => term.sequential) + [fit.error.squares, fit.total_squares]
   squares.map(value => value.to_fixed(3)).join(" ")
 }
 
@@ -29,18 +29,18 @@ test "a term that's confounded with blocks is refused" {
 test "a large offset costs no digits" {
   fit = fitted("a,y\np,1000000000001\np,1000000000003\nq,1000000000005\nq,1000000000007\n")
   expect fit.term_squares[0].adjusted.is_near(16.0, 1e-12)
-  expect fit.error_squares.is_near(4.0, 1e-12)
+  expect fit.error.squares.is_near(4.0, 1e-12)
 }
 
 test "rounding isn't mistaken for chance, nor a little chance for rounding" {
   additive = Scope { highest_order: 1 }
-  expect fitted("a,y\np,0.1\np,0.1\np,0.1\nq,0.1\n").error_variance is none
-  expect fitted("a,b,y\np,u,0.1\np,v,0.3\nq,u,0.7\nq,v,0.9\n", additive).error_variance is none
+  expect fitted("a,y\np,0.1\np,0.1\np,0.1\nq,0.1\n").error.variance is none
+  expect fitted("a,b,y\np,u,0.1\np,v,0.3\nq,u,0.7\nq,v,0.9\n", additive).error.variance is none
   expect fitted(
     "a,b,y\np,u,1e9\np,v,1000000000.3\nq,u,1000000000.6\nq,v,1000000000.9\n",
     additive,
-  ).error_variance is none
-  expect fitted("a,b,y\np,u,0.1\np,v,0.3\nq,u,0.7\nq,v,0.9000000001\n", additive).error_variance
+  ).error.variance is none
+  expect fitted("a,b,y\np,u,0.1\np,v,0.3\nq,u,0.7\nq,v,0.9000000001\n", additive).error.variance
     is not none
 }
 
@@ -76,7 +76,7 @@ test "agrees with plain projections" (shape: Shape, trials: List<Trial>, seed: u
 
   expect found.runs.size - rank == chosen.error_df
   error = plain.unexplained(found, plain.design(found, terms, found.runs))
-  expect fit.error_squares.is_near(error, 1e-6)
+  expect fit.error.squares.is_near(error, 1e-6)
   var left = plain.unexplained(found, plain.design(found, [], found.runs))
   expect fit.total_squares.is_near(left, 1e-6)
   for index, squares in fit.term_squares {
@@ -88,7 +88,7 @@ test "agrees with plain projections" (shape: Shape, trials: List<Trial>, seed: u
   }
 
   explained = math.sum_of(fit.term_squares, squares => squares.sequential)
-  expect (explained + fit.error_squares).is_near(fit.total_squares, 1e-6)
+  expect (explained + fit.error.squares).is_near(fit.total_squares, 1e-6)
 }
 
 fn fitted_in_plots(text: Str, whole: [Text], unit: Text? = none) -> Fit {
@@ -99,7 +99,7 @@ fn fitted_in_plots(text: Str, whole: [Text], unit: Text? = none) -> Fit {
 test "gives the published sums of squares of a split plot" {
   fit = fitted_in_plots(samples.oats(), ["variety"])
   expect printed(fit) == "15875.278 1786.361 20020.500 321.750 7968.750 51985.944"
-  plots = fit.errors?.plots else panic("the plots vary")
+  plots = fit.errors()?.plots else panic("the plots vary")
   expect plots.df == 10 and plots.variance.is_near(601.331, 1e-3)
 }
 
@@ -107,13 +107,13 @@ test "a whole-plot term's adjusted squares weigh its plots alike, however many r
   // The plots' means are 1, 5, 10 and 12. So the levels differ by 8, with a variance of 5/6.
   fit = fitted_in_plots("a,pen,y\np,1,0\np,1,1\np,1,2\np,2,5\nq,1,10\nq,2,12\n", ["a"], "pen")
   expect fit.term_squares[0].adjusted.is_near(64.0 * 6.0 / 5.0, 1e-12)
-  expect (fit.plot_error else panic("there are plots")).squares.adjusted.is_near(14.0, 1e-12)
+  expect (fit.plot_error else panic("there are plots")).residual.squares.is_near(14.0, 1e-12)
 }
 
 test "rounding isn't mistaken for Plot error, nor a little Plot error for rounding" {
   text = "a,pen,y\np,1,0.1\np,1,0.5\np,2,0.3\nq,1,0.7\nq,2,0.7"
-  expect fitted_in_plots(text, ["a"], "pen").errors is none
-  expect fitted_in_plots("{text}000000001", ["a"], "pen").errors is not none
+  expect fitted_in_plots(text, ["a"], "pen").testing is :untested(:plots_fit_exactly)
+  expect fitted_in_plots("{text}000000001", ["a"], "pen").errors() is not none
 }
 
 test "a term that's confounded with the blocks or the plots is named" {

@@ -96,10 +96,10 @@ fn full_report(found: Experiment, options: Options) -> Text {
   var has_range = false
   for factors in tables {
     invariant has_range == any_code_is_a_range()
-    invariant if has_range { fit.errors is not none }
+    invariant if has_range { fit.errors() is not none }
 
     adjusted = Means(found, fit, factors)
-    tested = fit.errors.map(errors => Tukey(adjusted.treatments, errors, options.alpha))
+    tested = fit.errors().map(errors => Tukey(adjusted.treatments, errors, options.alpha))
     sections.push(report.adjusted_means(found, fit, adjusted, tested))
     if tested is some(shown) and letters.has_range(shown.codes) { has_range = true }
     if options.pairs and tested is some(comparisons) {
@@ -107,7 +107,7 @@ fn full_report(found: Experiment, options: Options) -> Text {
     }
   }
 
-  if fit.errors is not none { sections.push(report.legend(options.alpha, has_range)) }
+  if fit.errors() is not none { sections.push(report.legend(options.alpha, has_range)) }
   sections.join("\n")
 }
 

@@ -45,7 +45,7 @@ fn places_of_untested(treatments: [Treatment], fit: Fit) -> Int {
 
 // Shows three digits of the smallest standard error, as more would be noise.
 fn places_of_means(treatments: [Treatment], fit: Fit) -> Int {
-  errors = fit.errors else return places_of_untested(treatments, fit)
+  errors = fit.errors() else return places_of_untested(treatments, fit)
   standard_errors = treatments.map(treatment => treatment.estimate.standard_error(errors))
   numbers.places_for(standard_errors.min() else panic("a factor has levels"), 3)
 }

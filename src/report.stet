@@ -1,7 +1,7 @@
 // Turns the results into text.
 import printf
 import unicode
-import ./chance { Chance }
+import ./chance { Chance, Untested }
 import ./combinations
 import ./experiment { Experiment, Factor, sorted_levels }
 import ./f_distribution
@@ -93,14 +93,18 @@ fn share_of_total(squares: F64, fit: Fit) -> Text {
   if fit.total_squares == 0.0 { "" } else { "{rounded(100.0 * squares / fit.total_squares, 1)}%" }
 }
 
-fn why_untested(model: Model, fit: Fit) -> Text {
-  if model.error_df == 0 {
-    "Nothing is tested, since no degrees of freedom are left to measure chance.\n"
-      + "To free some, pool the highest interactions into the error with --order or --drop.\n"
-  } else if fit.error_variance is none {
-    "Nothing is tested, since the model fits every run exactly, or to within rounding.\n"
-  } else {
-    "Nothing is tested, since Plot error is only rounding: the terms fit every whole plot exactly.\n"
+fn why_untested(reason: Untested) -> Text {
+  match reason {
+    :no_error_df => {
+      "Nothing is tested, since no degrees of freedom are left to measure chance.\n"
+        + "To free some, pool the highest interactions into the error with --order or --drop.\n"
+    }
+    :runs_fit_exactly => {
+      "Nothing is tested, since the model fits every run exactly, or to within rounding.\n"
+    }
+    :plots_fit_exactly => {
+      "Nothing is tested, since Plot error is only rounding: the terms fit every whole plot exactly.\n"
+    }
   }
 }
 
@@ -133,11 +137,17 @@ fn sources(experiment: Experiment, model: Model, fit: Fit) -> List<Source> {
     name: combinations.name(experiment, model.terms[index].factors),
     df: model.terms[index].df,
     squares: fit.term_squares[index],
-    tested_against: if index < model.whole_count { fit.errors?.plots } else { fit.errors?.runs },
+    tested_against: if index < model.whole_count {
+      fit.errors()?.plots
+    } else {
+      fit.errors()?.runs
+    },
   })
 
-  if fit.plot_error is some(PlotError { df, squares }) {
-    all.insert(model.whole_count, Source { name: "Plot error", df, squares, tested_against: none })
+  if fit.plot_error is some(PlotError { residual, sequential }) {
+    squares = TermSquares { sequential, adjusted: residual.squares }
+    plots = Source { name: "Plot error", df: residual.df, squares, tested_against: none }
+    all.insert(model.whole_count, plots)
   }
 
   all
@@ -182,7 +192,7 @@ fn variance_rows(experiment: Experiment, model: Model, fit: Fit) -> List<List<Te
 
   places = numbers.places_for(fit.typical_variance(), 4)
   var rows: List<List<Text>> = [["Source", "DF", "Seq SS", "Share", "Adj SS", "Adj MS"]]
-  if fit.errors is not none { rows[0].append(["F", "p"]) }
+  if fit.errors() is not none { rows[0].append(["F", "p"]) }
   all = sources(experiment, model, fit)
   for index, source in all {
     invariant rows.size == index + 1
@@ -195,14 +205,14 @@ fn variance_rows(experiment: Experiment, model: Model, fit: Fit) -> List<List<Te
     rows.push(source_row(source, fit, places))
   }
 
-  error = rounded(fit.error_squares, places)
+  error = rounded(fit.error.squares, places)
   rows.push([
     "Error",
     "{model.error_df}",
     error,
-    share_of_total(fit.error_squares, fit),
+    share_of_total(fit.error.squares, fit),
     error,
-    fit.error_variance.map(value => rounded(value, places)) else "",
+    fit.error.variance.map(value => rounded(value, places)) else "",
   ])
   rows.push([
     "Total",
@@ -218,7 +228,7 @@ pub fn variance(experiment: Experiment, model: Model, fit: Fit) -> Text {
 
   rows = variance_rows(experiment, model, fit)
   var text = "Analysis of variance\n" + aligned(rows, label_count: 1, number_count: 7)
-  if fit.errors is none { text.add("\n{why_untested(model, fit)}") }
+  if fit.testing is :untested(reason) { text.add("\n{why_untested(reason)}") }
   text
 }
 
@@ -228,7 +238,7 @@ fn title(experiment: Experiment, means: Means) -> Text {
 
 // Whether this is the test of just these means, in this order.
 spec fn is_test_of(tukey: Tukey, means: Means, fit: Fit) -> Bool {
-  fit.errors is some(errors) and compares(tukey, means.treatments, errors)
+  fit.testing is :against(errors) and compares(tukey, means.treatments, errors)
 }
 
 fn treatment_cells(
@@ -240,7 +250,7 @@ fn treatment_cells(
 ) -> List<Text> {
   var cells = combinations.level_names(experiment, factors, treatment.levels)
   cells.append(["{treatment.run_count}", rounded(treatment.estimate.value(), places)])
-  if fit.errors is some(errors) {
+  if fit.errors() is some(errors) {
     cells.push(rounded(treatment.estimate.standard_error(errors), places))
   }
 
@@ -250,7 +260,7 @@ fn treatment_cells(
 // The header, and a row for each treatment.
 fn mean_rows(experiment: Experiment, fit: Fit, means: Means, tukey: Tukey?) -> List<List<Text>> {
   proved require if tukey is some(tested) { is_test_of(tested, means, fit) }
-  proved require if tukey is none { fit.errors is none }
+  proved require if tukey is none { fit.testing is :untested(_) }
   claim result.size == means.treatments.size + 1
 
   // Each row has one treatment's levels and numbers, and then that treatment's code.
@@ -273,7 +283,7 @@ fn mean_rows(experiment: Experiment, fit: Fit, means: Means, tukey: Tukey?) -> L
   }
 
   var header = means.factors.map(factor => experiment.factors[factor].name) + ["Runs", "Mean"]
-  if fit.errors is not none { header.push("SE") }
+  if fit.errors() is not none { header.push("SE") }
   if tukey is not none { header.push("Letters") }
   var rows: List<List<Text>> = [header]
   for index, treatment in means.treatments {
@@ -287,7 +297,7 @@ fn mean_rows(experiment: Experiment, fit: Fit, means: Means, tukey: Tukey?) -> L
 
 pub fn adjusted_means(experiment: Experiment, fit: Fit, means: Means, tukey: Tukey?) -> Text {
   proved require if tukey is some(tested) { is_test_of(tested, means, fit) }
-  proved require if tukey is none { fit.errors is none }
+  proved require if tukey is none { fit.testing is :untested(_) }
 
   rows = mean_rows(experiment, fit, means, tukey)
   "Adjusted means for {title(experiment, means)}\n"

@@ -14,7 +14,7 @@ fn compared(groups: [List<F64>], alpha: Alpha = 0.05) -> Tukey {
   found = experiment.read(text)
   chosen = Model(found)
   fit = Fit(found, chosen)
-  errors = fit.errors else panic("the results vary")
+  errors = fit.errors() else panic("the results vary")
   Tukey(means.Means(found, fit, [0]).treatments, errors, alpha)
 }
 
@@ -49,7 +49,7 @@ test "a treatment with one run left can be like two that differ" {
 test "in a split plot, a comparison's error depends on whether it's within the whole plots" {
   found = experiment.read(samples.oats(), Roles { whole: ["variety"] })
   fit = Fit(found, Model(found))
-  errors = fit.errors else panic("the results vary")
+  errors = fit.errors() else panic("the results vary")
   treatments = means.Means(found, fit, [1, 2]).treatments
   for later, row in Tukey(treatments, errors, 0.05).comparisons {
     for earlier, comparison in row {
