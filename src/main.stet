@@ -2,9 +2,9 @@
 import cli
 import io
 import system
+import ./codes
 import ./experiment { Experiment }
 import ./fit { Fit }
-import ./letters
 import ./means { Means }
 import ./model { Model }
 import ./report
@@ -101,7 +101,7 @@ fn full_report(found: Experiment, options: Options) -> Text {
     adjusted = Means(found, fit, factors)
     tested = fit.errors().map(errors => Tukey(adjusted.treatments, errors, options.alpha))
     sections.push(report.adjusted_means(found, fit, adjusted, tested))
-    if tested is some(shown) and letters.has_range(shown.codes) { has_range = true }
+    if tested is some(shown) and codes.any_has_range(shown.codes) { has_range = true }
     if options.pairs and tested is some(comparisons) {
       sections.push(report.pairs(found, fit, adjusted, comparisons))
     }

@@ -2,11 +2,11 @@
 import printf
 import unicode
 import ./chance { Chance, Untested }
+import ./codes { codes_share_a_letter }
 import ./combinations
 import ./experiment { Experiment, Factor, sorted_levels }
 import ./f_distribution
 import ./fit { Fit, PlotError, is_fit_of }
-import ./letters { codes_share_a_letter }
 import ./means { Means, Treatment }
 import ./model { Model, adds_up }
 import ./numbers { rounded }

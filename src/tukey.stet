@@ -1,6 +1,7 @@
 // Tukey-Kramer comparisons of every pair in one table of means.
 import ./chance { Errors, Uncertainty }
-import ./letters { codes_share_a_letter, symbols_in }
+import ./codes { codes_share_a_letter, symbols_in }
+import ./letters
 import ./means { Treatment }
 import ./studentized_range { StudentizedRange }
 
@@ -142,5 +143,5 @@ pub fn Tukey.new(treatments: [Treatment], errors: Errors, alpha: Alpha) -> Tukey
   })
 
   alike = List.filled_by(count, a => List.filled_by(count, b => are_alike(comparisons, a, b)))
-  Tukey { range, criticals, comparisons, codes: letters.codes(letters.assign(alike)) }
+  Tukey { range, criticals, comparisons, codes: codes.write(letters.assign(alike)) }
 }

@@ -1,5 +1,5 @@
 // Lemmas which show that a written code reads back as the letters that it was made from.
-part of letters
+part of codes
 
 proof fn spellings_differ(a: Int, b: Int) {
   require a >= 0, b >= 0
