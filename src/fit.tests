@@ -1,8 +1,9 @@
 import math
 import random
 import ./experiment { Run }
-import ./model { Refusal, Scope }
+import ./model { Scope }
 import ./plain
+import ./refusal { Refusal }
 import ./roles { Roles }
 import ./samples { Count, Shape, Trial }
 

@@ -7,9 +7,11 @@ import ./experiment { Experiment }
 import ./fit { Fit }
 import ./means { Means }
 import ./model { Model }
+import ./refusal { Refusal }
 import ./report
 import ./roles { Roles }
 import ./sheet { BadTable }
+import ./term_names
 import ./tukey { Alpha, Tukey }
 
 type Order = Int where it >= 1
@@ -86,8 +88,8 @@ fn full_report(found: Experiment, options: Options) -> Text {
   claim report.legend.calls.size <= 1
   claim if succeeds { not any_code_is_a_range() or report.legend called }
 
-  dropped = options.dropped.map(name => model.parse_interaction(found, name))
-  asked = options.tables.map(name => model.parse_factors(found, name))
+  dropped = options.dropped.map(name => term_names.parse_interaction(found, name))
+  asked = options.tables.map(name => term_names.parse_factors(found, name))
   chosen = Model(found, model.Scope { highest_order: options.order, dropped })
   fit = Fit(found, chosen)
 
@@ -129,7 +131,7 @@ fn analyze(input: [u8], options: Options) -> Text {
   }
 
   found = experiment.read(input, roles)
-  full_report(found, options) catch model.Refusal(refusal) {
+  full_report(found, options) catch Refusal(refusal) {
     fail BadTable { message: refusal.explain(found) }
   }
 }

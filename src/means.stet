@@ -3,8 +3,9 @@ import ./combinations { levels_at }
 import ./estimate { Estimate }
 import ./experiment { Experiment, Run }
 import ./fit { Fit }
-import ./model { Model, Refusal }
+import ./model { Model }
 import ./numbers { rounded }
+import ./refusal { Refusal }
 
 pub data Treatment { levels: List<Int>, run_count: Int, estimate: Estimate }
 

@@ -1,8 +1,7 @@
 // Chooses the terms that the variation is split among, and shares out the degrees of freedom (df).
-import shlex
 import ./combinations { is_complete, is_empty_combination }
 import ./experiment { Experiment, Plots, Run }
-import ./sheet { BadTable }
+import ./refusal { Refusal }
 
 // A block, a factor or an interaction. `factors` has rising positions in `Experiment.factors`.
 pub data Term { factors: List<Int>, df: Int }
@@ -18,14 +17,6 @@ pub type Model {
 
 // Which interactions the user wants. To drop one also drops those that contain it.
 pub data Scope { highest_order: Int? = none, dropped: List<List<Int>> = [] }
-
-pub type Refusal =
-  | empty_combination(factors: List<Int>, levels: List<Int>)
-  | unnamed_whole(factor: Int)
-  | unreplicated_plots
-  | too_few_runs(needed_df: Int)
-  | confounded(factors: List<Int>)
-  | untried_treatment(factors: List<Int>, levels: List<Int>)
 
 // Whether the analysis has to have this term. It has each block and each factor, and each
 // interaction of factors that the user didn't leave out.
@@ -324,98 +315,4 @@ pub fn Model.new(experiment: Experiment, scope: Scope = Scope {}) -> Model {
   error_df = experiment.runs.size - 1 - needed_df
   if error_df < 0 { fail Refusal.too_few_runs(needed_df) }
   Model { terms, whole_count, plot_df, error_df }
-}
-
-// Splits at each colon that isn't part of a factor's name. The longest name that fits is taken.
-fn split_names(experiment: Experiment, text: Str) -> List<Text> {
-  parts = text.split(':').list()
-  var names = List<Text>(), start = 0
-  while start < parts.size {
-    var end = start + 1
-    for longer in start + 2..=parts.size {
-      name = parts[start..longer].join(":")
-      if experiment.factors.any(factor => factor.name == name) { end = longer }
-    }
-
-    names.push(parts[start..end].join(":"))
-    start = end
-  }
-
-  names
-}
-
-// Reads a name such as "dose:variety", in which the factors may come in any order.
-pub fn parse_factors(experiment: Experiment, text: Str) -> List<Int> {
-  var factors = List<Int>()
-  for name in split_names(experiment, text) {
-    position = experiment.factors.find_where(factor => factor.name == name and not factor.is_block)
-      else fail BadTable { message: "\"{name}\" isn't one of the factors" }
-    if factors.has(position) { fail BadTable { message: "{text} names {name} twice" } }
-    factors.push(position)
-  }
-
-  factors.sorted()
-}
-
-pub fn parse_interaction(experiment: Experiment, text: Str) -> List<Int> {
-  factors = parse_factors(experiment, text)
-  if factors.size == 1 {
-    fail BadTable { message: "{text} isn't an interaction. To leave out a factor, use --ignore" }
-  }
-
-  factors
-}
-
-// An option as it has to be typed in a shell.
-fn typed(option: Str, value: Str) -> Text {
-  "{option}{if value.starts_with("-") { "=" } else { " " }}{shlex.quote(value)}"
-}
-
-fn is_named_whole(experiment: Experiment, factor: Int) -> Bool {
-  experiment.plots is some(plots)
-    and plots.factors.has(factor)
-    and not experiment.factors[factor].is_block
-}
-
-pub fn Refusal.explain(self, experiment: Experiment) -> Text {
-  match self {
-    :empty_combination(factors, levels) => {
-      name = combinations.name(experiment, factors)
-      empty = combinations.describe(experiment, factors, levels)
-      if factors.size == 1 {
-        return "every run at {empty} was lost. Take its rows out to analyze the other levels"
-      }
-
-      "the interaction {name} has an empty combination: there's no result for {empty}. "
-        + "To leave the interaction out, use {typed("--drop", name)}"
-    }
-    :unnamed_whole(factor) => {
-      name = experiment.factors[factor].name
-      "{name} varies within no whole plot. If it was applied to whole plots, use "
-        + typed("--whole", name)
-    }
-    :unreplicated_plots => {
-      "the whole plots aren't replicated, so no degrees of freedom are left for Plot error. If some "
-        + "were treated alike, --unit names a column that tells them apart"
-    }
-    :too_few_runs(needed_df) => {
-      "the terms need {needed_df} degrees of freedom, but the runs have only "
-        + "{experiment.runs.size - 1}. Leave some out with --order, --drop or --ignore"
-    }
-    :confounded(factors) => {
-      name = combinations.name(experiment, factors)
-      option = if factors.size == 1 { "--ignore" } else { "--drop" }
-      var advice = typed(option, name)
-      if factors is [factor] and is_named_whole(experiment, factor) {
-        advice.add(" in place of {typed("--whole", name)}")
-      }
-
-      "{name} is confounded: these runs can't tell its effect from those of the blocks and other "
-        + "terms. To leave it out, use {advice}"
-    }
-    :untried_treatment(factors, levels) => {
-      "the means of {combinations.name(experiment, factors)} have an empty combination: there's no "
-        + "result for {combinations.describe(experiment, factors, levels)}"
-    }
-  }
 }

@@ -1,8 +1,9 @@
 import ./roles { Roles }
 import ./samples { Shape, Trial }
+import ./term_names { parse_interaction }
 
 // Two blocks of a 2 x 3 x 2 experiment, without the rows that end in `lost`.
-fn trial(lost: Str = "none") -> Experiment {
+pub fn trial(lost: Str = "none") -> Experiment {
   var text = "y,block,a,b,c\n"
   for n in 0..24 {
     row = "{n},{n / 12},a{n / 6 % 2},b{n / 2 % 3},c{n % 2}"
@@ -49,17 +50,6 @@ test "terms can't have more degrees of freedom than the runs" {
   found = experiment.read("block,a,b,y\n1,0,0,1\n1,1,1,2\n2,0,1,3\n2,1,0,5\n")
   expect outline(found)
     .starts_with("the terms need 4 degrees of freedom, but the runs have only 3.")
-}
-
-test "names of interactions are checked" {
-  expect parse_interaction(trial(), "a:x") fails BadTable {
-    message: "\"x\" isn't one of the factors",
-  }
-
-  expect parse_interaction(trial(), "a:block") fails BadTable { .. }
-  expect parse_interaction(trial(), "a:a") fails BadTable { message: "a:a names a twice" }
-  expect parse_interaction(trial(), "a") fails BadTable { .. }
-  expect parse_factors(experiment.read("N:P,y\np,1\np,2\nq,3\n"), "N:P") == [0]
 }
 
 test "an empty combination is refused exactly when a treatment has no run" (

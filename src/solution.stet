@@ -4,7 +4,7 @@ import ./cholesky { Cholesky }
 import ./design { Cell, Design, Entry, apply, cells_of, written_out }
 import ./estimate { Estimate }
 import ./experiment { Experiment }
-import ./model { Refusal }
+import ./refusal { Refusal }
 
 // A column is confounded if earlier ones explain all but this fraction of its sum of squares.
 const confounded_fraction = 1e-9
