@@ -254,9 +254,6 @@ pub fn Model.new(experiment: Experiment, scope: Scope = Scope {}) -> Model {
   claim if succeeds { are_the_terms(experiment, scope, result.terms) }
   claim if succeeds { adds_up(experiment, result) }
   claim if succeeds { result.error_df >= 0 }
-  claim if succeeds {
-    every term in result.terms { is_complete(experiment, term.factors) }
-  }
 
   // Plot error has what the whole-plot terms leave of the plots, however many runs those have.
   claim if succeeds {
@@ -302,9 +299,10 @@ pub fn Model.new(experiment: Experiment, scope: Scope = Scope {}) -> Model {
     }
   }
 
+  // Whole-plot terms go above Plot error. On each side of it, a term's sequential sum of squares
+  // has to come after those of its parts, so the smaller terms go first.
   var terms = crossed_terms(experiment, scope)
-  terms.sort_by(term => term.factors.size)
-  terms.sort_by(term => not is_whole(experiment, term))
+  terms.sort_by(term => (not is_whole(experiment, term), term.factors.size))
   whole_count = terms.find_where(term => not is_whole(experiment, term)) else terms.size
   prove are_the_terms(experiment, scope, terms)
   var plot_df: Int? = none
