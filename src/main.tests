@@ -2,20 +2,13 @@
 import shlex
 import tasks
 import server/scenarios { CommandResult, run_command, start_command }
-import ./samples
+import ./command { expect_report, refusal_of, with_tool }
+import ./samples { as_table }
 
 const small =
   "plot,block,dose,yield\n1,I,5,4\n2,I,10,7\n3,II,5,5\n4,II,10,9\n5,III,5,7\n6,III,10,\n"
 
 const example: Str = embed "../example.csv"
-
-fn with_tool(scene: fn()) {
-  scenarios.run(main, autostart: false, files: [("small", small)], scene)
-}
-
-fn refusal(message: Str) -> CommandResult {
-  CommandResult { exit_code: 1, stderr: "anova: {message}\n" }
-}
 
 test "the report begins with the layout" with scenarios {
   layout = """
@@ -26,7 +19,7 @@ test "the report begins with the layout" with scenarios {
     Runs      5 with a result
     Lost      1 (line 7)
     """
-  with_tool(() => {
+  with_tool(files: [("small", small)], () => {
     expect run_command("small").stdout.starts_with(layout)
     expect run_command("", input: small) == run_command("small")
     expect run_command("-", input: small) == run_command("small")
@@ -121,10 +114,7 @@ test "prints the README's example, in which two runs were lost" with scenarios {
 
     Means in a table that share a letter don't differ significantly (Tukey, alpha 0.05).
     """
-  with_tool(() => {
-    expect run_command("--means variety:nitrogen", input: example)
-      == CommandResult { stdout: "{expected}\n" }
-  })
+  with_tool(() => expect_report("--means variety:nitrogen", example, expected))
 }
 
 test "prints the means that are asked for, or else the usual ones" with scenarios {
@@ -206,34 +196,31 @@ test "with nothing left to chance, means have no errors, letters or comparisons"
 
 test "a confounded interaction is named" with scenarios {
   with_tool(() => {
-    expect run_command("", input: samples.peas()) == refusal(
-      "N:P:K is confounded: these runs can't tell its effect from those of the blocks and other "
+    expect refusal_of("", samples.peas())
+      == "N:P:K is confounded: these runs can't tell its effect from those of the blocks and other "
         + "terms. To leave it out, use --drop N:P:K"
-    )
     expect run_command("--drop N:P:K", input: samples.peas()).exit_code == 0
   })
 }
 
 test "a factor that only changes between blocks is refused" with scenarios {
   with_tool(() => {
-    expect run_command("", input: "block,a,y\n1,p,1\n1,p,2\n2,q,4\n2,q,7\n") == refusal(
-      "a is confounded: these runs can't tell its effect from those of the blocks and other "
+    expect refusal_of("", "block,a,y\n1,p,1\n1,p,2\n2,q,4\n2,q,7\n")
+      == "a is confounded: these runs can't tell its effect from those of the blocks and other "
         + "terms. To leave it out, use --ignore a"
-    )
   })
 }
 
 test "an interaction with an empty combination is refused, unless it's left out" with scenarios {
   input = "a,b,y\np,u,1\np,u,2\np,v,4\nq,u,6\nq,v,NA\n"
   with_tool(() => {
-    expect run_command("", input: input) == refusal(
-      "the interaction a:b has an empty combination: there's no result for a=q, b=v. "
+    expect refusal_of("", input)
+      == "the interaction a:b has an empty combination: there's no result for a=q, b=v. "
         + "To leave the interaction out, use --drop a:b"
-    )
     expect run_command("--drop a:b", input: input).exit_code == 0
     expect run_command("--order 1", input: input) == run_command("--drop b:a", input: input)
-    expect run_command("--drop a:b --means a:b", input: input)
-      == refusal("the means of a:b have an empty combination: there's no result for a=q, b=v")
+    expect refusal_of("--drop a:b --means a:b", input)
+      == "the means of a:b have an empty combination: there's no result for a=q, b=v"
   })
 }
 
@@ -241,17 +228,16 @@ test "blocks that are each down to one run are refused, and not taken for labels
   // To compare p with q here would be to compare blocks 1 and 3 with block 2.
   input = "block,a,y\n1,p,1\n1,q,\n2,p,\n2,q,90\n3,p,2\n3,q,\n"
   with_tool(() => {
-    expect run_command("", input: input) == refusal(
-      "the terms need 3 degrees of freedom, but the runs have only 2. "
+    expect refusal_of("", input)
+      == "the terms need 3 degrees of freedom, but the runs have only 2. "
         + "Leave some out with --order, --drop or --ignore"
-    )
   })
 }
 
 test "each kind of mistake has its exit code" with scenarios {
-  with_tool(() => {
-    expect run_command("small -r block")
-      == refusal("line 2: the response, block, is \"I\", which isn't a number")
+  with_tool(files: [("small", small)], () => {
+    expect refusal_of("small -r block", "")
+      == "line 2: the response, block, is \"I\", which isn't a number"
     expect run_command("x")
       == CommandResult { exit_code: 2, stderr: "anova: \"x\": no such file or folder\n" }
     expect run_command("--wrong").exit_code == 2
@@ -285,7 +271,7 @@ test "a damaged table is analyzed or refused, with no panic or hang" (position: 
 }
 
 test "a reader that goes away ends the tool with 141" with scenarios {
-  with_tool(() => {
+  with_tool(files: [("small", small)], () => {
     process = start_command("small")
     process.close_output()
     expect process.wait_for_exit(1m) == 141
@@ -345,9 +331,6 @@ test "a fit isn't called just exact when a huge mean hides the error" with scena
   })
 }
 
-// Makes a line of each word, so that a test can show a block's runs side by side.
-fn as_table(rows: Str) -> Text { rows.words().list().join("\n") + "\n" }
-
 test "a lattice whose blocks are numbered from 1 in each replicate has nine blocks" with scenarios {
   rows = """
     rep,block,variety,yield
@@ -389,9 +372,7 @@ test "a lattice whose blocks are numbered from 1 in each replicate has nine bloc
 
     Means in a table that share a letter don't differ significantly (Tukey, alpha 0.05).
     """
-  with_tool(() => {
-    expect run_command("", input: as_table(rows)) == CommandResult { stdout: "{expected}\n" }
-  })
+  with_tool(() => expect_report("", as_table(rows), expected))
 }
 
 test "blocks are within replicates in either order, and when options name them" with scenarios {
@@ -425,10 +406,7 @@ test "blocks are within replicates in either order, and when options name them" 
 
     Means in a table that share a letter don't differ significantly (Tukey, alpha 0.05).
     """
-  with_tool(() => {
-    expect run_command("--block Replicate --block Block", input: as_table(rows))
-      == CommandResult { stdout: "{expected}\n" }
-  })
+  with_tool(() => expect_report("--block Replicate --block Block", as_table(rows), expected))
 }
 
 test "an interaction may be confounded with blocks within replicates" with scenarios {
@@ -438,10 +416,9 @@ test "an interaction may be confounded with blocks within replicates" with scena
     2,1,0,1,25  2,1,1,0,27  2,2,0,0,15  2,2,1,1,23
     """
   with_tool(() => {
-    expect run_command("", input: as_table(rows)) == refusal(
-      "N:P is confounded: these runs can't tell its effect from those of the blocks and other "
+    expect refusal_of("", as_table(rows))
+      == "N:P is confounded: these runs can't tell its effect from those of the blocks and other "
         + "terms. To leave it out, use --drop N:P"
-    )
   })
 }
 
@@ -478,9 +455,7 @@ test "rep and block stay crossed if no two results share both" with scenarios {
 
     Means in a table that share a letter don't differ significantly (Tukey, alpha 0.05).
     """
-  with_tool(() => {
-    expect run_command("", input: as_table(rows)) == CommandResult { stdout: "{expected}\n" }
-  })
+  with_tool(() => expect_report("", as_table(rows), expected))
 }
 
 test "blocks that have labels of their own keep them" with scenarios {
@@ -513,9 +488,7 @@ test "blocks that have labels of their own keep them" with scenarios {
 
     Means in a table that share a letter don't differ significantly (Tukey, alpha 0.05).
     """
-  with_tool(() => {
-    expect run_command("", input: as_table(rows)) == CommandResult { stdout: "{expected}\n" }
-  })
+  with_tool(() => expect_report("", as_table(rows), expected))
 }
 
 test "columns of blocks with other names stay crossed" with scenarios {
@@ -551,10 +524,7 @@ test "columns of blocks with other names stay crossed" with scenarios {
 
     Means in a table that share a letter don't differ significantly (Tukey, alpha 0.05).
     """
-  with_tool(() => {
-    expect run_command("--block pen", input: as_table(rows))
-      == CommandResult { stdout: "{expected}\n" }
-  })
+  with_tool(() => expect_report("--block pen", as_table(rows), expected))
 }
 
 test "a lattice whose blocks are crossed with its replicates says so" with scenarios {
@@ -600,10 +570,7 @@ test "a lattice whose blocks are crossed with its replicates says so" with scena
 
     Means in a table that share a letter don't differ significantly (Tukey, alpha 0.05).
     """
-  with_tool(() => {
-    expect run_command("--block blk", input: as_table(rows))
-      == CommandResult { stdout: "{expected}\n" }
-  })
+  with_tool(() => expect_report("--block blk", as_table(rows), expected))
 }
 
 test "a column that only groups blocks isn't named as crossed" with scenarios {
@@ -640,10 +607,7 @@ test "a column that only groups blocks isn't named as crossed" with scenarios {
 
     Means in a table that share a letter don't differ significantly (Tukey, alpha 0.05).
     """
-  with_tool(() => {
-    expect run_command("-b col -b row", input: as_table(rows))
-      == CommandResult { stdout: "{expected}\n" }
-  })
+  with_tool(() => expect_report("-b col -b row", as_table(rows), expected))
 }
 
 test "the Crossed line follows two or more Block lines, and names just those" with scenarios {
@@ -687,10 +651,9 @@ test "a line of only spaces and tabs is passed over, but is counted" with scenar
     Means in a table that share a letter don't differ significantly (Tukey, alpha 0.05).
     """
   with_tool(() => {
-    expect run_command("", input: " \na,y\nx,1\nx,2\n   \nz,5\nz,NA\nz,6\n \t ")
-      == CommandResult { stdout: "{expected}\n" }
-    expect run_command("", input: "a,y\nx,1\nx,2\n  \nz,5\n z \nz,6\n")
-      == refusal("line 6: a row has a different number of cells than the header")
+    expect_report("", " \na,y\nx,1\nx,2\n   \nz,5\nz,NA\nz,6\n \t ", expected)
+    expect refusal_of("", "a,y\nx,1\nx,2\n  \nz,5\n z \nz,6\n")
+      == "line 6: a row has a different number of cells than the header"
   })
 }
 
@@ -714,9 +677,7 @@ test "tied means near 1000 are in the order of their levels" with scenarios {
     Means in a table that share a letter don't differ significantly (Tukey, alpha 0.05).
     """
   rows = "v,y A,1000.03 A,1000.06 B,1000.09 B,1000.00"
-  with_tool(() => {
-    expect run_command("", input: as_table(rows)) == CommandResult { stdout: "{expected}\n" }
-  })
+  with_tool(() => expect_report("", as_table(rows), expected))
 }
 
 test "so are those near 10000000, below one that's a last digit higher" with scenarios {
@@ -741,9 +702,7 @@ test "so are those near 10000000, below one that's a last digit higher" with sce
     """
   rows =
     "v,y A,10000000.030 A,10000000.040 B,10000000.024 B,10000000.046 C,10000000.018 C,10000000.053"
-  with_tool(() => {
-    expect run_command("", input: as_table(rows)) == CommandResult { stdout: "{expected}\n" }
-  })
+  with_tool(() => expect_report("", as_table(rows), expected))
 }
 
 test "means that print differently aren't tied, even beside a huge one in an exact fit"
@@ -807,7 +766,7 @@ test "a spreadsheet's file is read, whose response isn't its last column" with s
     """
   with_tool(() => {
     scenarios.write_file("trial.csv", "{lines}\n".replace("\n", "\r\n"))
-    expect run_command("trial.csv -r yield -i note") == CommandResult { stdout: "{expected}\n" }
+    expect_report("trial.csv -r yield -i note", "", expected)
   })
 }
 
@@ -853,9 +812,7 @@ test "with one run of each treatment, --pairs prints no comparisons" with scenar
     150   20       1  47.00
     150   10       1  41.00
     """
-  with_tool(() => {
-    expect run_command("--pairs", input: as_table(rows)) == CommandResult { stdout: "{expected}\n" }
-  })
+  with_tool(() => expect_report("--pairs", as_table(rows), expected))
 }
 
 test "a fit that's exact with a run lost isn't tested, and its means are still adjusted"
@@ -885,9 +842,7 @@ test "a fit that's exact with a run lost isn't tested, and its means are still a
     oats     2  16.000
     hay      3  13.000
     """
-  with_tool(() => {
-    expect run_command("", input: as_table(rows)) == CommandResult { stdout: "{expected}\n" }
-  })
+  with_tool(() => expect_report("", as_table(rows), expected))
 }
 
 // Both runs of N=1, P=1, K=1 were lost.
@@ -942,17 +897,13 @@ test "if a treatment was lost whole, the last table is the highest interaction t
 
     Means in a table that share a letter don't differ significantly (Tukey, alpha 0.05).
     """
-  with_tool(() => {
-    expect run_command("--drop N:K --drop K:P", input: as_table(fertilizers))
-      == CommandResult { stdout: "{expected}\n" }
-  })
+  with_tool(() => expect_report("--drop N:K --drop K:P", as_table(fertilizers), expected))
 }
 
 test "--means is refused for a treatment that was lost whole, though --order pools its term"
     with scenarios {
   with_tool(() => {
-    expect run_command("--order 2 --means K:N:P", input: as_table(fertilizers)) == refusal(
-      "the means of N:P:K have an empty combination: there's no result for N=1, P=1, K=1"
-    )
+    expect refusal_of("--order 2 --means K:N:P", as_table(fertilizers))
+      == "the means of N:P:K have an empty combination: there's no result for N=1, P=1, K=1"
   })
 }

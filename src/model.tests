@@ -1,5 +1,5 @@
 import ./roles { Roles }
-import ./samples { Shape, Trial }
+import ./samples { Shape, Trial, as_table }
 import ./term_names { parse_interaction }
 
 // Two blocks of a 2 x 3 x 2 experiment, without the rows that end in `lost`.
@@ -68,7 +68,7 @@ test "an empty combination is refused exactly when a treatment has no run" (
 }
 
 fn split(whole: [Text], unit: Text?, rows: Str) -> Experiment {
-  experiment.read(rows.words().list().join("\n"), Roles { whole, unit })
+  experiment.read(as_table(rows), Roles { whole, unit })
 }
 
 // The trial above, with these factors on whole plots.

@@ -1,13 +1,12 @@
 // These tests run the real main on trials whose codes are long.
-import server/scenarios { CommandResult, run_command }
-import ./main
+import server/scenarios { run_command }
+import ./command { expect_report, with_tool }
+import ./printed_tables { section }
 
 const alpha_line =
   "Means in a table that share a letter don't differ significantly (Tukey, alpha 0.05).\n"
 
 const range_line = "A code such as a-d stands for every letter from a to d.\n"
-
-fn with_tool(scene: fn()) { scenarios.run(main.main, autostart: false, scene) }
 
 // Has a row for each word of `yields`, whose other cells are made from its position.
 fn trial(header: Str, yields: Str, cells: fn(Int) -> Text) -> Text {
@@ -29,15 +28,8 @@ fn ladder(varieties: Int) -> Text {
   trial("variety", yields, n => "V{(n / 3 + 1).zero_pad(2)}")
 }
 
-fn expect_report(options: Str, input: Str, expected: Str) {
-  expect run_command(options, input: input)
-    == CommandResult { exit_code: 0, stdout: "{expected}\n" }
-}
-
-// The last cell of each row in the first table of means.
-fn first_codes(output: Str) -> List<Text> {
-  rows = output.split_text("\n\n").list()[2].lines()
-  rows[2..].map(row => copy row.split_text("  ").last() else panic("a row has cells"))
+fn codes_in(output: Str) -> List<Text> {
+  section(output, "Adjusted means").map(row => row[row.size - 1])
 }
 
 // egij and fhkl differ significantly, but as e-j and f-l they would share five letters.
@@ -45,7 +37,7 @@ test "a table can have both ranges and long codes that skip letters" with scenar
   input = watering("26 31 34 38 33 34 40 40  31 34 38 41 31 34 37 39  28 31 34 38 31 34 39 41")
   with_tool(() => {
     output = run_command("-w water -m water:seed", input: input).stdout
-    expect first_codes(output) == ["a-d", "aef", "a-d", "bgh", "egij", "cik", "fhkl", "djl"]
+    expect codes_in(output) == ["a-d", "aef", "a-d", "bgh", "egij", "cik", "fhkl", "djl"]
     expect output.ends_with(alpha_line + range_line)
   })
 }
@@ -54,7 +46,7 @@ test "ranges aren't explained if the only long code skips a letter" with scenari
   input = watering("32 34 39 42 35 38 39 45  34 36 40 41 33 35 40 43  34 35 37 42 31 33 37 39")
   with_tool(() => {
     output = run_command("-w water -m water:seed", input: input).stdout
-    expect first_codes(output) == ["ab", "acd", "acde", "cf", "deg", "bfg", "fg", "eg"]
+    expect codes_in(output) == ["ab", "acd", "acde", "cf", "deg", "bfg", "fg", "eg"]
     expect output.ends_with(alpha_line)
   })
 }

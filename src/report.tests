@@ -1,14 +1,13 @@
 // These tests read the printed report, as a user would, and check the rules in NOTES.md on it.
 import random
 import server/scenarios { run_command }
+import ./command { with_tool }
 import ./experiment { Factor, Run }
-import ./main
 import ./plain
 import ./printed_codes { shared_letters }
+import ./printed_tables { Words, number, section }
 import ./samples { Shape, Trial }
 import ./studentized_range { StudentizedRange }
-
-type Words = List<Text>
 
 fn rows_of(found: Experiment, result: fn(Int, F64) -> Text) -> List<Text> {
   List.filled_by(found.runs.size, index => {
@@ -21,21 +20,6 @@ fn table_of(found: Experiment, rows: [Text]) -> Text {
   header = (found.factors.map(factor => factor.name) + ["y"]).join(",")
   "{header}\n{rows.join("\n")}\n"
 }
-
-// Columns are at least two spaces apart, and a code may have single ones.
-fn cells_of(line: Str) -> Words {
-  line.split_text("  ").filter(cell => not cell.is_empty()).map(cell => copy cell.trim())
-}
-
-// The rows of the last table whose title starts this way, without its header.
-fn section(output: Str, title: Str) -> List<Words> {
-  text = output.split_text("\n\n").list().last_where(part => part.starts_with(title)) else return []
-  text.lines()[2..].map(line => cells_of(line))
-}
-
-fn number(word: Str) -> F64 { word.trim_suffix("%").to_float() else panic("not a number") }
-
-fn with_tool(scene: fn()) { scenarios.run(main.main, autostart: false, scene) }
 
 // Loses some of the extra runs, and checks the report. Returns the verdicts that it has on pairs of
 // treatments, which are none if the model is refused or nothing can be tested.
@@ -494,7 +478,7 @@ fn Split.check(self) -> Int {
 
   (position, columns) = (upper.size, plain.plot_error_columns(found, upper))
   var all = sources_of(found, terms), needed = terms.map(factors => rank_of(grid, [factors]) - 1)
-  all.insert(position, PlainSource { name: "Plot_error", columns })
+  all.insert(position, PlainSource { name: "Plot error", columns })
   needed.insert(position, df)
   for index, source in all {
     if added_df(found, all, index) < needed[index] {
@@ -519,7 +503,7 @@ fn Split.check(self) -> Int {
     plot_error,
   }
 
-  reference.check_variance(all, section(ran.stdout.replace("Plot error", "Plot_error"), "Analysis"))
+  reference.check_variance(all, section(ran.stdout, "Analysis"))
   reference.check_tables(ran.stdout)
 }
 

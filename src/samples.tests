@@ -9,6 +9,9 @@ pub data Trial { block: u8, a: u8, b: u8, c: u8, response: u8 }
 
 pub data Shape { blocks: Count?, a: Count, b: Count, c: Count? }
 
+// Makes a line of each word, so that a test can show a block's runs side by side.
+pub fn as_table(rows: Str) -> Text { rows.words().list().join("\n") + "\n" }
+
 fn numbered(name: Str, count: Int, is_block: Bool) -> Factor {
   Factor { name, levels: List.filled_by(count, level => "{level}"), is_block }
 }

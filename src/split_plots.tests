@@ -1,20 +1,7 @@
 // These tests run the real main on split plots and subsamples.
-import server/scenarios { CommandResult, run_command }
-import ./main
-import ./samples
-
-fn with_tool(scene: fn()) { scenarios.run(main.main, autostart: false, scene) }
-
-// Each word of `rows` is a line of the table.
-fn run(options: Str, rows: Str) -> CommandResult {
-  run_command(options, input: rows.words().list().join("\n") + "\n")
-}
-
-fn refusal(options: Str, rows: Str) -> Text {
-  ran = run(options, rows)
-  expect ran.exit_code == 1 and ran.stdout == ""
-  ran.stderr
-}
+import server/scenarios { run_command }
+import ./command { expect_report, refusal_of, with_tool }
+import ./samples { as_table }
 
 const watering = """
   block,water,seed,yield
@@ -64,10 +51,7 @@ test "prints the textbook's analysis of Yates's oats" with scenarios {
 
     Means in a table that share a letter don't differ significantly (Tukey, alpha 0.05).
     """
-  with_tool(() => {
-    expect run("--whole variety -m variety -m nitrogen", samples.oats())
-      == CommandResult { stdout: "{expected}\n" }
-  })
+  with_tool(() => expect_report("--whole variety -m variety -m nitrogen", samples.oats(), expected))
 }
 
 test "each comparison in a split plot has its own degrees of freedom" with scenarios {
@@ -140,9 +124,7 @@ test "each comparison in a split plot has its own degrees of freedom" with scena
 
     Means in a table that share a letter don't differ significantly (Tukey, alpha 0.05).
     """
-  with_tool(() => {
-    expect run("-w water --pairs", watering) == CommandResult { stdout: "{expected}\n" }
-  })
+  with_tool(() => expect_report("-w water --pairs", as_table(watering), expected))
 }
 
 test "a unit called rep isn't a block, and its labels can be used again" with scenarios {
@@ -190,9 +172,7 @@ test "a unit called rep isn't a block, and its labels can be used again" with sc
 
     Means in a table that share a letter don't differ significantly (Tukey, alpha 0.05).
     """
-  with_tool(() => {
-    expect run("--whole heat --unit rep", rows) == CommandResult { stdout: "{expected}\n" }
-  })
+  with_tool(() => expect_report("--whole heat --unit rep", as_table(rows), expected))
 }
 
 test "subsamples don't count as replicates" with scenarios {
@@ -220,9 +200,7 @@ test "subsamples don't count as replicates" with scenarios {
 
     Means in a table that share a letter don't differ significantly (Tukey, alpha 0.05).
     """
-  with_tool(() => {
-    expect run("-w diet -u tank -p", tanks) == CommandResult { stdout: "{expected}\n" }
-  })
+  with_tool(() => expect_report("-w diet -u tank -p", as_table(tanks), expected))
 }
 
 test "a dropped whole-plot interaction goes into Plot error, and a lost plot is left out"
@@ -272,10 +250,8 @@ test "a dropped whole-plot interaction goes into Plot error, and a lost plot is 
 
     Means in a table that share a letter don't differ significantly (Tukey, alpha 0.05).
     """
-  with_tool(() => {
-    expect run("-w cover -w till --drop till:cover -m till -m cover:seed", rows)
-      == CommandResult { stdout: "{expected}\n" }
-  })
+  options = "-w cover -w till --drop till:cover -m till -m cover:seed"
+  with_tool(() => expect_report(options, as_table(rows), expected))
 }
 
 test "--whole can name the last column" with scenarios {
@@ -316,16 +292,18 @@ test "--whole can name the last column" with scenarios {
     Means in a table that share a letter don't differ significantly (Tukey, alpha 0.05).
     """
   with_tool(() => {
-    expect run("--whole water -m seed -m water", rows) == CommandResult { stdout: "{expected}\n" }
-    expect refusal("--whole water --response water", rows).contains("isn't one of the factors")
+    expect_report("--whole water -m seed -m water", as_table(rows), expected)
+    expect refusal_of("--whole water --response water", as_table(rows))
+      .contains("isn't one of the factors")
   })
 }
 
 test "whole plots that can't be analyzed are refused, with advice" with scenarios {
   with_tool(() => {
-    expect refusal("--whole diet --ignore tank", tanks).contains("--unit")
-    expect refusal("--unit tank", tanks).ends_with("use --whole diet\n")
-    expect refusal("--whole water", watering.replace("42.9", "NA").replace("46.8", "NA"))
+    expect refusal_of("--whole diet --ignore tank", as_table(tanks)).contains("--unit")
+    expect refusal_of("--unit tank", as_table(tanks)).ends_with("use --whole diet")
+    with_gap = watering.replace("42.9", "NA").replace("46.8", "NA")
+    expect refusal_of("--whole water", as_table(with_gap))
       .contains("empty combination: there's no result for water=wet, seed=B")
   })
 }
@@ -333,8 +311,9 @@ test "whole plots that can't be analyzed are refused, with advice" with scenario
 test "the advice for a confounded whole-plot factor can be followed" with scenarios {
   rows = "block,a,pen,b,y 1,p,1,u,1 1,p,1,v,3 1,p,2,u,2 1,p,2,v,9 2,q,1,u,4 2,q,1,v,5 2,q,2,v,7"
   with_tool(() => {
-    expect refusal("-u pen --whole a", rows).ends_with("use --ignore a in place of --whole a\n")
-    expect run("-u pen --ignore a", rows).stdout.contains("\nPlot error ")
+    expect refusal_of("-u pen --whole a", as_table(rows))
+      .ends_with("use --ignore a in place of --whole a")
+    expect run_command("-u pen --ignore a", input: as_table(rows)).stdout.contains("\nPlot error ")
   })
 }
 
@@ -354,16 +333,18 @@ test "nothing is tested if Plot error is only rounding" with scenarios {
     q     3  0.800
     p     3  0.300
     """
+  rows = "a,pen,y p,1,0.1 p,1,0.5 p,2,0.3 q,1,0.7 q,1,0.9 q,2,0.8"
   with_tool(() => {
-    ran = run("-w a -u pen -p", "a,pen,y p,1,0.1 p,1,0.5 p,2,0.3 q,1,0.7 q,1,0.9 q,2,0.8")
+    ran = run_command("-w a -u pen -p", input: as_table(rows))
     expect ran.exit_code == 0 and ran.stdout.ends_with("\n\n{expected}\n")
   })
 }
 
 test "nothing is tested if Error is lacking, even though the plots vary" with scenarios {
   (copies, why) = each((1, "no degrees of freedom are left"), (2, "the model fits every run"))
+  rows = "a,pen,y" + " p,1,1 p,2,3 q,3,7 q,4,8".repeat(copies)
   with_tool(() => {
-    ran = run("-w a -u pen -p", "a,pen,y" + " p,1,1 p,2,3 q,3,7 q,4,8".repeat(copies))
+    ran = run_command("-w a -u pen -p", input: as_table(rows))
     expect ran.exit_code == 0 and ran.stdout.contains("Nothing is tested, since {why}")
     expect ran.stdout.contains("Adj MS\n") and ran.stdout.contains("Mean\n")
     expect not ran.stdout.contains("Tukey")
@@ -410,9 +391,7 @@ test "whole plots can lie in blocks within replicates" with scenarios {
 
     Means in a table that share a letter don't differ significantly (Tukey, alpha 0.05).
     """
-  with_tool(() => {
-    expect run("-w water -m water -m seed", rows) == CommandResult { stdout: "{expected}\n" }
-  })
+  with_tool(() => expect_report("-w water -m water -m seed", as_table(rows), expected))
 }
 
 test "nothing is tested if the tanks of each diet have the same mean" with scenarios {
@@ -441,9 +420,7 @@ test "nothing is tested if the tanks of each diet have the same mean" with scena
     krill     4  26.00
     meal      4  21.00
     """
-  with_tool(() => {
-    expect run("-w diet -u tank", rows) == CommandResult { stdout: "{expected}\n" }
-  })
+  with_tool(() => expect_report("-w diet -u tank", as_table(rows), expected))
 }
 
 test "a whole-plot factor that only changes between blocks is refused" with scenarios {
@@ -453,6 +430,7 @@ test "a whole-plot factor that only changes between blocks is refused" with scen
     2,wet,1,A,40  2,wet,1,B,44  2,wet,2,A,42  2,wet,2,B,45
     """
   with_tool(() => {
-    expect refusal("-w water -u pen", rows).contains("--ignore water in place of --whole water")
+    expect refusal_of("-w water -u pen", as_table(rows))
+      .contains("--ignore water in place of --whole water")
   })
 }
