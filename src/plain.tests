@@ -75,6 +75,17 @@ pub fn plot_error_columns(found: Experiment, whole_terms: [List<Int>]) -> List<C
   })
 }
 
+// Every block, every factor and every interaction up to this order, in the order of the report.
+pub fn terms_up_to(found: Experiment, order: Int) -> List<List<Int>> {
+  var sets: List<List<Int>> = [[]]
+  for position in 0..found.factors.size { sets += sets.map(set => set + [position]) }
+  sets
+    .filter(set => {
+      set.size == 1 or 2 <= set.size <= order and not set.any(each => found.factors[each].is_block)
+    })
+    .sorted_by(set => set.size)
+}
+
 // A run for each combination of the levels of all the blocks and factors.
 pub fn every_run(found: Experiment) -> List<Run> {
   var grid: List<List<Int>> = [[]]

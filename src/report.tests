@@ -2,24 +2,12 @@
 import random
 import server/scenarios { run_command }
 import ./command { with_tool }
-import ./experiment { Factor, Run }
-import ./plain
+import ./experiment { Run }
+import ./plain { terms_up_to }
 import ./printed_codes { shared_letters }
 import ./printed_tables { Words, number, section }
-import ./samples { Shape, Trial }
-import ./studentized_range { StudentizedRange }
-
-fn rows_of(found: Experiment, result: fn(Int, F64) -> Text) -> List<Text> {
-  List.filled_by(found.runs.size, index => {
-    run = found.runs[index]
-    (run.levels.map(level => "{level}") + [result(index, run.response)]).join(",")
-  })
-}
-
-fn table_of(found: Experiment, rows: [Text]) -> Text {
-  header = (found.factors.map(factor => factor.name) + ["y"]).join(",")
-  "{header}\n{rows.join("\n")}\n"
-}
+import ./samples { Shape, Trial, rows_of, table_of }
+import ./split_samples { drawn_split }
 
 // Loses some of the extra runs, and checks the report. Returns the verdicts that it has on pairs of
 // treatments, which are none if the model is refused or nothing can be tested.
@@ -112,412 +100,6 @@ test "the units of the response change no test and no letter" with scenarios {
       expect row[..3] == expected[index][..3] and row[5] == expected[index][5]
       expect (number(row[3]) / F64(10).powi(exponent)).is_near(number(expected[index][3]), 0.051)
     }
-  })
-}
-
-// The tests below work out every printed number again, by the plain least squares. They share only
-// the two distributions with the real code, and those have references of their own.
-
-const alpha = 0.3
-
-// What the plain least squares makes of the runs that have a result.
-data Reference {
-  found: Experiment,
-  terms: List<List<Int>>,
-  error_df: Int,
-  error_variance: F64,
-  plot_error: PlainPlotError? = none,
-}
-
-data PlainPlotError { position: Int, columns: List<plain.Column>, df: Int, variance: F64 }
-
-// A row of the analysis of variance.
-data PlainSource { name: Text, columns: List<plain.Column> }
-
-// A row of a table of means. The mean is the sum of the results, each times its weight.
-data PlainMean { name: Text, code: Text, weights: List<F64>, value: F64 }
-
-// Whether this is the value, rounded to as many places as are shown.
-fn shows(word: Str, value: F64) -> Bool {
-  if word == "<0.0001" { return value < 0.0001 }
-  places = word.trim_suffix("%").cut('.').1?.size else 0
-  number(word).is_near(value, 0.5001 * F64(10).powi(-places))
-}
-
-// Every block, every factor and every interaction up to this order, in the order of the report.
-fn terms_up_to(found: Experiment, order: Int) -> List<List<Int>> {
-  var sets: List<List<Int>> = [[]]
-  for position in 0..found.factors.size { sets += sets.map(set => set + [position]) }
-  sets
-    .filter(set => {
-      set.size == 1 or 2 <= set.size <= order and not set.any(each => found.factors[each].is_block)
-    })
-    .sorted_by(set => set.size)
-}
-
-fn name_of(found: Experiment, factors: [Int]) -> Text {
-  factors.map(factor => found.factors[factor].name).join(":")
-}
-
-fn rank_of(found: Experiment, terms: [List<Int>]) -> Int {
-  plain.basis_of(plain.design(found, terms, found.runs)).size
-}
-
-fn left_by(found: Experiment, terms: [List<Int>]) -> F64 {
-  plain.unexplained(found, plain.design(found, terms, found.runs))
-}
-
-fn sources_of(found: Experiment, terms: [List<Int>]) -> List<PlainSource> {
-  terms.map(factors => PlainSource {
-    name: name_of(found, factors),
-    columns: plain.columns_of(found, factors, found.runs),
-  })
-}
-
-fn design_of(found: Experiment, all: [PlainSource]) -> List<plain.Column> {
-  plain.design(found, [], found.runs) + all.flat_map(source => source.columns)
-}
-
-// The degrees of freedom that a source adds to those above it.
-fn added_df(found: Experiment, all: [PlainSource], index: Int) -> Int {
-  plain.basis_of(design_of(found, all[..index + 1])).size
-    - plain.basis_of(design_of(found, all[..index])).size
-}
-
-// The sum of squares that a source adds to all the others.
-fn added_squares(found: Experiment, all: [PlainSource], index: Int) -> F64 {
-  without = plain.unexplained(found, design_of(found, all[..index] + all[index + 1..]))
-  max(without - plain.unexplained(found, design_of(found, all)), 0.0)
-}
-
-fn Reference.check_variance(self, all: [PlainSource], rows: [Words]) {
-  expect rows.size == all.size + 2
-  (total, error) = (left_by(@found, []), plain.unexplained(@found, design_of(@found, all)))
-  for index, source in all {
-    df = added_df(@found, all, index)
-    sequential = added_squares(@found, all[..index + 1], index)
-    adjusted = added_squares(@found, all, index)
-    row = rows[index]
-    expect row[..2] == [source.name, "{df}"]
-    expect shows(row[2], sequential) and shows(row[3], 100.0 * sequential / total)
-    expect shows(row[4], adjusted) and shows(row[5], adjusted / F64(df))
-    if @plot_error?.position == index {
-      expect row.size == 6
-      continue
-    }
-
-    (against, against_df) = match @plot_error {
-      some(plots) if index < plots.position => (plots.variance, plots.df)
-      else => (@error_variance, @error_df)
-    }
-
-    ratio = adjusted / F64(df) / against
-    expect row.size == 8 and shows(row[6], ratio)
-    expect shows(row[7], f_distribution.tail(ratio, df, against_df))
-  }
-
-  (error_row, total_row) = (rows[all.size], rows[all.size + 1])
-  expect error_row.size == 6 and error_row[..2] == ["Error", "{@error_df}"]
-  expect shows(error_row[2], error) and shows(error_row[3], 100.0 * error / total)
-  expect shows(error_row[4], error) and shows(error_row[5], @error_variance)
-  expect total_row.size == 4 and total_row[..2] == ["Total", "{@found.runs.size - 1}"]
-  expect shows(total_row[2], total) and total_row[3] == "100.0%"
-
-  // The printed column adds up, to within its own rounding.
-  unit = F64(10).powi(-(total_row[2].cut('.').1?.size else 0))
-  column = rows[..rows.size - 1].map(row => number(row[2]))
-  expect column.sum().is_near(number(total_row[2]), 0.5001 * unit * F64(rows.size))
-}
-
-// Returns the standard error of a weighted sum of the results, and its degrees of freedom.
-fn Reference.uncertainty(self, weights: [F64]) -> (F64, Int) {
-  squares = plain.dot(weights, weights)
-  plots = @plot_error else return ((@error_variance * squares).sqrt(), @error_df)
-  var by_plot = Map<Int, List<F64>>()
-  for index, run in @found.runs { by_plot.get_or_insert(run.plot, []).push(weights[index]) }
-  a = by_plot.values().map(own => own.sum().powi(2) / F64(own.size)).sum()
-  (u, v) = (a * plots.variance, (squares - a) * @error_variance)
-  df = (u + v).powi(2) / (u * u / F64(plots.df) + v * v / F64(@error_df))
-  ((u + v).sqrt(), (df + 0.5 + 1e-9).floor().to_int() else panic("df"))
-}
-
-fn Reference.check_means(self, factors: [Int], rows: [Words]) -> List<PlainMean> {
-  var count = 1
-  for factor in factors { count *= @found.factors[factor].levels.size }
-  var means = List<PlainMean>()
-  for row in rows {
-    levels = row[..factors.size].map(word => word.to_int() else panic("levels are numbered"))
-    weights = plain.weights_of_mean(@found, @terms, factors, levels, @plot_error?.columns else [])
-    value = plain.dot(weights, @found.runs.map(run => run.response))
-    run_count = @found.runs.count(run => factors.map(factor => run.levels[factor]) == levels)
-    [runs, mean, error, code] = row[factors.size..] else panic("a row has four more cells")
-    expect runs == "{run_count}" and shows(mean, value) and shows(error, @uncertainty(weights).0)
-    expect means.all(higher => higher.value > value - 1e-6)
-    means.push(PlainMean { name: row[..factors.size].join(":"), code, weights, value })
-  }
-
-  expect means.size == count and Set.of(means.map(mean => mean.name)).size == count
-  expect means[0].code.starts_with("a")
-  means
-}
-
-// Returns how many of the pairs differ.
-fn Reference.check_pairs(self, means: [PlainMean], rows: [Words]) -> Int {
-  expect rows.size == means.size * (means.size - 1) / 2
-  var range = StudentizedRange(means.size, @found.runs.size), criticals = Map<Int, F64>(), next = 0
-  for index, higher in means {
-    for lower in means[index + 1..] {
-      difference = higher.value - lower.value
-      (error, df) = @uncertainty(
-        List.filled_by(higher.weights.size, run => higher.weights[run] - lower.weights[run])
-      )
-      p = range.tail(F64(2).sqrt() * difference.abs() / error, df)
-      critical = criticals.get_or_insert_by(df, () => range.critical_value(alpha, df))
-      var row = copy rows[next]
-      next += 1
-      if @plot_error is not none { expect row.remove(4) == "{df}" }
-      expect row.size == 7 and row[..2] == [higher.name, lower.name]
-      expect shows(row[2], difference) and shows(row[3], error)
-      expect shows(row[4], critical * error / F64(2).sqrt()) and shows(row[5], p)
-      expect row[6] == if p < alpha { "yes" } else { "no" }
-      expect (shared_letters(higher.code, lower.code).size > 0) == (p >= alpha)
-    }
-  }
-
-  rows.count(row => row.last() == "yes")
-}
-
-// Marks these runs as lost, and checks the whole report. Returns how many pairs differ in it.
-fn check_numbers(planned: Experiment, lost: [Int], order: Int) -> Int {
-  rows = rows_of(planned, (index, value) => if lost.has(index) { "NA" } else { "{value}" })
-  ran = run_command("--pairs --alpha {alpha} --order {order}", input: table_of(planned, rows))
-  var found = Experiment { ..planned, runs: [] }
-  for index, run in planned.runs {
-    if not lost.has(index) { found.runs.push(run) }
-  }
-
-  // A term's degrees of freedom are what it would have if every combination were run.
-  terms = terms_up_to(found, order)
-  grid = Experiment { ..found, runs: plain.every_run(found) }
-  if rank_of(grid, terms) > found.runs.size {
-    expect ran.exit_code == 1 and ran.stdout == ""
-    expect ran.stderr.contains("the terms need {rank_of(grid, terms) - 1} degrees of freedom")
-    return 0
-  }
-
-  for index, factors in terms {
-    if rank_of(found, terms[..index + 1]) < rank_of(grid, terms[..index + 1]) {
-      expect ran.exit_code == 1 and ran.stdout == ""
-      expect ran.stderr.starts_with("anova: {name_of(found, factors)} is confounded")
-      return 0
-    }
-  }
-
-  expect ran.exit_code == 0
-  error = left_by(found, terms)
-  expect ran.stdout.contains("Nothing is tested") == (error < 1e-12)
-  if error < 1e-12 { return 0 }
-
-  error_df = found.runs.size - rank_of(found, terms)
-  reference = Reference { found, terms, error_df, error_variance: error / F64(error_df) }
-  reference.check_variance(sources_of(found, terms), section(ran.stdout, "Analysis of variance"))
-  reference.check_tables(ran.stdout)
-}
-
-// Checks each table of means and its comparisons. Returns how many pairs differ.
-fn Reference.check_tables(self, output: Str) -> Int {
-  singles =
-    @terms.filter(factors => factors.size == 1 and not @found.factors[factors[0]].is_block).sorted()
-  tables = if singles.size == 1 { singles } else { singles + [singles.flat_map(each => each)] }
-  expect output.count("Adjusted means") == tables.size
-  var differing = 0
-  for factors in tables {
-    name = name_of(@found, factors)
-    means = @check_means(factors, section(output, "Adjusted means for {name}\n"))
-    differing += @check_pairs(means, section(output, "Tukey comparisons for {name}\n"))
-  }
-
-  differing
-}
-
-// It's in blocks, with runs lost, that the two sums of squares part ways, that the means get
-// unequal errors, and that they're correlated.
-test "every number is right when runs are lost from full blocks" with scenarios {
-  shape = each(Shape { blocks: 3, a: 2, b: 3, c: none }, Shape { blocks: 2, a: 3, b: 2, c: 2 })
-  var planned = samples.scattered(shape, []), rng = random.new(1)
-  planned.runs = plain.every_run(planned).map(run => {
-    Run { ..run, response: F64(9 * run.levels.sum() + rng.below(30)) }
-  })
-
-  order = each(1, 3)
-  with_tool(() => {
-    expect check_numbers(planned, lost: [0, 2, 7, 9, 17], order: order) > 0
-  })
-}
-
-test "every number is right, or the model is rightly refused" (
-  shape: Shape,
-  trials: List<Trial>,
-  seed: u8,
-) with scenarios {
-  // Only extra runs are lost, so that no combination is empty.
-  lost = List.filled_by(min(trials.size, 30) / 4, n => 4 * n)
-  with_tool(() => {
-    _ = check_numbers(samples.covered(shape, trials, seed), lost, order: 1 + Int(seed % 3))
-  })
-}
-
-// The blocks' adjusted sum of squares is found another way once they outnumber the other columns.
-test "every number is right for few blocks or many, with repeats and runs lost" with scenarios {
-  var planned = samples.scattered(Shape { blocks: 2, a: 2, b: 2, c: none }, []), rng = random.new(3)
-  planned.factors[0].levels = List.filled_by(each(4, 5, 9), level => "{level}")
-  grid = plain.every_run(planned)
-  planned.runs = (grid + grid[..6]).map(run => {
-    Run { ..run, response: F64(9 * run.levels.sum() + rng.below(30)) }
-  })
-
-  with_tool(() => {
-    expect check_numbers(planned, lost: [0, 7, 9, 10], order: 2) > 0
-  })
-}
-
-test "every number is right for a Latin square with runs lost" with scenarios {
-  levels: List<Text> = ["0", "1", "2", "3", "4"]
-  var planned = Experiment { response: "y", factors: [], runs: [], lost_lines: [], unused: [] }
-  for name in ["block", "rep", "a"] {
-    planned.factors.push(Factor { name, levels, is_block: name != "a" })
-  }
-
-  var rng = random.new(2)
-  for n in 0..25 {
-    (row, column, a) = (n / 5, n % 5, (n / 5 + 2 * n) % 5)
-    planned.runs.push(Run {
-      levels: [row, column, a],
-      response: F64(20 * row - 7 * column + 6 * a + rng.below(15)),
-    })
-  }
-
-  with_tool(() => {
-    expect 0 < check_numbers(planned, lost: [1, 8, 9, 22], order: 1) < 10
-  })
-}
-
-// `whole` has the positions of the blocks and whole-plot factors, and `units` has each run's label.
-data Split { found: Experiment, whole: List<Int>, units: List<Int>, order: Int }
-
-// Has up to three plots for each whole-plot treatment in each block, and loses some plots and runs.
-fn drawn_split(shape: Shape, seed: u16) -> Split {
-  var found = samples.scattered(shape, []), rng = random.new(u64(seed))
-  var whole = List<Int>(), units = List<Int>(), sizes = Map<List<Int>, Int>()
-  for position, factor in found.factors {
-    if factor.is_block or rng.below(2) == 0 { whole.push(position) }
-  }
-
-  grid = plain.every_run(found)
-  is_subsampled = whole.size == found.factors.size
-  for run in grid {
-    // Each treatment keeps a run in one block, so that no combination is empty.
-    is_needed = shape.blocks.map(count => run.levels.sum() % count == 0) else true
-    size = sizes.get_or_insert(
-      whole.map(k => run.levels[k]),
-      rng.below(if grid.size > 18 { 3 } else { 4 }),
-    )
-    for unit in 0..max(size, if is_needed { 1 } else { 0 }) {
-      for _ in 0..if is_subsampled { 1 + rng.below(2) } else { 1 } {
-        if rng.below(6) == 0 and not (is_needed and unit == 0) { continue }
-        found.runs.push(Run {
-          ..run,
-          response: F64(9 * run.levels.sum() + 8 * unit + rng.below(30)),
-        })
-
-        units.push(unit)
-      }
-    }
-  }
-
-  Split { found, whole, units, order: 1 + rng.below(3) }
-}
-
-fn Split.rows(self) -> List<Text> { rows_of(@found, (index, value) => "{value},{@units[index]}") }
-
-fn Split.analyze(self, rows: [Text], options: Str = "") -> scenarios.CommandResult {
-  names = @found.factors.map(factor => factor.name)
-  whole = @whole.map(k => if @found.factors[k].is_block { "" } else { "-w {names[k]} " }).join("")
-  run_command(
-    "{whole}-u unit --order {@order} {options}",
-    input: "{names.join(",")},y,unit\n{rows.join("\n")}\n",
-  )
-}
-
-// Checks the whole report, or the refusal. Returns how many pairs differ.
-fn Split.check(self) -> Int {
-  ran = @analyze(@rows(), "--pairs --alpha {alpha}")
-  var found = copy @found, plots = Map<List<Int>, Int>()
-  for index, edit run in found.runs {
-    run.plot = plots.get_or_insert(@whole.map(k => run.levels[k]) + [@units[index]], plots.size)
-  }
-
-  for k, factor in found.factors {
-    if not @whole.has(k)
-        and Set.of(found.runs.map(run => (run.plot, run.levels[k]))).size == plots.size {
-      expect ran.exit_code == 1 and ran.stderr.ends_with("use --whole {factor.name}\n")
-      return 0
-    }
-  }
-
-  upper = terms_up_to(found, @order).filter(factors => factors.all(k => @whole.has(k)))
-  terms = upper + terms_up_to(found, @order).filter(factors => not upper.has(factors))
-  grid = Experiment { ..found, runs: plain.every_run(found) }
-  df = plots.size - rank_of(grid, upper)
-  error_df = found.runs.size - rank_of(grid, terms) - df
-  if df <= 0 or error_df < 0 {
-    expect ran.exit_code == 1
-    expect ran.stderr.contains(if df <= 0 { "aren't replicated" } else { "the runs have only" })
-    return 0
-  }
-
-  (position, columns) = (upper.size, plain.plot_error_columns(found, upper))
-  var all = sources_of(found, terms), needed = terms.map(factors => rank_of(grid, [factors]) - 1)
-  all.insert(position, PlainSource { name: "Plot error", columns })
-  needed.insert(position, df)
-  for index, source in all {
-    if added_df(found, all, index) < needed[index] {
-      expect ran.exit_code == 1 and ran.stderr.starts_with("anova: {source.name} is confounded")
-      return 0
-    }
-  }
-
-  (error, squares) =
-    (plain.unexplained(found, design_of(found, all)), added_squares(found, all, position))
-  is_untested = min(error, squares) < 1e-9
-  expect ran.exit_code == 0 and ran.stdout.contains("Nothing is tested") == is_untested
-  expect ran.stdout.contains("\nPlots     {plots.size} whole plots (")
-  if is_untested { return 0 }
-
-  plot_error = PlainPlotError { position, columns, df, variance: squares / F64(df) }
-  reference = Reference {
-    found,
-    terms,
-    error_df,
-    error_variance: error / F64(error_df),
-    plot_error,
-  }
-
-  reference.check_variance(all, section(ran.stdout, "Analysis"))
-  reference.check_tables(ran.stdout)
-}
-
-test "with whole plots, every number is right, or the model is rightly refused" (
-  shape: Shape,
-  seed: u16,
-) with scenarios {
-  with_tool(() => { _ = drawn_split(shape, seed).check() })
-}
-
-test "that holds of whole plots in which some pairs differ" with scenarios {
-  shape = each(Shape { blocks: 3, a: 2, b: 3, c: none }, Shape { blocks: none, a: 3, b: 2, c: 2 })
-  with_tool(() => {
-    expect List.filled_by(8, seed => drawn_split(shape, u16(seed)).check()).count(n => n > 0) >= 5
   })
 }
 

@@ -47,6 +47,18 @@ pub fn covered(shape: Shape, trials: [Trial], seed: u8) -> Experiment {
   scattered(shape, all)
 }
 
+pub fn rows_of(found: Experiment, result: fn(Int, F64) -> Text) -> List<Text> {
+  List.filled_by(found.runs.size, index => {
+    run = found.runs[index]
+    (run.levels.map(level => "{level}") + [result(index, run.response)]).join(",")
+  })
+}
+
+pub fn table_of(found: Experiment, rows: [Text]) -> Text {
+  header = (found.factors.map(factor => factor.name) + ["y"]).join(",")
+  "{header}\n{rows.join("\n")}\n"
+}
+
 // Battery life in hours, from Montgomery's Design and Analysis of Experiments.
 pub fn batteries() -> Text {
   lives = [
