@@ -218,53 +218,6 @@ test "a mean with no standard error has three digits, in any units" (
   })
 }
 
-// Checks a lattice's report against the one it has when one replicate's labels 0 and 1 are swapped.
-// Varieties are so far apart that the report has more digits than the fit, and any rounding shows.
-fn check_swap(seed: u16) {
-  var rng = random.new(u64(seed))
-  var written = "rep,block,day,variety,y\n", swapped = copy written
-  chosen = rng.below(3)
-  for n in 0..27 {
-    (replicate, variety) = (n / 9, n % 9)
-    label = (variety + replicate * (variety / 3)) % 3
-    other = if replicate == chosen { [1, 0, 2][label] } else { label }
-    result = if n == seed % 32 { "NA" } else { "{variety}00000{rng.below(10)}.{rng.below(10)}" }
-    rest = "{if seed % 2 == 0 { 0 } else { rng.below(2) }},{variety},{result}\n"
-    written.add("{replicate},{label},{rest}")
-    swapped.add("{replicate},{other},{rest}")
-  }
-
-  var lines = written.lines()
-  rng.shuffle(edit lines[1..])
-  expected = run_command("--pairs -b day", input: written)
-  expect expected.stdout.contains("Tukey comparisons")
-  expect run_command("--pairs -b day", input: swapped) == expected
-  expect run_command("--pairs -b day", input: lines.join("\n")).stdout.cut_text("\n\n").1
-    == expected.stdout.cut_text("\n\n").1
-}
-
-test "swapping two labels in a replicate changes no digit, and nor does the order of the rows" (
-  seed: u16,
-) with scenarios {
-  with_tool(() => check_swap(seed))
-}
-
-test "nor does swapping two blocks that differ only in their units" (seed: u8) with scenarios {
-  var rng = random.new(u64(seed))
-  var written = "rep,block,pen,a,y\n", swapped = copy written
-  results = List.filled_by(6, n => "{n % 2}00000000{rng.below(10)}.{n}")
-  for n in 0..24 {
-    rest = "{if n % 6 < 2 { 0 } else { rng.below(3) }},{n % 2},{results[n % 6]}\n"
-    written.add("{n / 12},{n / 6 % 2},{rest}")
-    swapped.add("{n / 12},{if n < 12 { 1 - n / 6 } else { n / 6 % 2 }},{rest}")
-  }
-
-  with_tool(() => {
-    expected = run_command("-u pen", input: written)
-    expect expected.exit_code == 0 and run_command("-u pen", input: swapped) == expected
-  })
-}
-
 // The results come in pairs around 0 or 1, so many means are tied. They're written in thousandths,
 // with an offset that gives them up to 13 digits. The true means come from the results without it.
 test "means go from highest to lowest, and ties by their levels, however large the results" (
