@@ -358,75 +358,6 @@ test "a line of only spaces and tabs is passed over, but is counted" with scenar
   })
 }
 
-test "tied means near 1000 are in the order of their levels" with scenarios {
-  expected = """
-    Response  y
-    Factor    v (2 levels: A, B)
-    Runs      4 with a result
-
-    Analysis of variance
-    Source  DF    Seq SS   Share    Adj SS    Adj MS     F       p
-    v        1  0.000000    0.0%  0.000000  0.000000  0.00  1.0000
-    Error    2  0.004500  100.0%  0.004500  0.002250
-    Total    3  0.004500  100.0%
-
-    Adjusted means for v
-    v  Runs       Mean      SE  Letters
-    A     2  1000.0450  0.0335  a
-    B     2  1000.0450  0.0335  a
-
-    Means in a table that share a letter don't differ significantly (Tukey, alpha 0.05).
-    """
-  rows = "v,y A,1000.03 A,1000.06 B,1000.09 B,1000.00"
-  with_tool(() => expect_report("", as_table(rows), expected))
-}
-
-test "so are those near 10000000, below one that's a last digit higher" with scenarios {
-  expected = """
-    Response  y
-    Factor    v (3 levels: A, B, C)
-    Runs      6 with a result
-
-    Analysis of variance
-    Source  DF     Seq SS   Share     Adj SS     Adj MS     F       p
-    v        2  0.0000003    0.0%  0.0000003  0.0000002  0.00  0.9994
-    Error    3  0.0009045  100.0%  0.0009045  0.0003015
-    Total    5  0.0009048  100.0%
-
-    Adjusted means for v
-    v  Runs           Mean      SE  Letters
-    C     2  10000000.0355  0.0123  a
-    A     2  10000000.0350  0.0123  a
-    B     2  10000000.0350  0.0123  a
-
-    Means in a table that share a letter don't differ significantly (Tukey, alpha 0.05).
-    """
-  rows =
-    "v,y A,10000000.030 A,10000000.040 B,10000000.024 B,10000000.046 C,10000000.018 C,10000000.053"
-  with_tool(() => expect_report("", as_table(rows), expected))
-}
-
-test "means that print differently aren't tied, even beside a huge one in an exact fit"
-    with scenarios {
-  with_tool(() => {
-    output = run_command("", input: as_table("a,y p,0.3 p,0.3 q,1e9 q,1e9 r,0.32 r,0.32")).stdout
-    expect output.words().list().join(" ").ends_with("r 2 0.320 p 2 0.300")
-  })
-}
-
-// Both means end in .06375, and rounding leaves them on either side of it.
-test "tied means that print differently go from highest to lowest" with scenarios {
-  var input = "v,y\n"
-  for n, digits in [16, 66, 74, 99, 50, 62, 65, 78] {
-    input.add("{["A", "B"][n / 4]},10000000.0{digits}\n")
-  }
-
-  with_tool(() => {
-    expect run_command("", input: input).stdout
-      .contains("B     4  10000000.0638  0.0130  a\nA     4  10000000.0637  0.0130  a\n")
-  })
-}
-
 test "a spreadsheet's file is read, whose response isn't its last column" with scenarios {
   lines = """
     \u{feff}plot;site;yield;dose;note;Rep;

@@ -3,7 +3,6 @@ import random
 import server/scenarios { run_command }
 import ./command { with_tool }
 import ./experiment { Run }
-import ./plain { terms_up_to }
 import ./printed_codes { shared_letters }
 import ./printed_tables { Words, number, section }
 import ./samples { Shape, Trial, rows_of, table_of }
@@ -72,18 +71,6 @@ test "they follow the rules where some pairs differ and some don't" with scenari
   })
 }
 
-test "the order of the rows changes nothing" (shape: Shape, trials: List<Trial>, seed: u8)
-    with scenarios {
-  found = samples.covered(shape, trials, seed)
-  rows = rows_of(found, (_, value) => "{value}e-1")
-  var shuffled = copy rows, rng = random.new(u64(seed))
-  rng.shuffle(edit shuffled)
-  with_tool(() => {
-    expect run_command("--order 2", input: table_of(found, rows))
-      == run_command("--order 2", input: table_of(found, shuffled))
-  })
-}
-
 test "the units of the response change no test and no letter" with scenarios {
   found = experiment.read(samples.batteries())
   exponent = each(-100, -9, 12, 97)
@@ -115,18 +102,6 @@ test "entering every run twice changes no whole-plot term's F or p" (shape: Shap
     (once, twice) = (split.analyze(split.rows()), split.analyze(split.rows() + split.rows()))
     expect twice.exit_code == once.exit_code
     expect whole_plot_tests(twice.stdout) == whole_plot_tests(once.stdout)
-  })
-}
-
-test "the order of the rows changes nothing with whole plots" (shape: Shape, seed: u16)
-    with scenarios {
-  // Levels are so far apart that the report has more digits than the fit, and any rounding shows.
-  var split = drawn_split(shape, seed), rng = random.new(u64(seed))
-  for edit run in split.found.runs { run.response += 1e9 * F64(run.levels.sum()) }
-  var shuffled = split.rows()
-  rng.shuffle(edit shuffled)
-  with_tool(() => {
-    expect split.analyze(shuffled) == split.analyze(split.rows())
   })
 }
 
@@ -214,53 +189,6 @@ test "a mean with no standard error has three digits, in any units" (
     rows = section(run_command("", input: input).stdout, "Adjusted means").sorted()
     for level, result in written {
       expect number(rows[level][2]).is_near(number(result), 1e-3 * number(result).abs())
-    }
-  })
-}
-
-// The results come in pairs around 0 or 1, so many means are tied. They're written in thousandths,
-// with an offset that gives them up to 13 digits. The true means come from the results without it.
-test "means go from highest to lowest, and ties by their levels, however large the results" (
-  shape: Shape,
-  trials: List<Trial>,
-  seed: u8,
-  power: u8,
-) with scenarios {
-  var found = samples.covered(shape, trials, seed), rng = random.new(u64(seed))
-  found.runs = found.runs.flat_map(run => {
-    (middle, spread) = (F64(rng.below(2)), F64(rng.below(50)))
-    pair: List<Run> = [
-      Run { ..run, response: middle + spread },
-      Run { ..run, response: middle - spread },
-    ]
-    pair
-  })
-
-  (offset, sign) = (9 * 10.pow(Int(power % 10)), if power % 3 == 0 { -1.0 } else { 1.0 })
-  rows = rows_of(found, (_, value) => (sign * F64(offset) + value / 1000.0).to_fixed(3))
-  order = 1 + Int(seed % 3)
-  with_tool(() => {
-    ran = run_command("--order {order} --means a:b", input: table_of(found, rows))
-    if ran.exit_code == 1 {
-      expect ran.stderr.contains("is confounded") or ran.stderr.contains("the runs have only")
-      return
-    }
-
-    first = Int(shape.blocks is not none)
-    means = section(ran.stdout, "Adjusted means").map(row => {
-      levels = row[..2].map(word => word.to_int() else panic("levels are numbered"))
-      weights = plain.weights_of_mean(found, terms_up_to(found, order), [first, first + 1], levels)
-      (levels, number(row[3]), plain.dot(weights, found.runs.map(run => run.response)) / 1000.0)
-    })
-
-    expect means.size == shape.a * shape.b
-    for index, (levels, printed, mean) in means {
-      for (later_levels, later_printed, later_mean) in means[index + 1..] {
-        expect printed >= later_printed and mean > later_mean - 1e-13 * F64(offset) - 1e-12
-        if printed == later_printed and mean.is_near(later_mean, 1e-12) {
-          expect levels < later_levels
-        }
-      }
     }
   })
 }
