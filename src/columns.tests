@@ -1,4 +1,6 @@
 // Which columns are used, and what lost runs have to do with that.
+import server/scenarios
+import ./command { refusal_of, with_tool }
 
 test "a block that was lost whole is forgotten, but a level isn't" {
   found = read("block,a,y\n1,p,1\n1,q,2\n1,r,\n2,p,\n2,q,\n2,r,\n3,p,4\n3,q,6\n3,r,\n")
@@ -35,4 +37,14 @@ test "marking runs as lost is the same as leaving their rows out" (pattern: u8) 
 
 test "a level that looks like a mark is repeated by its lost runs" {
   expect factor_names("a,y\n-,1\n-,-\n+,2\n") == ["a"]
+}
+
+test "blocks that are each down to one run are refused, and not taken for labels" with scenarios {
+  // To compare p with q here would be to compare blocks 1 and 3 with block 2.
+  input = "block,a,y\n1,p,1\n1,q,\n2,p,\n2,q,90\n3,p,2\n3,q,\n"
+  with_tool(() => {
+    expect refusal_of("", input)
+      == "the terms need 3 degrees of freedom, but the runs have only 2. "
+        + "Leave some out with --order, --drop or --ignore"
+  })
 }

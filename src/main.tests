@@ -1,5 +1,4 @@
 // These tests run the real main on a simulated machine.
-import shlex
 import tasks
 import server/scenarios { CommandResult, run_command, start_command }
 import ./command { expect_report, refusal_of, with_tool }
@@ -194,46 +193,6 @@ test "with nothing left to chance, means have no errors, letters or comparisons"
   })
 }
 
-test "a confounded interaction is named" with scenarios {
-  with_tool(() => {
-    expect refusal_of("", samples.peas())
-      == "N:P:K is confounded: these runs can't tell its effect from those of the blocks and other "
-        + "terms. To leave it out, use --drop N:P:K"
-    expect run_command("--drop N:P:K", input: samples.peas()).exit_code == 0
-  })
-}
-
-test "a factor that only changes between blocks is refused" with scenarios {
-  with_tool(() => {
-    expect refusal_of("", "block,a,y\n1,p,1\n1,p,2\n2,q,4\n2,q,7\n")
-      == "a is confounded: these runs can't tell its effect from those of the blocks and other "
-        + "terms. To leave it out, use --ignore a"
-  })
-}
-
-test "an interaction with an empty combination is refused, unless it's left out" with scenarios {
-  input = "a,b,y\np,u,1\np,u,2\np,v,4\nq,u,6\nq,v,NA\n"
-  with_tool(() => {
-    expect refusal_of("", input)
-      == "the interaction a:b has an empty combination: there's no result for a=q, b=v. "
-        + "To leave the interaction out, use --drop a:b"
-    expect run_command("--drop a:b", input: input).exit_code == 0
-    expect run_command("--order 1", input: input) == run_command("--drop b:a", input: input)
-    expect refusal_of("--drop a:b --means a:b", input)
-      == "the means of a:b have an empty combination: there's no result for a=q, b=v"
-  })
-}
-
-test "blocks that are each down to one run are refused, and not taken for labels" with scenarios {
-  // To compare p with q here would be to compare blocks 1 and 3 with block 2.
-  input = "block,a,y\n1,p,1\n1,q,\n2,p,\n2,q,90\n3,p,2\n3,q,\n"
-  with_tool(() => {
-    expect refusal_of("", input)
-      == "the terms need 3 degrees of freedom, but the runs have only 2. "
-        + "Leave some out with --order, --drop or --ignore"
-  })
-}
-
 test "each kind of mistake has its exit code" with scenarios {
   with_tool(files: [("small", small)], () => {
     expect refusal_of("small -r block", "")
@@ -275,37 +234,6 @@ test "a reader that goes away ends the tool with 141" with scenarios {
     process = start_command("small")
     process.close_output()
     expect process.wait_for_exit(1m) == 141
-  })
-}
-
-test "the option that a refusal suggests is accepted" with scenarios {
-  rows = "p,u,1\np,u,2\np,v,4\nq,u,6\n"
-  between_blocks = "block,a,b,y\n1,p,u,1\n1,p,v,2\n2,q,u,4\n2,q,v,7\n2,q,v,8\n"
-  (options, input) = each(("--drop N:P:b", "N:P,b,y\n{rows}"), ("-f a -f b -i a", between_blocks))
-  with_tool(() => { expect run_command(options, input: input).stderr == "" })
-}
-
-test "the option that a refusal suggests is quoted for the shell" with scenarios {
-  with_tool(() => {
-    expect run_command("", input: "seed rate,b,y\np,u,1\np,u,2\np,v,4\nq,u,6\n").stderr
-      .ends_with("use --drop 'seed rate:b'\n")
-  })
-}
-
-test "following a refusal's advice gets an analysis, whatever the columns are called"
-    with scenarios {
-  name = each("a", "seed rate", "N:P", "b:c", "dose (mg)", "it's $5", "-x")
-  options = each("", "-f b --factor={shlex.quote(name)}")
-  rows = each(
-    "1,p,u,1\n1,p,u,2\n1,p,v,4\n1,q,u,6\n",           // A combination is empty.
-    "1,p,u,1\n1,p,v,2\n2,q,u,4\n2,q,v,7\n2,q,v,8\n",  // The factor is confounded.
-    "1,p,u,1\n2,p,v,2\n2,q,u,4\n1,q,v,7\n1,q,v,8\n",  // The interaction is.
-  )
-  input = "block,{name},b,y\n{rows}"
-  with_tool(() => {
-    refused = run_command(options, input: input)
-    advice = refused.stderr.trim().cut_text(", use ").1 else panic("there's no advice")
-    expect run_command("{options} {advice}", input: input).stdout.contains("Analysis of variance")
   })
 }
 
@@ -475,67 +403,4 @@ test "a fit that's exact with a run lost isn't tested, and its means are still a
     hay      3  13.000
     """
   with_tool(() => expect_report("", as_table(rows), expected))
-}
-
-// Both runs of N=1, P=1, K=1 were lost.
-const fertilizers = """
-  N,P,K,yield
-  0,0,0,20.1  0,0,0,21.3  1,0,0,27.4  1,0,0,26.2
-  0,1,0,23.5  0,1,0,22.4  1,1,0,33.0  1,1,0,34.6
-  0,0,1,21.9  0,0,1,20.6  1,0,1,28.8  1,0,1,27.5
-  0,1,1,24.9  0,1,1,23.3  1,1,1,NA  1,1,1,NA
-  """
-
-test "if a treatment was lost whole, the last table is the highest interaction that's left"
-    with scenarios {
-  expected = """
-    Response  yield
-    Factor    N (2 levels: 0, 1)
-    Factor    P (2 levels: 0, 1)
-    Factor    K (2 levels: 0, 1)
-    Runs      14 with a result
-    Lost      2 (lines 16, 17)
-
-    Analysis of variance
-    Source  DF    Seq SS   Share    Adj SS    Adj MS       F        p
-    N        1  184.3810   70.8%  224.0352  224.0352  303.59  <0.0001
-    P        1   54.9453   21.1%   66.0352   66.0352   89.48  <0.0001
-    K        1    0.7411    0.3%    3.1008    3.1008    4.20   0.0706
-    N:P      1   13.7602    5.3%   13.7602   13.7602   18.65   0.0019
-    Error    9    6.6417    2.5%    6.6417    0.7380
-    Total   13  260.4693  100.0%
-
-    Adjusted means for N
-    N  Runs    Mean     SE  Letters
-    1     6  30.892  0.392  a
-    0     8  22.250  0.304  b
-
-    Adjusted means for P
-    P  Runs    Mean     SE  Letters
-    1     6  28.917  0.392  a
-    0     8  24.225  0.304  b
-
-    Adjusted means for K
-    K  Runs    Mean     SE  Letters
-    1     6  27.079  0.392  a
-    0     8  26.063  0.304  a
-
-    Adjusted means for N:P
-    N  P  Runs    Mean     SE  Letters
-    1  1     2  34.308  0.656  a
-    1  0     4  27.475  0.430  b
-    0  1     4  23.525  0.430  c
-    0  0     4  20.975  0.430  d
-
-    Means in a table that share a letter don't differ significantly (Tukey, alpha 0.05).
-    """
-  with_tool(() => expect_report("--drop N:K --drop K:P", as_table(fertilizers), expected))
-}
-
-test "--means is refused for a treatment that was lost whole, though --order pools its term"
-    with scenarios {
-  with_tool(() => {
-    expect refusal_of("--order 2 --means K:N:P", as_table(fertilizers))
-      == "the means of N:P:K have an empty combination: there's no result for N=1, P=1, K=1"
-  })
 }

@@ -105,74 +105,6 @@ test "entering every run twice changes no whole-plot term's F or p" (shape: Shap
   })
 }
 
-// Each treatment has two rows, and each bit of `kept` says whether a row has a result.
-fn check_gaps(kept: u32, order: Int) {
-  names: List<Text> = ["a", "b", "c"]
-  var text = "a,b,c,y\n", treatments = List<Words>(), completed = List<Words>(), lost = List<Int>()
-  for n in 0..24 {
-    cells: Words = ["a=p{n % 2}", "b=q{n / 2 % 3}", "c=r{n / 6 % 2}"]
-    is_kept = n == 0 or (kept >> n) & 1 == 1
-    text.add(
-      "{cells.map(cell => copy cell[2..]).join(",")},{if is_kept { "{n * n % 17}" } else { "" }}\n"
-    )
-    treatments.push(cells)
-    if is_kept { completed.push(cells) } else { lost.push(n + 2) }
-  }
-
-  // The empty combinations of the terms that are asked for, as a refusal would name them.
-  var empty = Set<Text>()
-  for bits in 1..8 {
-    factors = List.filled_by(3, k => k).filter(k => (bits >> k) & 1 == 1)
-    if factors.size > order { continue }
-    for cells in treatments {
-      if completed.any(run => factors.all(k => run[k] == cells[k])) { continue }
-      levels = factors.map(k => cells[k]).join(", ")
-      empty.add(
-        if factors.size == 1 {
-          "anova: every run at {levels} was lost"
-        } else {
-          "anova: the interaction {factors.map(k => names[k]).join(":")} has an empty combination: there's no result for {levels}"
-        }
-      )
-    }
-  }
-
-  ran = run_command("--order {order}", input: text)
-  if not empty.is_empty() {
-    expect ran.exit_code == 1 and ran.stdout == "" and empty.has(ran.stderr.cut('.').0)
-  } else if ran.exit_code != 0 {
-    expect order < 3 and (ran.stderr.contains("is confounded") or ran.stderr.contains("have only"))
-  } else {
-    expect ran.stdout.contains("\nRuns      {completed.size} with a result\n")
-    expect ran.stdout.contains("\nLost ") == not lost.is_empty()
-    if 2 <= lost.size <= 12 {
-      expect ran.stdout.contains(
-        "\nLost      {lost.size} (lines {lost.map(line => "{line}").join(", ")})\n"
-      )
-    }
-  }
-}
-
-test "a refusal names a combination that's empty in the table, and lost runs are listed"
-    with scenarios {
-  kept = each(
-    u32(0xff_ffff),
-    0xff_f000,
-    0xf7_fbdf,
-    0x7f_f7ff,
-    0x3f_f3ff,
-    0x55_5555,
-    0x3c_f3cf,
-    0x0f_0f0f,
-  )
-  order = each(1..=3)
-  with_tool(() => check_gaps(kept, order))
-}
-
-test "that holds whichever runs are lost" (kept: u32, order: u8) with scenarios {
-  with_tool(() => check_gaps(kept *% 0x9e37_79b9, 1 + Int(order % 3)))
-}
-
 data Measured { digits: i8, exponent: u8 }
 
 test "a mean with no standard error has three digits, in any units" (

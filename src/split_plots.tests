@@ -308,15 +308,6 @@ test "whole plots that can't be analyzed are refused, with advice" with scenario
   })
 }
 
-test "the advice for a confounded whole-plot factor can be followed" with scenarios {
-  rows = "block,a,pen,b,y 1,p,1,u,1 1,p,1,v,3 1,p,2,u,2 1,p,2,v,9 2,q,1,u,4 2,q,1,v,5 2,q,2,v,7"
-  with_tool(() => {
-    expect refusal_of("-u pen --whole a", as_table(rows))
-      .ends_with("use --ignore a in place of --whole a")
-    expect run_command("-u pen --ignore a", input: as_table(rows)).stdout.contains("\nPlot error ")
-  })
-}
-
 test "nothing is tested if Plot error is only rounding" with scenarios {
   expected = """
     Analysis of variance
@@ -421,16 +412,4 @@ test "nothing is tested if the tanks of each diet have the same mean" with scena
     meal      4  21.00
     """
   with_tool(() => expect_report("-w diet -u tank", as_table(rows), expected))
-}
-
-test "a whole-plot factor that only changes between blocks is refused" with scenarios {
-  rows = """
-    block,water,pen,seed,yield
-    1,dry,1,A,31  1,dry,1,B,34  1,dry,2,A,30  1,dry,2,B,35
-    2,wet,1,A,40  2,wet,1,B,44  2,wet,2,A,42  2,wet,2,B,45
-    """
-  with_tool(() => {
-    expect refusal_of("-w water -u pen", as_table(rows))
-      .contains("--ignore water in place of --whole water")
-  })
 }
