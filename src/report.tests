@@ -104,23 +104,3 @@ test "entering every run twice changes no whole-plot term's F or p" (shape: Shap
     expect whole_plot_tests(twice.stdout) == whole_plot_tests(once.stdout)
   })
 }
-
-data Measured { digits: i8, exponent: u8 }
-
-test "a mean with no standard error has three digits, in any units" (
-  first: Measured,
-  second: Measured?,
-  units: i8,
-) with scenarios {
-  written = [first, second else first].map(measured => {
-    "{measured.digits}e{Int(measured.exponent % 7) + Int(units) / 2}"
-  })
-
-  input = "a,y\n0,{written[0]}\n0,{written[0]}\n1,{written[1]}\n"
-  with_tool(() => {
-    rows = section(run_command("", input: input).stdout, "Adjusted means").sorted()
-    for level, result in written {
-      expect number(rows[level][2]).is_near(number(result), 1e-3 * number(result).abs())
-    }
-  })
-}

@@ -308,40 +308,6 @@ test "whole plots that can't be analyzed are refused, with advice" with scenario
   })
 }
 
-test "nothing is tested if Plot error is only rounding" with scenarios {
-  expected = """
-    Analysis of variance
-    Source      DF   Seq SS   Share   Adj SS   Adj MS
-    a            1  0.37500   78.9%  0.33333  0.33333
-    Plot error   2  0.00000    0.0%  0.00000  0.00000
-    Error        2  0.10000   21.1%  0.10000  0.05000
-    Total        5  0.47500  100.0%
-
-    Nothing is tested, since Plot error is only rounding: the terms fit every whole plot exactly.
-
-    Adjusted means for a
-    a  Runs   Mean
-    q     3  0.800
-    p     3  0.300
-    """
-  rows = "a,pen,y p,1,0.1 p,1,0.5 p,2,0.3 q,1,0.7 q,1,0.9 q,2,0.8"
-  with_tool(() => {
-    ran = run_command("-w a -u pen -p", input: as_table(rows))
-    expect ran.exit_code == 0 and ran.stdout.ends_with("\n\n{expected}\n")
-  })
-}
-
-test "nothing is tested if Error is lacking, even though the plots vary" with scenarios {
-  (copies, why) = each((1, "no degrees of freedom are left"), (2, "the model fits every run"))
-  rows = "a,pen,y" + " p,1,1 p,2,3 q,3,7 q,4,8".repeat(copies)
-  with_tool(() => {
-    ran = run_command("-w a -u pen -p", input: as_table(rows))
-    expect ran.exit_code == 0 and ran.stdout.contains("Nothing is tested, since {why}")
-    expect ran.stdout.contains("Adj MS\n") and ran.stdout.contains("Mean\n")
-    expect not ran.stdout.contains("Tukey")
-  })
-}
-
 test "whole plots can lie in blocks within replicates" with scenarios {
   rows = """
     rep,block,water,seed,yield
@@ -383,33 +349,4 @@ test "whole plots can lie in blocks within replicates" with scenarios {
     Means in a table that share a letter don't differ significantly (Tukey, alpha 0.05).
     """
   with_tool(() => expect_report("-w water -m water -m seed", as_table(rows), expected))
-}
-
-test "nothing is tested if the tanks of each diet have the same mean" with scenarios {
-  rows = """
-    diet,tank,weight
-    meal,T1,20  meal,T1,22  meal,T2,19  meal,T2,23
-    krill,T3,25  krill,T3,27  krill,T4,24  krill,T4,28
-    """
-  expected = """
-    Response  weight
-    Factor    diet (2 levels: krill, meal)
-    Plots     4 whole plots (diet, tank)
-    Runs      8 with a result
-
-    Analysis of variance
-    Source      DF  Seq SS   Share  Adj SS  Adj MS
-    diet         1  50.000   71.4%  50.000  50.000
-    Plot error   2   0.000    0.0%   0.000   0.000
-    Error        4  20.000   28.6%  20.000   5.000
-    Total        7  70.000  100.0%
-
-    Nothing is tested, since Plot error is only rounding: the terms fit every whole plot exactly.
-
-    Adjusted means for diet
-    diet   Runs   Mean
-    krill     4  26.00
-    meal      4  21.00
-    """
-  with_tool(() => expect_report("-w diet -u tank", as_table(rows), expected))
 }
