@@ -61,7 +61,12 @@ test "the order of the runs doesn't change one bit of the fit" (seed: u8) {
   expect Fit(found, chosen) == in_order
 }
 
-test "agrees with plain projections" (shape: Shape, trials: List<Trial>, seed: u8, order: Count) {
+test "the sums of squares agree with plain projections" (
+  shape: Shape,
+  trials: List<Trial>,
+  seed: u8,
+  order: Count,
+) {
   found = samples.covered(shape, trials, seed)
   chosen = Model(found, Scope { highest_order: order - Int(seed % 2) }) catch refusal {
     expect refusal is :too_few_runs(_)

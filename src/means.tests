@@ -42,7 +42,7 @@ test "the usual tables leave out one with an empty combination" {
   )
 }
 
-test "of the interactions that stand in for it, only the highest get tables" {
+test "only the highest interactions stand in for a table that has an empty combination" {
   var text = "a,b,c,d,y\n"
   for n in 0..15 { text.add("{n / 8},{n / 4 % 2},{n / 2 % 2},{n % 2},{n}\n") }
   found = experiment.read(text)

@@ -42,7 +42,7 @@ test "a table can have both ranges and long codes that skip letters" with scenar
   })
 }
 
-test "ranges aren't explained if the only long code skips a letter" with scenarios {
+test "ranges aren't explained if no code has four letters in a row" with scenarios {
   input = watering("32 34 39 42 35 38 39 45  34 36 40 41 33 35 40 43  34 35 37 42 31 33 37 39")
   with_tool(() => {
     output = run_command("-w water -m water:seed", input: input).stdout
@@ -144,7 +144,8 @@ test "codes of up to three letters need no explaining" with scenarios {
   with_tool(() => expect_report("", ladder(7), expected))
 }
 
-test "the explanation follows the comparisons and the chosen alpha" with scenarios {
+test "the line that explains ranges comes after the comparisons and the chosen alpha"
+    with scenarios {
   expected = """
     Response  yield
     Factor    variety (7 levels: V01, V02, V03, V04, V05, V06, V07)

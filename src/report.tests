@@ -1,4 +1,4 @@
-// These tests read the printed report, as a user would, and check the rules in NOTES.md on it.
+// These tests read the printed report, as a user would, and check that its parts agree.
 import random
 import server/scenarios { run_command }
 import ./command { with_tool }
@@ -6,7 +6,6 @@ import ./experiment { Run }
 import ./printed_codes { shared_letters }
 import ./printed_tables { Words, number, section }
 import ./samples { Shape, Trial, rows_of, table_of }
-import ./split_samples { drawn_split }
 
 // Loses some of the extra runs, and checks the report. Returns the verdicts that it has on pairs of
 // treatments, which are none if the model is refused or nothing can be tested.
@@ -49,7 +48,7 @@ fn check_report(shape: Shape, trials: [Trial], seed: u8) -> Set<Text> {
   Set.of(comparisons.map(row => row[6]))
 }
 
-test "the printed letters and degrees of freedom follow the rules" (
+test "the printed letters match the comparisons, and the degrees of freedom add up" (
   shape: Shape,
   trials: List<Trial>,
   seed: u8,
@@ -58,7 +57,8 @@ test "the printed letters and degrees of freedom follow the rules" (
 }
 
 // Generated experiments are often too small for any pair to differ.
-test "they follow the rules where some pairs differ and some don't" with scenarios {
+test "the printed letters match the comparisons where some pairs differ and some don't"
+    with scenarios {
   seed = u8(each(0..3))
   var rng = random.new(u64(seed)), trials = List<Trial>()
   for _ in 0..30 {
@@ -87,20 +87,5 @@ test "the units of the response change no test and no letter" with scenarios {
       expect row[..3] == expected[index][..3] and row[5] == expected[index][5]
       expect (number(row[3]) / F64(10).powi(exponent)).is_near(number(expected[index][3]), 0.051)
     }
-  })
-}
-
-// Each whole-plot term's name, degrees of freedom, and F and p if it's tested.
-fn whole_plot_tests(output: Str) -> List<Words> {
-  section(output.cut_text("\nPlot error").0, "Analysis").map(row => row[..2] + row[6..])
-}
-
-test "entering every run twice changes no whole-plot term's F or p" (shape: Shape, seed: u16)
-    with scenarios {
-  split = drawn_split(shape, seed)
-  with_tool(() => {
-    (once, twice) = (split.analyze(split.rows()), split.analyze(split.rows() + split.rows()))
-    expect twice.exit_code == once.exit_code
-    expect whole_plot_tests(twice.stdout) == whole_plot_tests(once.stdout)
   })
 }

@@ -1,4 +1,6 @@
 // Separators, quotes, blank lines, and what counts as a result.
+import server/scenarios
+import ./command { expect_report, refusal_of, with_tool }
 import ./experiment { Experiment, Factor, Run, problem, read }
 import ./roles { Roles }
 
@@ -102,8 +104,79 @@ test "no number of blank lines hides the separator" {
   expect read("{blanks}a;y\n{blanks}p;1\np;2\nq;3\n") == read("a,y\np,1\np,2\nq,3\n")
 }
 
-test "a short row that has anything else in it is still refused" {
+test "a short row is refused if it has anything but spaces and tabs" {
   row = each(" p ", " , ", "\"\"", "\" \"", "\u{a0}", "\u{c}", "\u{feff}")
   expect problem("a,b,y\np,u,1\n \n{row}\n")
     == "line 4: a row has a different number of cells than the header"
+}
+
+test "a line of only spaces and tabs is passed over, but is counted" with scenarios {
+  expected = """
+    Response  y
+    Factor    a (2 levels: x, z)
+    Runs      4 with a result
+    Lost      1 (line 7)
+
+    Analysis of variance
+    Source  DF   Seq SS   Share   Adj SS   Adj MS      F       p
+    a        1  16.0000   94.1%  16.0000  16.0000  32.00  0.0299
+    Error    2   1.0000    5.9%   1.0000   0.5000
+    Total    3  17.0000  100.0%
+
+    Adjusted means for a
+    a  Runs   Mean     SE  Letters
+    z     2  5.500  0.500  a
+    x     2  1.500  0.500  b
+
+    Means in a table that share a letter don't differ significantly (Tukey, alpha 0.05).
+    """
+  with_tool(() => {
+    expect_report("", " \na,y\nx,1\nx,2\n   \nz,5\nz,NA\nz,6\n \t ", expected)
+    expect refusal_of("", "a,y\nx,1\nx,2\n  \nz,5\n z \nz,6\n")
+      == "line 6: a row has a different number of cells than the header"
+  })
+}
+
+test "a spreadsheet's file is read, whose response isn't its last column" with scenarios {
+  lines = """
+    \u{feff}plot;site;yield;dose;note;Rep;
+    1;North;31.4;0;;I;
+    2;North; 35.9 ;40;wet;I;
+    3;North;41.2;120;;I;
+    4;North;29.8;0;;II;
+    5;North;n/a;40;eaten;II;
+    6;North;38.7;120;;II;
+    7;North;33.0;0;wet;III;
+    8;North;38.1;40;;III;
+    9;North;41.9;120;;III;
+    """
+  expected = """
+    Response  yield
+    Block     Rep (3 levels: I, II, III)
+    Factor    dose (3 levels: 0, 40, 120)
+    Not used  plot (no value repeats)
+    Not used  site (it has one value)
+    Not used  note (as asked)
+    Runs      8 with a result
+    Lost      1 (line 6)
+
+    Analysis of variance
+    Source  DF    Seq SS   Share    Adj SS   Adj MS       F       p
+    Rep      2   14.0417    9.9%   12.5625   6.2813   29.56  0.0106
+    dose     2  126.9808   89.6%  126.9808  63.4904  298.78  0.0004
+    Error    3    0.6375    0.5%    0.6375   0.2125
+    Total    7  141.6600  100.0%
+
+    Adjusted means for dose
+    dose  Runs    Mean     SE  Letters
+    120      3  40.600  0.266  a
+    40       2  36.125  0.352  b
+    0        3  31.400  0.266  c
+
+    Means in a table that share a letter don't differ significantly (Tukey, alpha 0.05).
+    """
+  with_tool(() => {
+    scenarios.write_file("trial.csv", "{lines}\n".replace("\n", "\r\n"))
+    expect_report("trial.csv -r yield -i note", "", expected)
+  })
 }

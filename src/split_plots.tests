@@ -1,7 +1,9 @@
 // These tests run the real main on split plots and subsamples.
 import server/scenarios { run_command }
 import ./command { expect_report, refusal_of, with_tool }
-import ./samples { as_table }
+import ./printed_tables { Words, section }
+import ./samples { Shape, as_table }
+import ./split_samples { drawn_split }
 
 const watering = """
   block,water,seed,yield
@@ -349,4 +351,19 @@ test "whole plots can lie in blocks within replicates" with scenarios {
     Means in a table that share a letter don't differ significantly (Tukey, alpha 0.05).
     """
   with_tool(() => expect_report("-w water -m water -m seed", as_table(rows), expected))
+}
+
+// Each whole-plot term's name, degrees of freedom, and F and p if it's tested.
+fn whole_plot_tests(output: Str) -> List<Words> {
+  section(output.cut_text("\nPlot error").0, "Analysis").map(row => row[..2] + row[6..])
+}
+
+test "entering every run twice changes no whole-plot term's F or p" (shape: Shape, seed: u16)
+    with scenarios {
+  split = drawn_split(shape, seed)
+  with_tool(() => {
+    (once, twice) = (split.analyze(split.rows()), split.analyze(split.rows() + split.rows()))
+    expect twice.exit_code == once.exit_code
+    expect whole_plot_tests(twice.stdout) == whole_plot_tests(once.stdout)
+  })
 }

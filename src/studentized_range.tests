@@ -32,7 +32,7 @@ test "agrees with Gauss-Legendre integration of the textbook formula" {
   expect range.tail(q, df).is_near(expected, 1e-7 * expected)
 }
 
-test "for two groups it's the F test, even at extreme levels" {
+test "for two groups the range test is the F test, even at extreme levels" {
   df = each(1, 4, 50, 100_000)
   alpha = each(0.999, 0.05, 1e-9)
   var range = StudentizedRange(2, df)
