@@ -1,6 +1,6 @@
 // Columns of blocks that are crossed, and the line that says so.
 import server/scenarios { run_command }
-import ./command { expect_report, refusal_of, with_tool }
+import ./command { expect_report, with_tool }
 import ./samples { as_table }
 
 test "rep and block stay crossed if no two results share both" with scenarios {

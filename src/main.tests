@@ -3,7 +3,7 @@
 import tasks
 import server/scenarios { CommandResult, run_command, start_command }
 import ./command { expect_report, refusal_of, with_tool }
-import ./samples { as_table }
+import ./samples
 
 const small =
   "plot,block,dose,yield\n1,I,5,4\n2,I,10,7\n3,II,5,5\n4,II,10,9\n5,III,5,7\n6,III,10,\n"

@@ -1,7 +1,7 @@
 // What the command says of a confounded term, and whether its advice can be followed.
 import shlex
 import server/scenarios { run_command }
-import ./command { expect_report, refusal_of, with_tool }
+import ./command { refusal_of, with_tool }
 import ./samples { as_table }
 
 test "a confounded interaction is named" with scenarios {

@@ -2,9 +2,9 @@
 import random
 import server/scenarios { run_command }
 import ./command { with_tool }
-import ./experiment { Run }
+import ./experiment
 import ./printed_codes { shared_letters }
-import ./printed_tables { Words, number, section }
+import ./printed_tables { number, section }
 import ./samples { Shape, Trial, rows_of, table_of }
 
 // Loses some of the extra runs, and checks the report. Returns the verdicts that it has on pairs of

@@ -1,7 +1,7 @@
 // The order of the rows changes nothing.
 import random
 import server/scenarios { run_command }
-import ./command { expect_report, refusal_of, with_tool }
+import ./command { with_tool }
 import ./samples { Shape, Trial, rows_of, table_of }
 import ./split_samples { drawn_split }
 

@@ -1,5 +1,5 @@
 // These tests run the real main on split plots and subsamples.
-import server/scenarios { run_command }
+import server/scenarios
 import ./command { expect_report, refusal_of, with_tool }
 import ./printed_tables { Words, section }
 import ./samples { Shape, as_table }

@@ -1,7 +1,7 @@
 // The order of the means in a table, and of tied ones most of all.
 import random
 import server/scenarios { run_command }
-import ./command { expect_report, refusal_of, with_tool }
+import ./command { expect_report, with_tool }
 import ./experiment { Run }
 import ./means { summary }
 import ./plain { terms_up_to }

@@ -1,6 +1,6 @@
 // What's printed when an error is lacking, so that nothing can be tested.
 import server/scenarios { run_command }
-import ./command { expect_report, refusal_of, with_tool }
+import ./command { expect_report, with_tool }
 import ./printed_tables { number, section }
 import ./samples { as_table }
 
