@@ -1,7 +1,21 @@
 # anova
 
-Splits an experiment's variation among crossed factors and blocks, prints the adjusted treatment
-means, and gives them letters that show which ones Tukey's test can't tell apart. Runs may be lost.
+This command analyzes a factorial experiment, which is one that tries every combination of several
+settings. You give it a table with a row for each run. It tells you how much of the variation in the
+results belongs to each factor, to factors acting together, to blocks and to chance. It then prints
+each treatment's mean, with letters that show which treatments Tukey's test can't tell apart. It
+allows for runs that were lost along the way.
+
+## Running it
+The file example.csv has a field trial of two varieties at three doses of nitrogen, in three blocks.
+Two of its 18 runs were lost. It begins like this:
+
+    plot,block,variety,nitrogen,yield
+    1,I,Alba,0,41.2
+    2,I,Bravo,120,58.9
+
+From the top of this project, build the command and give it that file. Here `--means` asks for just
+one table of means.
 
     $ stet build -o tmp/anova
     $ tmp/anova example.csv --means variety:nitrogen
@@ -33,10 +47,47 @@ means, and gives them letters that show which ones Tukey's test can't tell apart
 
     Means in a table that share a letter don't differ significantly (Tukey, alpha 0.05).
 
-## The run table
-It's a CSV file, or standard input, with a header and a row for each run. Commas, tabs, semicolons
-and bars all work. For a lost run, leave the result blank, write `NA`, or leave the row out.
-Outside a quoted cell, a line of only spaces and tabs is passed over, but counts in line numbers.
+## Reading the report
+The report has three parts.
+
+**The layout** comes first. It says what the command took each column to be, and which runs were
+lost. Check it before you go on, since all the rest depends on it.
+
+**The analysis of variance** has a row for each term, which is a column of blocks, a factor or an
+interaction of factors. A small **p** means that chance is unlikely to explain the term's effect.
+Here `variety:nitrogen` has 0.0189, so what nitrogen does seems to depend on the variety.
+
+- **DF** is a term's degrees of freedom, and **Error** is the variation that's left to chance.
+- **Seq SS** is the sum of squares that a term adds to those above it. These add up to the total,
+  and **Share** is each one's part of it.
+- **Adj SS** (Type III) is what a term adds to all the others. **Adj MS**, **F** and **p** come from
+  it. If no run is missing from a balanced layout, the two kinds are equal.
+- If Error has no DF, or the model fits every run to within rounding, a note says that nothing is
+  tested. The sums of squares and the means are still printed, with no tests or letters.
+
+**The tables of means** list treatments from the highest mean to the lowest, and tied ones in the
+order of their levels. Two treatments share a letter exactly when they don't differ significantly.
+Here Alba at 120 has `bc`, so it can't be told from Bravo at 60 or Alba at 60, though those two
+differ from each other.
+
+- A **Mean** is a least squares mean. It weighs all blocks, and all levels of the other factors,
+  alike, so a lost run doesn't tilt it. **SE** is its standard error.
+- **Letters** come from Tukey-Kramer comparisons, in which each table of means is one family. With
+  `--pairs`, a pair differs if its **Difference** is more than its **Margin**.
+- A **range** such as `a-d` stands for every letter from its first to its last, so it shares a
+  letter with `c` and with `b-f`. Letters run from `a` to `z`, `A` to `Z`, and then `a1`, `b1` and
+  so on, so `x-A` is `xyzA`, and `Y-b1` is `Y Z a1 b1`. If there's a range, the report's last line
+  explains it.
+- Each unbroken stretch of four or more letters is written as a range, and a code that has one is
+  spaced out. So `d e g-j` is `deghij`, and has no `f`. Codes often skip letters when treatments
+  have unequal runs, when an interaction is pooled, or when a table crosses a whole-plot factor with
+  another.
+
+## Your own table, and the options
+The table is a CSV file, or standard input, with a header and a row for each run. Commas, tabs,
+semicolons and bars all work. For a lost run, leave the result blank, write `NA`, or leave the row
+out. Outside a quoted cell, a line of only spaces and tabs is passed over, but counts in line
+numbers.
 
 Columns called `block`, `rep` or `replicate` are blocks. The last of the others that no option gives
 a role is the response. A column that has one value, or in which no value repeats, isn't used. The
@@ -57,9 +108,10 @@ and options override it.
 | `-a`, `--alpha P` | Sets the significance level, which is 0.05 by default |
 | `-p`, `--pairs` | Prints each comparison too |
 
-It exits with 1 if it refuses the table, as for an interaction with an empty combination, or if the
-options name its columns wrongly. It exits with 2 for any other wrong option or a file that can't be
-read, with 3 if output was lost, and with 141 if its reader stops early, as `head` does.
+The command exits with 1 if it refuses the table, as for an interaction with an empty combination,
+or if the options name its columns wrongly. It exits with 2 for any other wrong option or a file
+that can't be read, with 3 if output was lost, and with 141 if its reader stops early, as `head`
+does.
 
 ## Blocks within replicates
 If one column of blocks is called `rep` or `replicate`, and another `block` or `blocks`, a block is
@@ -87,7 +139,8 @@ is in every row. If that's so, there's nothing to do. If each replicate has its 
 tests and means are wrong for your trial: label the blocks `1-1`, `2-1` and so on, and run it again.
 
 ## Split plots and subsamples
-Here whole plots were watered, and three kinds of seed were sown in each.
+In a split plot, some factors are applied to whole plots, and others to the runs within them. In
+split-plot.csv, whole plots were watered or left dry, and three kinds of seed were sown in each.
 
     $ tmp/anova split-plot.csv --whole water --means water --means seed
     Response  yield
@@ -133,26 +186,6 @@ Tests are approximate when plots are unequal, or when a comparison draws on both
 A factor that varies within no whole plot is refused unless `--whole` names it. So are whole plots
 that aren't replicated. If Error has no DF, or either error is only rounding, nothing is tested.
 
-## Reading the report
-- **Seq SS** is what a term adds to those above it. These add up to the total, and **Share** is each
-  one's part of it.
-- **Adj SS** (Type III) is what a term adds to all the others. **Adj MS**, **F** and **p** come from
-  it. If no run is missing from a balanced layout, the two kinds are equal.
-- A **Mean** is a least squares mean. It weighs all blocks, and all levels of the other factors,
-  alike, so a lost run doesn't tilt it.
-- If Error has no DF, or the model fits every run to within rounding, a note says that nothing is
-  tested. The sums of squares and the means are still printed, with no tests or letters.
-- **Letters** come from Tukey-Kramer comparisons, in which each table of means is one family. With
-  `--pairs`, a pair differs if its **Difference** is more than its **Margin**.
-- A **range** such as `a-d` stands for every letter from its first to its last, so it shares a
-  letter with `c` and with `b-f`. Letters run from `a` to `z`, `A` to `Z`, and then `a1`, `b1` and
-  so on, so `x-A` is `xyzA`, and `Y-b1` is `Y Z a1 b1`. If there's a range, the report's last line
-  explains it.
-- Each unbroken stretch of four or more letters is written as a range, and a code that has one is
-  spaced out. So `d e g-j` is `deghij`, and has no `f`. Codes often skip letters when treatments
-  have unequal runs, when an interaction is pooled, or when a table crosses a whole-plot factor with
-  another.
-
 ## Limits
 Results that need more than about 13 digits, such as 1 and 1.1 beside 1e13, are accepted. But their
 error may pass for rounding, and the last digits of a mean or a sum of squares may be rounding too.
@@ -160,15 +193,23 @@ error may pass for rounding, and the last digits of a mean or a sum of squares m
 A term that's even partly confounded is refused. So repeated Latin squares that each have their own
 rows and columns are refused.
 
-A thousand treatments take a second or two, and four thousand take about a minute. The first column
-of blocks costs little, even with 100,000 of them. Each level of another costs about as much as a
-treatment, so put the column with the most blocks first.
+The times below are rough, and depend on the machine. A thousand treatments take a second or two,
+and four thousand take about a minute. A table of thousands of treatments whose codes skip many
+letters can make a report of more than a megabyte.
 
-A thousand whole plots take under a second with a few treatments. Treatments cost more than they do
-without plots: a thousand of them take 5 to 10 seconds, and two thousand up to a minute. Blocks are
-no longer cheap either, and 2,000 take about 20 seconds.
+The first column of blocks costs little while the treatments are few, but the two costs multiply.
+With three varieties in each of 100,000 blocks, 100 varieties take about 2 seconds, but 1,000 take
+about 155 seconds and 1.6 GB of memory. Each level of another column of blocks costs about as much
+as a treatment, so put the column with the most blocks first.
+
+A thousand whole plots take under a second with a few treatments. With whole plots, a thousand
+treatments take a second or two, and two thousand take 5 to 15 seconds. Blocks are no longer cheap:
+2,000 take 3 to 20 seconds, with two to five whole plots in each, and 4,000 of two take about 50.
 
 ## What's proved, and what's tested
+Stet's compiler proves some of the rules for every input, and the others are tested on examples.
+`stet prove --thorough` checks the proofs, and `stet test --thorough --scripts` runs the tests.
+
 The proofs begin with the runs and options that were read, and end with the cells of the report's
 tables. What comes before and after is only tested. They don't show that every good run table is
 accepted, since only the refusals named under **Proved** are proved to be right. Nor do they rule
@@ -211,20 +252,22 @@ out a crash: indexes and integer overflow are checked at run time.
   were read. A table of means has each treatment once, with its own count of runs.
 
 **Only tested**
-- All of the floating-point arithmetic: sums of squares, F, p, means and standard errors. Tests work
-  out each printed number again by a separate, plain least squares, for fixed and generated
-  experiments with lost runs, with whole plots and without. That also checks that lost runs don't
-  tilt a mean, that the sequential sums of squares add up, and that a term is refused as confounded
-  exactly when it is. The F and studentized range distributions, which both versions use, are
-  checked against published tables and other integrations.
-- That entering every run twice changes no whole-plot term's F or p.
-- That the order of the rows changes nothing, and that means go from highest to lowest, with ties in
-  the order of their levels.
-- That no letter could be spared, and that large tables get a modest number of letters. It may not
-  be the fewest possible.
-- That swapping two blocks' labels in a replicate changes no number or letter, and that blank lines
-  change nothing but line numbers.
-- Reading the options and the table: splitting it into rows, working out the layout, telling which
-  runs are lost, and giving each run its own row's result and levels.
-- Writing the report: which tables it has, a treatment's levels and numbers in its row, the rows
-  that `--pairs` prints, and lining up the columns. Also each refusal's words, and the exit codes.
+- All of the floating-point arithmetic is only tested, which means the sums of squares, F, p, the
+  means and the standard errors. Tests work out each printed number again by a separate, plain least
+  squares, for fixed and generated experiments with lost runs, with whole plots and without. That
+  also checks that lost runs don't tilt a mean, that the sequential sums of squares add up, and that
+  a term is refused as confounded exactly when it is. The F and studentized range distributions,
+  which both versions use, are checked against published tables and other integrations.
+- Entering every run twice changes no whole-plot term's F or p.
+- The order of the rows changes nothing, and means go from highest to lowest, with ties in the order
+  of their levels.
+- No letter could be spared, and large tables get a modest number of letters. It may not be the
+  fewest possible.
+- Swapping two blocks' labels in a replicate changes no number or letter, and blank lines change
+  nothing but line numbers.
+- Tests cover how the options and the table are read. That includes splitting the table into rows,
+  working out the layout, telling which runs are lost, and giving each run its own row's result and
+  levels.
+- Tests cover how the report is written. That includes which tables it has, a treatment's levels and
+  numbers in its row, the rows that `--pairs` prints, and lining up the columns. They also cover
+  each refusal's words, and the exit codes.
