@@ -94,6 +94,7 @@ fn words_of(own: [Int]) -> List<Text> {
 
   var words = List<Text>(), start = 0
   while start < own.size {
+    // The words so far read back as the letters so far.
     invariant words.flat_map(word => symbols_in_word(word))
       == own[..start].map(letter => spelled(letter))
     invariant (any word in words { word.bytes.has('-') })

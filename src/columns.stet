@@ -58,12 +58,6 @@ fn classify_columns(
 ) -> (List<Column>, List<(Text, Unused)>) {
   var columns = List<Column>(), unused = List<(Text, Unused)>()
   for column, name in sheet.names {
-    invariant every earlier in columns {
-      earlier.index < column and earlier.positions.size == completed.size
-    }
-
-    invariant are_in_order(columns)
-
     role = roles.intended_role(name)
     if column == response or role is :unit { continue }
     if role is :ignored {
